@@ -1,0 +1,14 @@
+# Notes
+
+## Open questions
+- **May a rate be negative?** The spec says "any tradeoff", so it may: a buyer can prefer less space. The rates at which the favorite changes then include negative ones, which a caller may not want to show.
+- **Which unit number wins a tie?** The lower one. Unit numbers are whole numbers, so a label such as "12B" is the caller's to number.
+
+## Rules that must always hold
+1. My list is exactly what I'd get by scoring every home that's for sale, with no rounding and no overflow.
+2. Of homes with the same score, the lower unit number comes first, whatever order they were entered in.
+3. No home is lost or listed twice, even if others have the same price and area.
+4. I'm never offered a sold home, and a sale never hides another home from me.
+5. My favorite changes at the rates that I'm told, and at no others.
+
+## Other rules

@@ -1,0 +1,3 @@
+// Lists the best homes for any tradeoff between price and space.
+
+pub module
