@@ -1,0 +1,53 @@
+// Homes, the rates that buyers put on space, and the exact score that ranks one by the other.
+
+must not panic
+
+// A price or an area, as a whole number of any unit that the caller likes.
+pub type Amount = Int where it >= 0
+pub type PositiveAmount = Int where it >= 1
+
+pub data Home { unit: Int, price: Amount, area: Amount }
+
+// Whether two homes are the same point on the plot, so that they tie at every rate.
+pub fn Home.has_figures_of(self, other: Home) -> Bool {
+  @area == other.area and @price == other.price
+}
+
+// A buyer would pay `price` more for `area` more space. It's always in lowest terms.
+pub type Rate { pub readonly price: Int, pub readonly area: PositiveAmount }
+
+pub Rate is Equal
+
+pub Rate is Shown {
+  fn text(self) -> Text {
+    if @area == 1 { "{@price}" } else { "{@price}/{@area}" }
+  }
+}
+
+pub fn Rate.new(price: Int, area: PositiveAmount = 1) -> Rate {
+  claim result.price * area == price * result.area
+
+  // The remainder comes first because gcd doesn't accept the least Int.
+  divisor = area.gcd(price % area)
+  Rate { price: price / divisor, area: area / divisor }
+}
+
+pub fn Rate.is_below(self, other: Rate) -> Bool {
+  i128(@price) * other.area < i128(other.price) * @area
+}
+
+// What the home's space is worth at this rate, less its price. That's multiplied by the rate's
+// `area` to keep it whole, so only compare scores that come from the same rate.
+pub fn Rate.score(self, home: Home) -> i128 {
+  claim result == home.area * @price - home.price * @area
+
+  i128(home.area) * @price - i128(home.price) * @area
+}
+
+// The one rate at which two homes of different sizes have the same score.
+pub fn break_even(smaller: Home, larger: Home) -> Rate {
+  proved require smaller.area < larger.area
+  claim result.score(smaller) == result.score(larger)
+
+  Rate(larger.price - smaller.price, larger.area - smaller.area)
+}
