@@ -1,0 +1,46 @@
+// Sets of homes for tests, most of them with shapes that convex layers find awkward.
+
+import besthomes { Amount, Home }
+import random { Rng }
+
+pub type Shape = scattered | tiny_grid | grid | one_line | one_size | parabola | nested | extreme
+
+// Numbers the homes from 1, in the order of their (area, price) pairs.
+pub fn numbered(figures: [(Amount, Amount)]) -> List<Home> {
+  List.filled_by(figures.size, at => Home {
+    unit: at + 1,
+    area: figures[at].0,
+    price: figures[at].1,
+  })
+}
+
+// The unit numbers are shuffled, and include negative ones.
+pub fn generate(edit rng: Rng, shape: Shape, count: Size) -> List<Home> {
+  var units = List.filled_by(count, at => 3 * at - 20), homes = List<Home>()
+  rng.shuffle(edit units)
+  for unit in units {
+    (area, price) = figures_of(edit rng, shape)
+    homes.push(Home { unit, area, price })
+  }
+
+  homes
+}
+
+fn figures_of(edit rng: Rng, shape: Shape) -> (Amount, Amount) {
+  step = rng.below(21)
+  match shape {
+    :scattered => (rng.below(1000), rng.below(1000))
+    :tiny_grid => (rng.below(3), rng.below(3))
+    :grid => (rng.below(9), rng.below(9))
+    :one_line => (2 * step, 3 * step)
+    :one_size => (50, step)
+    :parabola => (step, (step - 8) * (step - 8) + rng.below(2))
+    :nested => [(20 - step, 20 + step), (20, 20 - step), (20 + step, 20 + step)][rng.below(3)]
+    :extreme => (extreme_amount(edit rng), extreme_amount(edit rng))
+  }
+}
+
+pub fn extreme_amount(edit rng: Rng) -> Amount {
+  most = Int.max_value()
+  [0, most / 2, most - 2, rng.below(most - 2)][rng.below(4)] + rng.below(3)
+}
