@@ -5,7 +5,9 @@
 
 pub module
 
+import ./layers { Layers }
 import ./peeling
+import ./ranking
 import ./scoring
 
 pub type Amount = scoring.Amount
@@ -25,11 +27,7 @@ BuildError is Shown {
   }
 }
 
-pub type Index {
-  // In the order that `peeling.Peeled` describes. Identical homes are in order of unit number.
-  homes: List<Home>,
-  layer_ends: List<u32>,
-}
+pub type Index { layers: Layers }
 
 // Takes O(n log n) time, however many layers there are.
 pub fn Index.new(homes: [Home]) -> Index fails BuildError {
@@ -42,15 +40,22 @@ pub fn Index.new(homes: [Home]) -> Index fails BuildError {
   }
 
   peeled = peeling.peel(sorted)
-  Index { homes: peeled.order.map(at => sorted[at]), layer_ends: peeled.layer_ends }
+  Index { layers: Layers(peeled.order.map(at => sorted[at]), peeled.layer_ends) }
 }
 
-pub fn Index.layer_count(self) -> Size { @layer_ends.size }
+// The `count` homes that score highest at this rate, best first, or all of them if there are fewer.
+// Of homes with the same score, the one with the lower unit number comes first.
+pub fn Index.best(self, rate: Rate, count: Size) -> List<Home> {
+  ranking.best(@layers, rate, count)
+}
+
+pub fn Index.layer_count(self) -> Size { @layers.count() }
 
 // The homes of a layer, counterclockwise on a plot with area across and price upward. The outermost
 // layer has a depth of 0.
 pub fn Index.layer(self, depth: Size) -> [Home] {
   require depth < @layer_count()
 
-  @homes[if depth == 0 { 0 } else { @layer_ends[depth - 1] }..@layer_ends[depth]]
+  span = @layers.span(depth)
+  @layers.homes[span.start..span.end]
 }

@@ -1,6 +1,6 @@
 // Sets of homes for tests, most of them with shapes that convex layers find awkward.
 
-import besthomes { Amount, Home }
+import besthomes { Amount, Home, Rate }
 import random { Rng }
 
 pub type Shape = scattered | tiny_grid | grid | one_line | one_size | parabola | nested | extreme
@@ -40,7 +40,24 @@ fn figures_of(edit rng: Rng, shape: Shape) -> (Amount, Amount) {
   }
 }
 
-pub fn extreme_amount(edit rng: Rng) -> Amount {
+fn extreme_amount(edit rng: Rng) -> Amount {
   most = Int.max_value()
   [0, most / 2, most - 2, rng.below(most - 2)][rng.below(4)] + rng.below(3)
+}
+
+// Half of these are rates at which two of the homes tie, since those are the hard ones.
+pub fn any_rate(edit rng: Rng, homes: [Home]) -> Rate {
+  if rng.chance(0.5)
+      and rng.choice(homes) is some(a)
+      and rng.choice(homes) is some(b)
+      and a.area != b.area {
+    return Rate((b.price - a.price) * (b.area - a.area).sign(), (b.area - a.area).abs())
+  }
+
+  match rng.below(8) {
+    0 => Rate(0)
+    1 => Rate(extreme_amount(edit rng), max(1, extreme_amount(edit rng)))
+    2 => Rate([Int.min_value(), -Int.max_value(), Int.max_value()][rng.below(3)])
+    else => Rate(rng.between(-20, 40), rng.between(1, 9))
+  }
 }

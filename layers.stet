@@ -1,0 +1,62 @@
+// The homes in the order of their convex layers, and the searches within one layer.
+
+import ./scoring { Home, Rate }
+
+// The positions start..end. A *run* is a span of homes that have identical figures.
+pub data Span { start: Size, end: Size }
+
+// `homes` is in the order that `peeling.Peeled` describes, and each run is in order of unit number.
+pub type Layers { pub readonly homes: List<Home>, ends: List<u32> }
+
+pub fn Layers.new(take homes: List<Home>, take ends: List<u32>) -> Layers { Layers { homes, ends } }
+
+pub fn Layers.count(self) -> Size { @ends.size }
+
+pub fn Layers.span(self, depth: Size) -> Span {
+  Span { start: if depth == 0 { 0 } else { @ends[depth - 1] }, end: @ends[depth] }
+}
+
+// The start of a run that has the layer's highest score, found by binary search. Going around the
+// layer from there, scores fall and then rise again.
+pub fn Layers.peak(self, layer: Span, rate: Rate) -> Size {
+  var low = layer.start, high = layer.end - 1
+  while low < high {
+    middle = (low + high) / 2
+    next = @run_end(layer, middle)
+
+    // The test of area rules out the layer's dear side, where scores also rise.
+    is_climbing = next < layer.end
+      and @homes[next].area > @homes[middle].area
+      and rate.score(@homes[next]) > rate.score(@homes[middle])
+    if is_climbing { low = next } else { high = middle }
+  }
+
+  low
+}
+
+// The run that has the home at this position.
+pub inline fn Layers.run_around(self, layer: Span, at: Size) -> Span {
+  before = gallop(at - layer.start, distance => @homes[at - distance].has_figures_of(@homes[at]))
+  Span { start: at - before, end: @run_end(layer, at) }
+}
+
+inline fn Layers.run_end(self, layer: Span, at: Size) -> Size {
+  at + 1 + gallop(layer.end - at - 1, distance => @homes[at + distance].has_figures_of(@homes[at]))
+}
+
+// The greatest distance up to `limit` that's in reach, given that 0 is and that the distances in
+// reach have no gaps. It takes O(log result) steps, and just one for a home that has no twin.
+inline fn gallop(limit: Size, is_in_reach: fn(Size) -> Bool) -> Size {
+  var reached = 0, step = 1
+  while reached + step <= limit and is_in_reach(reached + step) {
+    reached += step
+    step *= 2
+  }
+
+  while step > 1 {
+    step /= 2
+    if reached + step <= limit and is_in_reach(reached + step) { reached += step }
+  }
+
+  reached
+}
