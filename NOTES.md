@@ -12,3 +12,4 @@
 5. My favorite changes at the rates that I'm told, and at no others.
 
 ## Other rules
+- A sale is final. To relist a home, add one or change a price, build a new index.

@@ -27,7 +27,19 @@ BuildError is Shown {
   }
 }
 
-pub type Index { layers: Layers }
+pub type SaleError = unknown_unit(Int) | already_sold(Int)
+
+SaleError is Shown {
+  fn text(self) -> Text {
+    match self {
+      :unknown_unit(unit) => "no home has the unit number {unit}"
+      :already_sold(unit) => "unit {unit} is already sold"
+    }
+  }
+}
+
+// `by_unit` has the position of each home, in order of unit number, so that a sale can find it.
+pub type Index { layers: Layers, by_unit: List<u32> }
 
 // Takes O(n log n) time, however many layers there are.
 pub fn Index.new(homes: [Home]) -> Index fails BuildError {
@@ -40,19 +52,42 @@ pub fn Index.new(homes: [Home]) -> Index fails BuildError {
   }
 
   peeled = peeling.peel(sorted)
-  Index { layers: Layers(peeled.order.map(at => sorted[at]), peeled.layer_ends) }
+  var by_unit = List.filled(homes.size, u32(0))
+  for position, at in peeled.order { by_unit[at] = u32(position) }
+  Index { layers: Layers(peeled.order.map(at => sorted[at]), peeled.layer_ends), by_unit }
 }
 
-// The `count` homes that score highest at this rate, best first, or all of them if there are fewer.
-// Of homes with the same score, the one with the lower unit number comes first.
+// The `count` unsold homes that score highest at this rate, best first, or all of them if there are
+// fewer. Of homes with the same score, the one with the lower unit number comes first.
 pub fn Index.best(self, rate: Rate, count: Size) -> List<Home> {
   ranking.best(@layers, rate, count)
 }
 
+// Leaves a home out of every later answer. It takes O(log n) time, and moves nothing.
+pub fn Index.sell(edit self, unit: Int) fails SaleError {
+  at = @position_of(unit) else fail :unknown_unit(unit)
+  if @layers.is_sold(at) { fail :already_sold(unit) }
+  @layers.mark_sold(at)
+}
+
+pub fn Index.is_for_sale(self, unit: Int) -> Bool {
+  @position_of(unit) is some(at) and not @layers.is_sold(at)
+}
+
+// The unsold homes, in order of unit number.
+pub fn Index.for_sale(self) -> List<Home> {
+  @by_unit.filter_map(at => if @layers.is_sold(at) { none } else { @layers.homes[at] })
+}
+
+fn Index.position_of(self, unit: Int) -> Size? {
+  at = try @by_unit.get(@by_unit.partition_point(each => @layers.homes[each].unit < unit))
+  if @layers.homes[at].unit == unit { at } else { none }
+}
+
 pub fn Index.layer_count(self) -> Size { @layers.count() }
 
-// The homes of a layer, counterclockwise on a plot with area across and price upward. The outermost
-// layer has a depth of 0.
+// The homes of a layer, sold or not, counterclockwise on a plot with area across and price upward.
+// The outermost layer has a depth of 0.
 pub fn Index.layer(self, depth: Size) -> [Home] {
   require depth < @layer_count()
 

@@ -1,14 +1,23 @@
 // The homes in the order of their convex layers, and the searches within one layer.
 
+import ./marks { Marks }
 import ./scoring { Home, Rate }
 
 // The positions start..end. A *run* is a span of homes that have identical figures.
 pub data Span { start: Size, end: Size }
 
 // `homes` is in the order that `peeling.Peeled` describes, and each run is in order of unit number.
-pub type Layers { pub readonly homes: List<Home>, ends: List<u32> }
+// A sold home keeps its place, so the layers stay convex and nested.
+pub type Layers { pub readonly homes: List<Home>, ends: List<u32>, sold: Marks }
 
-pub fn Layers.new(take homes: List<Home>, take ends: List<u32>) -> Layers { Layers { homes, ends } }
+pub fn Layers.new(take homes: List<Home>, take ends: List<u32>) -> Layers {
+  sold = Marks(homes.size)
+  Layers { homes, ends, sold }
+}
+
+pub fn Layers.is_sold(self, at: Size) -> Bool { @sold.has(at) }
+
+pub fn Layers.mark_sold(edit self, at: Size) { @sold.add(at) }
 
 pub fn Layers.count(self) -> Size { @ends.size }
 
@@ -16,8 +25,8 @@ pub fn Layers.span(self, depth: Size) -> Span {
   Span { start: if depth == 0 { 0 } else { @ends[depth - 1] }, end: @ends[depth] }
 }
 
-// The start of a run that has the layer's highest score, found by binary search. Going around the
-// layer from there, scores fall and then rise again.
+// The start of a run that has the layer's highest score, sold or not, found by binary search. Going
+// around the layer from there, scores fall and then rise again.
 pub fn Layers.peak(self, layer: Span, rate: Rate) -> Size {
   var low = layer.start, high = layer.end - 1
   while low < high {
@@ -32,6 +41,19 @@ pub fn Layers.peak(self, layer: Span, rate: Rate) -> Size {
   }
 
   low
+}
+
+// The first unsold home in a span.
+pub fn Layers.first_unsold(self, span: Span) -> Size? { @sold.first_unmarked(span.start, span.end) }
+
+// The first unsold home going counterclockwise around a layer, from this position on.
+pub fn Layers.unsold_from(self, layer: Span, at: Size) -> Size? {
+  @sold.first_unmarked(at, layer.end) else @sold.first_unmarked(layer.start, at)
+}
+
+// The first unsold home going clockwise around a layer, starting just before this position.
+pub fn Layers.unsold_before(self, layer: Span, at: Size) -> Size? {
+  @sold.last_unmarked(layer.start, at) else @sold.last_unmarked(at, layer.end)
 }
 
 // The run that has the home at this position.

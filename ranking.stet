@@ -1,16 +1,20 @@
-// Visits homes from the highest score down, and opens an inner layer only when it might matter.
+// Visits unsold homes from the highest score down, and opens an inner layer only when it might
+// matter.
 
 import ./layers { Layers, Span }
 import ./scoring { Home, Rate }
 
-// The `count` best homes, by score and then by unit number.
+// The `count` best unsold homes, by score and then by unit number.
 pub fn best(layers: Layers, rate: Rate, count: Size) -> List<Home> {
   var descent = Descent(layers, rate), ranked = List<Home>(), tied = Heap<Home>()
   while ranked.size < count {
     // More homes may tie than there's room for, so this keeps those with the lowest unit numbers.
     room = count - ranked.size
     descent.next_tie(run => {
-      for home in layers.homes[run.start..run.end] {
+      var rest = run
+      while layers.first_unsold(rest) is some(at) {
+        rest.start = at + 1
+        home = layers.homes[at]
         if tied.size < room {
           tied.push(home, has_higher_unit)
         } else if tied.peek() is some(last) and has_higher_unit(last, home) {
@@ -47,8 +51,8 @@ pub fn Descent.new(layers: Layers, rate: Rate) -> Descent {
   Descent { layers, rate, arcs: Heap(), opened: 0, ceiling: i128.max_value() }
 }
 
-// Visits every run that has the highest score left, in no particular order. It visits nothing once
-// the homes have run out.
+// Of the runs that are left and have an unsold home, visits all that have the highest score, in no
+// particular order. It visits nothing once they've run out.
 pub fn Descent.next_tie(edit self, visit: fn(Span)) {
   while @opened < @layers.count() and not (@arcs.peek() is some(arc) and arc.score >= @ceiling) {
     @open_layer()
@@ -71,15 +75,18 @@ fn Descent.open_layer(edit self) {
   peak = @layers.peak(layer, @rate)
   @opened += 1
 
-  // The next layer is strictly inside this one, so it can't even tie with the peak.
+  // The next layer is strictly inside this one, so it can't even tie with the peak. That holds if
+  // the peak is sold too, whereas the best unsold home here says nothing about the next layer.
   @ceiling = @rate.score(@layers.homes[peak])
-  back = if peak == layer.start { layer.end - 1 } else { peak - 1 }
-  @arcs.push(@arc(layer, peak, back), scores_higher)
+  if @layers.unsold_from(layer, peak) is some(front)
+      and @layers.unsold_before(layer, peak) is some(back) {
+    @arcs.push(@arc(layer, front, back), scores_higher)
+  }
 }
 
 // The part of a layer that hasn't been visited. It goes counterclockwise from `front` to `back`,
-// which are both in it. It's what remains around the far side from the peak, so its best home is at
-// one of those ends.
+// which are both in it and unsold. It's what remains around the far side from the peak, so its best
+// home is at one of those ends.
 type Arc { layer: Span, front: Size, back: Size, best_end: Size, score: i128 }
 
 fn scores_higher(a: Arc, b: Arc) -> Bool { a.score > b.score }
@@ -96,9 +103,10 @@ fn Descent.without(self, arc: Arc, run: Span) -> Arc? {
   if @layers.homes[arc.front].has_figures_of(@layers.homes[arc.back]) { return none }
 
   if arc.best_end == arc.front {
-    @arc(arc.layer, if run.end == arc.layer.end { arc.layer.start } else { run.end }, arc.back)
+    front = @layers.unsold_from(arc.layer, run.end) else panic("the arc's back is unsold")
+    @arc(arc.layer, front, arc.back)
   } else {
-    back = if run.start == arc.layer.start { arc.layer.end - 1 } else { run.start - 1 }
+    back = @layers.unsold_before(arc.layer, run.start) else panic("the arc's front is unsold")
     @arc(arc.layer, arc.front, back)
   }
 }

@@ -1,9 +1,7 @@
-import besthomes { Home, Index, Rate }
+import besthomes { Index, Rate }
 import random
 import ./plain
-import ./samples { Shape, any_rate, generate, numbered }
-
-fn units(homes: [Home]) -> List<Int> { homes.map(home => home.unit) }
+import ./samples { Shape, any_rate, generate, numbered, units }
 
 test "the more that space is worth, the larger the best homes are" {
   index = Index(numbered([(40, 200_000), (70, 320_000), (100, 530_000), (70, 340_000)]))

@@ -14,11 +14,13 @@ pub fn numbered(figures: [(Amount, Amount)]) -> List<Home> {
   })
 }
 
+pub fn units(homes: [Home]) -> List<Int> { homes.map(home => home.unit) }
+
 // The unit numbers are shuffled, and include negative ones.
 pub fn generate(edit rng: Rng, shape: Shape, count: Size) -> List<Home> {
-  var units = List.filled_by(count, at => 3 * at - 20), homes = List<Home>()
-  rng.shuffle(edit units)
-  for unit in units {
+  var numbers = List.filled_by(count, at => 3 * at - 20), homes = List<Home>()
+  rng.shuffle(edit numbers)
+  for unit in numbers {
     (area, price) = figures_of(edit rng, shape)
     homes.push(Home { unit, area, price })
   }

@@ -1,0 +1,55 @@
+import besthomes { Index, Rate }
+import random
+import ./plain
+import ./samples { Shape, any_rate, generate, numbered, units }
+
+test "a sold corner doesn't hide the home behind it" {
+  var index = Index(numbered([(5, 1), (1, 9), (9, 9), (5, 2)]))
+  expect index.layer_count() == 2
+  index.sell(1)
+  expect units(index.best(Rate(0), 1)) == [4]
+}
+
+test "the search goes on through a layer that's sold out" {
+  var index = Index(numbered([(5, 1), (1, 9), (9, 9), (5, 2)]))
+  for unit in 1..=3 { index.sell(unit) }
+  expect units(index.best(Rate(3), 9)) == [4]
+  index.sell(4)
+  expect index.best(Rate(3), 9) == []
+}
+
+test "selling some identical homes leaves the others" {
+  var index = Index(numbered(List.filled(200, (70, 300))))
+  for unit in 1..=199 {
+    if unit != 70 { index.sell(unit) }
+  }
+
+  expect units(index.best(Rate(5), 9)) == [70, 200]
+}
+
+test "a sale is refused if the home is unknown or already sold" {
+  var index = Index(numbered([(40, 200), (70, 300)]))
+  index.sell(2)
+  expect index.sell(2) fails :already_sold(2)
+  expect index.sell(0) fails :unknown_unit(0)
+  expect index.sell(3) fails :unknown_unit(3)
+  expect [0, 1, 2, 3].filter(unit => index.is_for_sale(unit)) == [1]
+}
+
+test "the ranking matches scoring every unsold home, down to the last" (seed: u64, shape: Shape) {
+  var rng = random.new(seed)
+  count = rng.below(150)
+  homes = generate(edit rng, shape, count)
+  var index = Index(homes), for_sale = homes.sorted_by(home => home.unit)
+  while rng.choice(for_sale) is some(anyone) {
+    rate = any_rate(edit rng, homes)
+    wanted = [1, 1 + rng.below(12), count][rng.below(3)]
+    best = index.best(rate, wanted)
+    expect best == plain.best(for_sale, rate, wanted)
+
+    sold = if rng.chance(0.7) { best[0] } else { anyone }
+    index.sell(sold.unit)
+    for_sale.retain(home => home != sold)
+    expect index.for_sale() == for_sale
+  }
+}
