@@ -5,6 +5,7 @@
 
 pub module
 
+import ./favorites
 import ./layers { Layers }
 import ./peeling
 import ./ranking
@@ -14,6 +15,8 @@ pub type Amount = scoring.Amount
 pub type PositiveAmount = scoring.PositiveAmount
 pub type Home = scoring.Home
 pub type Rate = scoring.Rate
+pub type Change = favorites.Change
+pub type Favorite = favorites.Favorite
 
 // Positions are kept in 32 bits, so an index holds fewer than 2^32 homes.
 pub type BuildError = repeated_unit(Int) | too_many_homes
@@ -62,6 +65,13 @@ pub fn Index.new(homes: [Home]) -> Index fails BuildError {
 pub fn Index.best(self, rate: Rate, count: Size) -> List<Home> {
   ranking.best(@layers, rate, count)
 }
+
+// The best unsold home at this rate, with the nearest lower and higher rates at which another would
+// take its place. It's none if no home is for sale.
+pub fn Index.favorite(self, rate: Rate) -> Favorite? { favorites.favorite(@layers, rate) }
+
+// Every rate at which the favorite changes, from the lowest to the highest.
+pub fn Index.changes(self) -> List<Change> { favorites.changes(@layers) }
 
 // Leaves a home out of every later answer. It takes O(log n) time, and moves nothing.
 pub fn Index.sell(edit self, unit: Int) fails SaleError {

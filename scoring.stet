@@ -45,9 +45,10 @@ pub fn Rate.score(self, home: Home) -> i128 {
 }
 
 // The one rate at which two homes of different sizes have the same score.
-pub fn break_even(smaller: Home, larger: Home) -> Rate {
-  proved require smaller.area < larger.area
-  claim result.score(smaller) == result.score(larger)
+pub fn break_even(a: Home, b: Home) -> Rate {
+  require a.area != b.area
+  claim result.score(a) == result.score(b)
 
+  (smaller, larger) = if a.area < b.area { (a, b) } else { (b, a) }
   Rate(larger.price - smaller.price, larger.area - smaller.area)
 }

@@ -30,4 +30,5 @@ test "two homes break even at the extra price of the extra space" {
   studio = Home { unit: 1, price: 200_000, area: 40 }
   loft = Home { unit: 2, price: 300_000, area: 70 }
   expect break_even(studio, loft) == Rate(10_000, 3)
+  expect break_even(loft, studio) == Rate(10_000, 3)
 }

@@ -1,0 +1,83 @@
+// Finds the favorite home for a rate, and the rates at which another would take its place.
+
+import ./layers { Layers }
+import ./ranking { Descent }
+import ./scoring { Home, Rate, break_even }
+
+// A rate at which the favorite changes, with the favorites just below it, exactly at it and just
+// above it. All three score the same at `rate`, so `at` is whichever home in that tie has the
+// lowest unit number. That can be a third home, of a size between the other two.
+pub data Change { rate: Rate, below: Home, at: Home, above: Home }
+
+// `home` is the favorite at every rate between `lower` and `upper`. If either is none, the home
+// stays the favorite however far the rate goes that way.
+pub data Favorite { home: Home, lower: Change?, upper: Change? }
+
+pub fn favorite(layers: Layers, rate: Rate) -> Favorite? {
+  home = (try leaders(layers, rate)).at
+  Favorite {
+    home,
+    lower: next_change(layers, home, :falling),
+    upper: next_change(layers, home, :rising),
+  }
+}
+
+pub fn changes(layers: Layers) -> List<Change> {
+  var home = leaders(layers, Direction.falling.limit())?.at else return []
+  var found = List<Change>()
+  while next_change(layers, home, :rising) is some(change) {
+    found.push(change)
+    home = change.above
+  }
+
+  found
+}
+
+// Which way the rate moves.
+type Direction = falling | rising
+
+// No two homes break even beyond this rate.
+table Direction.limit(self) -> Rate {
+  :falling => Rate(Int.min_value())
+  :rising  => Rate(Int.max_value())
+}
+
+// Where `home`, which has to be the favorite at some rate, stops being so.
+//
+// This is Newton's method. It starts at a rate that's too far, and while some rival beats the home
+// there, moves back to where those two break even. The number of steps is at worst logarithmic in
+// the size of the figures.
+fn next_change(layers: Layers, home: Home, direction: Direction) -> Change? {
+  var rate = direction.limit()
+  loop {
+    tie = leaders(layers, rate) else panic("the favorite is unsold")
+    (nearest, farthest) = match direction {
+      :falling => (tie.above, tie.below)
+      :rising => (tie.below, tie.above)
+    }
+
+    if rate.score(nearest) == rate.score(home) {
+      return if farthest == home { none } else { tie }
+    }
+
+    rate = break_even(home, nearest)
+  }
+}
+
+// The favorites just below, at and just above a rate, which are all one home unless it changes
+// there.
+fn leaders(layers: Layers, rate: Rate) -> Change? {
+  var descent = Descent(layers, rate), found: Change? = none
+  descent.next_tie(run => {
+    home = layers.homes[layers.first_unsold(run) else panic("a visited run has an unsold home")]
+    if edit found is some(tie) {
+      if home.area < tie.below.area { tie.below = home }
+      if home.unit < tie.at.unit { tie.at = home }
+      if home.area > tie.above.area { tie.above = home }
+    } else {
+      found = Change { rate, below: home, at: home, above: home }
+    }
+  })
+
+  found
+}
