@@ -7,6 +7,9 @@
 
 import ./scoring { Amount }
 
+// A range this small isn't split. Scanning it costs less than the cache misses of four more levels.
+const leaf_size = 16
+
 pub data Point { area: Amount, price: Amount }
 
 // The sign mirrors the prices, so that the same code follows either half.
@@ -25,7 +28,8 @@ pub type HalfHull {
   half: Half,
   links: List<Links>,
   is_removed: List<Bool>,
-  // A range's bridge is stored at its middle. It has none once either part is empty.
+  // The whole range is node 1, and the parts of node n are 2n and 2n + 1. A node has no bridge once
+  // either of its parts is empty.
   bridges: List<Bridge?>,
   // The first point that's left, or the number of points if there's none.
   first: Size,
@@ -38,11 +42,11 @@ pub fn HalfHull.new(points: [Point], half: Half) -> HalfHull {
     half,
     links: List.filled_by(points.size, at => Links { previous: u32(at), next: u32(at) }),
     is_removed: List.filled(points.size, false),
-    bridges: List.filled_by(points.size, _ => none),
+    bridges: List.filled_by(2 * points.size / leaf_size + 1, _ => none),
     first: 0,
   }
 
-  hull.build(0, points.size)
+  hull.build(1, 0, points.size)
   hull
 }
 
@@ -63,29 +67,49 @@ pub fn HalfHull.outline(self) -> List<u32> {
 // Removes the points at these positions, which have to be in ascending order.
 pub fn HalfHull.remove(edit self, positions: [u32]) {
   for at in positions { @is_removed[at] = true }
-  @repair(0, @points.size, positions)
+  @repair(1, 0, @points.size, positions)
   while @first < @points.size and @is_removed[@first] { @first += 1 }
 }
 
-fn HalfHull.build(edit self, start: Size, end: Size) {
-  if end - start < 2 { return }
+fn HalfHull.build(edit self, node: Size, start: Size, end: Size) {
+  decreases end - start
+
+  if end - start <= leaf_size { return @relink(start, end) }
 
   middle = (start + end) / 2
-  @build(start, middle)
-  @build(middle, end)
+  @build(2 * node, start, middle)
+  @build(2 * node + 1, middle, end)
   (left, right) = @find_bridge(u32(start), u32(end - 1))
-  @lay_bridge(middle, left, right)
+  @lay_bridge(node, left, right)
+}
+
+// Links a leaf's hull from scratch, by Andrew's monotone chain.
+fn HalfHull.relink(edit self, start: Size, end: Size) {
+  var chain = [u32(0); leaf_size], size = 0
+  for at in start..end {
+    if @is_removed[at] { continue }
+    while size >= 2 and @is_inside(chain[size - 2], chain[size - 1], u32(at)) { size -= 1 }
+    chain[size] = u32(at)
+    size += 1
+  }
+
+  for i in 0..size {
+    @links[chain[i]] = Links { previous: chain[max(i - 1, 0)], next: chain[min(i + 1, size - 1)] }
+  }
 }
 
 // Takes the newly removed points out of the hull of start..end, which has all of them.
-fn HalfHull.repair(edit self, start: Size, end: Size, removed: [u32]) {
-  if removed.is_empty() or end - start < 2 { return }
+fn HalfHull.repair(edit self, node: Size, start: Size, end: Size, removed: [u32]) {
+  decreases end - start
+
+  if removed.is_empty() { return }
+  if end - start <= leaf_size { return @relink(start, end) }
 
   middle = (start + end) / 2
   split = removed.partition_point(at => at < middle)
-  bridge = @bridges[middle].take() else {
-    @repair(start, middle, removed[..split])
-    @repair(middle, end, removed[split..])
+  bridge = @bridges[node].take() else {
+    @repair(2 * node, start, middle, removed[..split])
+    @repair(2 * node + 1, middle, end, removed[split..])
     return
   }
 
@@ -95,14 +119,14 @@ fn HalfHull.repair(edit self, start: Size, end: Size, removed: [u32]) {
   // These follow the old links, so they come before the parts are repaired.
   left_anchor = @left_anchor(bridge.left, middle)
   right_anchor = @right_anchor(bridge.right, middle)
-  @repair(start, middle, removed[..split])
-  @repair(middle, end, removed[split..])
+  @repair(2 * node, start, middle, removed[..split])
+  @repair(2 * node + 1, middle, end, removed[split..])
 
   if left_anchor == bridge.left and right_anchor == bridge.right {
-    @lay_bridge(middle, bridge.left, bridge.right)
+    @lay_bridge(node, bridge.left, bridge.right)
   } else if left_anchor is some(from_left) and right_anchor is some(from_right) {
     (left, right) = @find_bridge(from_left, from_right)
-    @lay_bridge(middle, left, right)
+    @lay_bridge(node, left, right)
   }
 }
 
@@ -155,10 +179,10 @@ fn HalfHull.find_bridge(self, from_left: u32, from_right: u32) -> (u32, u32) {
   }
 }
 
-inline fn HalfHull.lay_bridge(edit self, middle: Size, left: u32, right: u32) {
+inline fn HalfHull.lay_bridge(edit self, node: Size, left: u32, right: u32) {
   next_of_left = replace(edit @links[left].next, right)
   previous_of_right = replace(edit @links[right].previous, left)
-  @bridges[middle] = Bridge { left, right, next_of_left, previous_of_right }
+  @bridges[node] = Bridge { left, right, next_of_left, previous_of_right }
 }
 
 // Whether the point `between` is strictly on the inner side of the line through the other two.

@@ -39,9 +39,9 @@ fn plain_outline(points: [Point], kept: [u32], half: Half) -> List<u32> {
 
 test "it matches a hull that's made anew after each removal" (seed: u64, half: Half) {
   var rng = random.new(seed)
-  spread = rng.choice([2, 5, 12, 1000]) else panic("there are choices")
+  spread = rng.choice([2, 5, 12, 30, 1000]) else panic("there are choices")
   var figures = List<(Amount, Amount)>()
-  for _ in 0..rng.below(120) { figures.push((rng.below(spread), rng.below(spread))) }
+  for _ in 0..rng.below(400) { figures.push((rng.below(spread), rng.below(spread))) }
   figures.sort()
   figures.dedup()
 
