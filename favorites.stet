@@ -43,25 +43,37 @@ table Direction.limit(self) -> Rate {
 }
 
 // Where `home`, which has to be the favorite at some rate, stops being so.
-//
-// This is Newton's method. It starts at a rate that's too far, and while some rival beats the home
-// there, moves back to where those two break even. The number of steps is at worst logarithmic in
-// the size of the figures.
 fn next_change(layers: Layers, home: Home, direction: Direction) -> Change? {
-  var rate = direction.limit()
-  loop {
-    tie = leaders(layers, rate) else panic("the favorite is unsold")
-    (nearest, farthest) = match direction {
-      :falling => (tie.above, tie.below)
-      :rising => (tie.below, tie.above)
-    }
-
-    if rate.score(nearest) == rate.score(home) {
-      return if farthest == home { none } else { tie }
-    }
-
-    rate = break_even(home, nearest)
+  tie = leaders(layers, last_rate_on_top(layers, home, direction)) else panic("the home is unsold")
+  successor = match direction {
+    :falling => tie.below
+    :rising => tie.above
   }
+
+  if successor == home { none } else { tie }
+}
+
+// The farthest rate at which no unsold home scores more than `home`.
+//
+// This is Newton's method. It starts at a rate that's too far, and while a rival wins there, moves
+// back to where the two break even. A layer with no rival can't gain one as the rate moves back, so
+// one pass inward is enough.
+fn last_rate_on_top(layers: Layers, home: Home, direction: Direction) -> Rate {
+  var rate = direction.limit(), depth = 0
+  while depth < layers.count() {
+    layer = layers.span(depth)
+    peak = layers.peak(layer, rate)
+    to_beat = rate.score(home)
+    if rate.score(layers.homes[peak]) <= to_beat { break }
+
+    if layers.unsold_arc(layer, peak, rate) is some(arc) and arc.score > to_beat {
+      rate = break_even(home, layers.homes[arc.best_end])
+    } else {
+      depth += 1
+    }
+  }
+
+  rate
 }
 
 // The favorites just below, at and just above a rate, which are all one home unless it changes

@@ -46,13 +46,43 @@ pub fn Layers.peak(self, layer: Span, rate: Rate) -> Size {
 // The first unsold home in a span.
 pub fn Layers.first_unsold(self, span: Span) -> Size? { @sold.first_unmarked(span.start, span.end) }
 
+// The part of a layer that a search hasn't visited. It goes counterclockwise from `front` to
+// `back`, which are both in it and unsold. It's what remains around the far side from the peak, so
+// its best home is at one of those ends.
+pub data Arc { layer: Span, front: Size, back: Size, best_end: Size, score: i128 }
+
+// The arc that has all of a layer's unsold homes, if there are any.
+pub fn Layers.unsold_arc(self, layer: Span, peak: Size, rate: Rate) -> Arc? {
+  @arc(layer, try @unsold_from(layer, peak), try @unsold_before(layer, peak), rate)
+}
+
+// What's left of an arc without the run at its best end, if anything is.
+pub fn Layers.arc_without(self, arc: Arc, run: Span, rate: Rate) -> Arc? {
+  if @homes[arc.front].has_figures_of(@homes[arc.back]) { return none }
+
+  if arc.best_end == arc.front {
+    front = @unsold_from(arc.layer, run.end) else panic("the arc's back is unsold")
+    @arc(arc.layer, front, arc.back, rate)
+  } else {
+    back = @unsold_before(arc.layer, run.start) else panic("the arc's front is unsold")
+    @arc(arc.layer, arc.front, back, rate)
+  }
+}
+
+fn Layers.arc(self, layer: Span, front: Size, back: Size, rate: Rate) -> Arc {
+  front_score = rate.score(@homes[front])
+  back_score = rate.score(@homes[back])
+  best_end = if front_score >= back_score { front } else { back }
+  Arc { layer, front, back, best_end, score: max(front_score, back_score) }
+}
+
 // The first unsold home going counterclockwise around a layer, from this position on.
-pub fn Layers.unsold_from(self, layer: Span, at: Size) -> Size? {
+fn Layers.unsold_from(self, layer: Span, at: Size) -> Size? {
   @sold.first_unmarked(at, layer.end) else @sold.first_unmarked(layer.start, at)
 }
 
 // The first unsold home going clockwise around a layer, starting just before this position.
-pub fn Layers.unsold_before(self, layer: Span, at: Size) -> Size? {
+fn Layers.unsold_before(self, layer: Span, at: Size) -> Size? {
   @sold.last_unmarked(layer.start, at) else @sold.last_unmarked(at, layer.end)
 }
 

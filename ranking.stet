@@ -1,7 +1,7 @@
 // Visits unsold homes from the highest score down, and opens an inner layer only when it might
 // matter.
 
-import ./layers { Layers, Span }
+import ./layers { Arc, Layers, Span }
 import ./scoring { Home, Rate }
 
 // The `count` best unsold homes, by score and then by unit number.
@@ -62,7 +62,7 @@ pub fn Descent.next_tie(edit self, visit: fn(Span)) {
   while @arcs.peek() is some(arc) and arc.score == top_score {
     run = @layers.run_around(arc.layer, arc.best_end)
     visit(run)
-    if @without(arc, run) is some(rest) {
+    if @layers.arc_without(arc, run, @rate) is some(rest) {
       @arcs.replace_first(rest, scores_higher)
     } else {
       @arcs.pop(scores_higher)
@@ -78,35 +78,7 @@ fn Descent.open_layer(edit self) {
   // The next layer is strictly inside this one, so it can't even tie with the peak. That holds if
   // the peak is sold too, whereas the best unsold home here says nothing about the next layer.
   @ceiling = @rate.score(@layers.homes[peak])
-  if @layers.unsold_from(layer, peak) is some(front)
-      and @layers.unsold_before(layer, peak) is some(back) {
-    @arcs.push(@arc(layer, front, back), scores_higher)
-  }
+  if @layers.unsold_arc(layer, peak, @rate) is some(arc) { @arcs.push(arc, scores_higher) }
 }
-
-// The part of a layer that hasn't been visited. It goes counterclockwise from `front` to `back`,
-// which are both in it and unsold. It's what remains around the far side from the peak, so its best
-// home is at one of those ends.
-type Arc { layer: Span, front: Size, back: Size, best_end: Size, score: i128 }
 
 fn scores_higher(a: Arc, b: Arc) -> Bool { a.score > b.score }
-
-fn Descent.arc(self, layer: Span, front: Size, back: Size) -> Arc {
-  front_score = @rate.score(@layers.homes[front])
-  back_score = @rate.score(@layers.homes[back])
-  best_end = if front_score >= back_score { front } else { back }
-  Arc { layer, front, back, best_end, score: max(front_score, back_score) }
-}
-
-// What's left of an arc without the run at its best end, if anything is.
-fn Descent.without(self, arc: Arc, run: Span) -> Arc? {
-  if @layers.homes[arc.front].has_figures_of(@layers.homes[arc.back]) { return none }
-
-  if arc.best_end == arc.front {
-    front = @layers.unsold_from(arc.layer, run.end) else panic("the arc's back is unsold")
-    @arc(arc.layer, front, arc.back)
-  } else {
-    back = @layers.unsold_before(arc.layer, run.start) else panic("the arc's front is unsold")
-    @arc(arc.layer, arc.front, back)
-  }
-}
