@@ -43,6 +43,7 @@ SaleError is Shown {
 
 // `by_unit` has the position of each home, in order of unit number, so that a sale can find it.
 pub type Index { layers: Layers, by_unit: List<u32> }
+  claim every at in @by_unit { at < @layers.homes.size }
 
 // Takes O(n log n) time, however many layers there are.
 pub fn Index.new(homes: [Home]) -> Index fails BuildError {
@@ -55,7 +56,7 @@ pub fn Index.new(homes: [Home]) -> Index fails BuildError {
   }
 
   peeled = peeling.peel(sorted)
-  var by_unit = List.filled(homes.size, u32(0))
+  var by_unit = List.filled(peeled.order.size, u32(0))
   for position, at in peeled.order { by_unit[at] = u32(position) }
   Index { layers: Layers(peeled.order.map(at => sorted[at]), peeled.layer_ends), by_unit }
 }
@@ -75,6 +76,14 @@ pub fn Index.changes(self) -> List<Change> { favorites.changes(@layers) }
 
 // Leaves a home out of every later answer. It takes O(log n) time, and moves nothing.
 pub fn Index.sell(edit self, unit: Int) fails SaleError {
+  claim succeeds == (old self).is_for_sale(unit)
+  claim not @is_for_sale(unit)
+  claim every other: Int {
+    other == unit or @is_for_sale(other) == (old self).is_for_sale(other)
+  }
+
+  claim if fails { identical(self, old self) }
+
   at = @position_of(unit) else fail :unknown_unit(unit)
   if @layers.is_sold(at) { fail :already_sold(unit) }
   @layers.mark_sold(at)

@@ -187,8 +187,13 @@ inline fn HalfHull.lay_bridge(edit self, node: Size, left: u32, right: u32) {
 
 // Whether the point `between` is strictly on the inner side of the line through the other two.
 inline fn HalfHull.is_inside(self, left: u32, between: u32, right: u32) -> Bool {
-  (a, b, c) = (@points[left], @points[between], @points[right])
-  sign = @half.sign
+  @half.is_inside(@points[left], @points[between], @points[right])
+}
+
+inline fn Half.is_inside(self, a: Point, b: Point, c: Point) -> Bool {
+  claim never panics
+
+  sign = @sign
   i128((b.price - a.price) * sign) * (c.area - a.area)
     > i128((c.price - a.price) * sign) * (b.area - a.area)
 }

@@ -9,6 +9,7 @@ pub data Span { start: Size, end: Size }
 // `homes` is in the order that `peeling.Peeled` describes, and each run is in order of unit number.
 // A sold home keeps its place, so the layers stay convex and nested.
 pub type Layers { pub readonly homes: List<Home>, ends: List<u32>, sold: Marks }
+  claim @homes.size <= @sold.capacity()
 
 pub fn Layers.new(take homes: List<Home>, take ends: List<u32>) -> Layers {
   sold = Marks(homes.size)
