@@ -1,0 +1,55 @@
+// A morning in a sales suite. Prices are in dollars, and areas in square meters.
+
+import besthomes { Home, Index, Rate }
+
+const tower = [
+  Home { unit: 101, price: 210_000, area: 42 },
+  Home { unit: 102, price: 318_000, area: 68 },
+  Home { unit: 103, price: 455_000, area: 91 },
+  Home { unit: 201, price: 216_000, area: 42 },
+  Home { unit: 202, price: 318_000, area: 68 },
+  Home { unit: 203, price: 470_000, area: 91 },
+  Home { unit: 301, price: 289_000, area: 55 },
+  Home { unit: 302, price: 372_000, area: 76 },
+  Home { unit: 401, price: 790_000, area: 130 },
+]
+
+fn main() {
+  var index = Index(tower)
+  advise(index, "Ana", Rate(5000))
+
+  for unit in [102, 202] { index.sell(unit) }
+  Console.print("Units 102 and 202 are sold.\n")
+  advise(index, "Ben", Rate(5000))
+
+  Console.print("The favorites of all buyers:")
+  for change in index.changes() {
+    Console.print(
+      "  {change.below.unit} gives way to {change.above.unit} at {dollars(change.rate)}"
+    )
+  }
+}
+
+fn advise(index: Index, buyer: Str, rate: Rate) {
+  Console.print("{buyer} would pay {dollars(rate)} for an extra square meter:")
+  for home in index.best(rate, 3) {
+    Console.print("  unit {home.unit}, {home.area} m² for ${home.price.with_commas()}")
+  }
+
+  favorite = index.favorite(rate) else return Console.print("  Everything is sold.\n")
+  if favorite.lower is some(change) {
+    Console.print("  Below {dollars(change.rate)}, unit {change.below.unit} would come first.")
+  }
+
+  if favorite.upper is some(change) {
+    Console.print("  Above {dollars(change.rate)}, unit {change.above.unit} would come first.")
+  }
+
+  Console.print("")
+}
+
+// A rate is an exact fraction, and is only rounded here, to be shown.
+fn dollars(rate: Rate) -> Text {
+  whole = "${rate.price.floor_div(rate.area).with_commas()}"
+  if rate.area == 1 { whole } else { "about {whole}" }
+}
