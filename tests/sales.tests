@@ -1,4 +1,4 @@
-import besthomes { Index, Rate }
+import besthomes { BuildError, Index, Rate, SaleError }
 import random
 import ./plain
 import ./samples { Shape, any_rate, generate, numbered, units }
@@ -52,4 +52,10 @@ test "the ranking matches scoring every unsold home, down to the last" (seed: u6
     for_sale.retain(home => home != sold)
     expect index.for_sale() == for_sale
   }
+}
+
+test "a refusal names the unit" {
+  expect "{SaleError.unknown_unit(7)}" == "no home has the unit number 7"
+  expect "{SaleError.already_sold(7)}" == "unit 7 is already sold"
+  expect "{BuildError.repeated_unit(7)}" == "more than one home has the unit number 7"
 }
