@@ -1,2 +1,66 @@
 # besthomes
-A package that lists the best apartments for any tradeoff between price and space. SPEC.md describes it.
+A Stet package that lists the best apartments for any tradeoff between price and space. It plots the homes by area and price, and peels them into convex layers, like the rings of an onion. Given what a buyer would pay for extra space, it searches the outer layer and moves inward only as needed.
+
+Add it to a program with `stet add PATH/TO/THIS/FOLDER suite/besthomes`, and then:
+
+```stet
+import suite/besthomes { Home, Index, Rate }
+
+fn main() {
+  var index = Index([
+    Home { unit: 101, price: 200_000, area: 40 },
+    Home { unit: 102, price: 320_000, area: 70 },
+    Home { unit: 202, price: 340_000, area: 70 },
+    Home { unit: 301, price: 530_000, area: 100 },
+  ])
+
+  rate = Rate(5500)  // This buyer would pay 5,500 for an extra square meter.
+  Console.print("{index.best(rate, 3).map(home => home.unit)}")  // [102, 202, 101]
+
+  index.sell(102)
+  if index.favorite(rate) is some(favorite) and favorite.upper is some(change) {
+    // 202 until 19000/3, and then 301
+    Console.print("{favorite.home.unit} until {change.rate}, and then {change.above.unit}")
+  }
+}
+```
+
+demo/main.stet is a longer example, which `stet run demo/main.stet` runs.
+
+## The calls
+A home's score is `rate × area − price`. The highest score wins, and a tie goes to the lower unit number. A price or an area is any Int from 0 up, in whatever unit you like, and `Amount.of(n)` checks one that comes from outside. A rate is an exact fraction: if areas are in hundredths of a square meter, then 5,050 a square meter is `Rate(5050, 100)`.
+
+| Call | What it does |
+|-|-|
+| `Index(homes)` | Builds the index. It fails if a unit number is repeated, or there are 2^32 homes or more. |
+| `best(rate, count)` | The best unsold homes, in order. |
+| `favorite(rate)` | The best unsold `home`, and the `lower` and `upper` changes that would replace it. |
+| `changes()` | Every change of favorite, from the lowest rate to the highest. |
+| `sell(unit)` | Leaves a home out from now on. It fails if the home is unknown or already sold. |
+| `is_for_sale(unit)`, `for_sale()` | What's still unsold. |
+| `layer_count()`, `layer(depth)` | The layers, for drawing them. |
+| `rate.score(home)` | The score, multiplied by `rate.area` to keep it whole. |
+
+A change has its `rate`, and the favorites just `below` it, exactly `at` it and just `above` it. Those all tie at that rate, so `at` can be a third home, whose size is in between.
+
+## Size and speed
+The index is the records themselves, in the order of their layers. Beside them it keeps 4 bytes for each layer's boundary, a bit for each home to mark it sold, and 4 bytes for each home to find it by unit number. Building takes O(n log n) time, and about 100 bytes a home while it runs.
+
+These rough times are for a realistic spread of homes, on one core. To repeat them, run `stet build bench/main.stet -o tmp/bench && tmp/bench 1000000`.
+
+| Homes | Build | Best 10 | Favorite | Best 10, with the best tenth sold | Scoring every home |
+|-:|-:|-:|-:|-:|-:|
+| 1,000 | 0.7 ms | 1 µs | 1 µs | 2 µs | 5 µs |
+| 100,000 | 0.1 s | 1 µs | 1 µs | 30 µs | 300 µs |
+| 1,000,000 | 1 to 3 s | 1 µs | 1 µs | 200 to 600 µs | 2,000 to 8,000 µs |
+
+Two things slow a search, and at their worst make it several times slower than scoring every home.
+- **Sales.** It looks into each layer that has a better home that's sold. After many sales, `Index(index.for_sale())` brings back the full speed.
+- **Long ties.** If many homes of different sizes tie exactly, at the buyer's rate or at a change, it compares all their unit numbers. Identical homes don't have this cost.
+
+## What's proved
+- A score, and the rate at which two homes break even, are exact for all figures, and reducing a rate doesn't change its value. None of those can overflow, and nor can the test for a convex corner.
+- `sell` succeeds just when `is_for_sale` says that it can. It then makes that false for this unit and changes it for no other, and a refused sale changes nothing. Finding a home by its unit number is only tested.
+
+## What's only tested
+The layers, the ranking, the skipping of sold homes and the changes of favorite are tested, and not proved. The answers are compared with a plain version that scores every home (tests/plain.tests), as homes are sold down to the last. The inputs include identical homes, homes in a line, rates that cause ties and figures up to the largest Int. test/large.stet checks the rankings of 100,000 homes. List indexes that aren't proved to be in range are checked at run time.
