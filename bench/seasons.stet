@@ -1,0 +1,83 @@
+// A season of sales, as a sales suite would run it: the load that the package is tuned for.
+
+import besthomes { Change, Home, Index, Rate }
+import random { Rng }
+
+const floors = 25
+const doors = 8
+const list_size = 10
+
+// Buildings of 200 homes, in no order. Areas are in tenths of a square meter.
+pub fn buildings(edit rng: Rng, count: Size) -> List<Home> {
+  var homes = List<Home>()
+  homes.reserve_exact(count * floors * doors)
+  for building in 1..=count {
+    meter_price = rng.between(3500, 6500)
+    plans = List.filled_by(doors, _ => rng.between(250, 1850))
+    for floor in 1..=floors {
+      for door, area in plans {
+        thousandths = area * meter_price * (100 + (floor - 1) / 2)
+        price = (thousandths + 250_000) / 500_000 * 500
+        homes.push(Home { unit: building * 10_000 + floor * 100 + door + 1, price, area })
+      }
+    }
+  }
+
+  rng.shuffle(edit homes)
+  homes
+}
+
+// Serves the buyers in turn, and returns a checksum of all that they were told.
+pub fn serve(edit rng: Rng, edit index: Index, buyers: Size) -> Int {
+  var checksum = 0
+  for buyer in 1..=buyers {
+    rate = Rate(rng.between(3000, 7000), 10)
+    best = index.best(rate, list_size)
+    for home in best { checksum = mix(checksum, home_sum(home)) }
+
+    if index.favorite(rate) is some(favorite) {
+      checksum = mix(checksum, home_sum(favorite.home))
+      if favorite.lower is some(change) { checksum = mix(checksum, change_sum(change)) }
+      if favorite.upper is some(change) { checksum = mix(checksum, -change_sum(change)) }
+    }
+
+    if buyer % 5 == 0 and rng.choice(best) is some(home) { index.sell(home.unit) }
+    if buyer % 1000 == 0 {
+      for change in index.changes() { checksum = mix(checksum, change_sum(change)) }
+    }
+  }
+
+  checksum
+}
+
+fn mix(checksum: Int, n: Int) -> Int { checksum *% 31 +% n }
+
+fn home_sum(home: Home) -> Int { home.unit +% home.price +% home.area }
+
+fn change_sum(change: Change) -> Int {
+  homes = mix(mix(home_sum(change.below), home_sum(change.at)), home_sum(change.above))
+  mix(mix(homes, change.rate.price), change.rate.area)
+}
+
+// Times a city of a million homes, and then 50 developments that sell out. It returns the checksum.
+pub fn run() -> Int {
+  var rng = random.new(1)
+  city = season(edit rng, "the city", indexes: 1, size: 5000, buyers: 100_000)
+  mix(city, season(edit rng, "the developments", indexes: 50, size: 10, buyers: 10_000))
+}
+
+fn season(edit rng: Rng, name: Str, indexes: Size, size: Size, buyers: Size) -> Int {
+  var checksum = 0, building = 0s, serving = 0s
+  for _ in 0..indexes {
+    homes = buildings(edit rng, size)
+    start = Clock.monotonic()
+    var index = Index(homes)
+    built = Clock.monotonic()
+    checksum = mix(checksum, serve(edit rng, edit index, buyers))
+    building += built - start
+    serving += Clock.monotonic() - built
+  }
+
+  Log.line("{name}: built in {building}, served in {serving}")
+  checksum
+}
