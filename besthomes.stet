@@ -6,10 +6,13 @@
 pub module
 
 import ./favorites
+import ./front { Front }
+import ./front_favorites
 import ./layers { Layers }
 import ./peeling
 import ./ranking
 import ./scoring
+import ./stock { Stock }
 
 pub type Amount = scoring.Amount
 pub type PositiveAmount = scoring.PositiveAmount
@@ -42,7 +45,9 @@ SaleError is Shown {
 }
 
 // `by_unit` has the position of each home, in order of unit number, so that a sale can find it.
-pub type Index { layers: Layers, by_unit: List<u32> }
+// `front` is a shortcut to the best unsold homes. If the homes don't suit one, the layers alone
+// give the same answers.
+pub type Index { layers: Layers, by_unit: List<u32>, front: Front? }
   claim every at in @by_unit { at < @layers.homes.size }
 
 // Takes O(n log n) time, however many layers there are.
@@ -58,7 +63,14 @@ pub fn Index.new(homes: [Home]) -> Index fails BuildError {
   peeled = peeling.peel(sorted)
   var by_unit = List.filled(peeled.order.size, u32(0))
   for position, at in peeled.order { by_unit[at] = u32(position) }
-  Index { layers: Layers(peeled.order.map(at => sorted[at]), peeled.layer_ends), by_unit }
+  layers = Layers(peeled.order.map(at => sorted[at]), peeled.layer_ends)
+  front = if Stock.of(layers, peeled.runs, peeled.column_ends) is some(stock) {
+    Front.of(layers, stock)
+  } else {
+    none
+  }
+
+  Index { layers, by_unit, front }
 }
 
 // The `count` unsold homes that score highest at this rate, best first, or all of them if there are
@@ -69,12 +81,18 @@ pub fn Index.best(self, rate: Rate, count: Size) -> List<Home> {
 
 // The best unsold home at this rate, with the nearest lower and higher rates at which another would
 // take its place. It's none if no home is for sale.
-pub fn Index.favorite(self, rate: Rate) -> Favorite? { favorites.favorite(@layers, rate) }
+pub fn Index.favorite(self, rate: Rate) -> Favorite? {
+  if @front is some(front) { return front_favorites.favorite(front, @layers.homes, rate) }
+  favorites.favorite(@layers, rate)
+}
 
 // Every rate at which the favorite changes, from the lowest to the highest.
-pub fn Index.changes(self) -> List<Change> { favorites.changes(@layers) }
+pub fn Index.changes(self) -> List<Change> {
+  if @front is some(front) { return front_favorites.changes(front, @layers.homes) }
+  favorites.changes(@layers)
+}
 
-// Leaves a home out of every later answer. It takes O(log n) time, and moves nothing.
+// Leaves a home out of every later answer.
 pub fn Index.sell(edit self, unit: Int) fails SaleError {
   claim succeeds == (old self).is_for_sale(unit)
   claim not @is_for_sale(unit)
@@ -87,6 +105,7 @@ pub fn Index.sell(edit self, unit: Int) fails SaleError {
   at = @position_of(unit) else fail :unknown_unit(unit)
   if @layers.is_sold(at) { fail :already_sold(unit) }
   @layers.mark_sold(at)
+  if edit @front is some(front) and not front.note_sale(@layers, at) { @front = none }
 }
 
 pub fn Index.is_for_sale(self, unit: Int) -> Bool {

@@ -6,6 +6,9 @@ import ./scoring { Home, Rate }
 // The positions start..end. A *run* is a span of homes that have identical figures.
 pub data Span { start: Size, end: Size }
 
+// The part of a span that comes after this position.
+pub fn Span.after(self, at: Size) -> Span { Span { start: at + 1, end: @end } }
+
 // `homes` is in the order that `peeling.Peeled` describes, and each run is in order of unit number.
 // A sold home keeps its place, so the layers stay convex and nested.
 pub type Layers { pub readonly homes: List<Home>, ends: List<u32>, sold: Marks }
@@ -91,6 +94,16 @@ fn Layers.unsold_before(self, layer: Span, at: Size) -> Size? {
 pub inline fn Layers.run_around(self, layer: Span, at: Size) -> Span {
   before = gallop(at - layer.start, distance => @homes[at - distance].has_figures_of(@homes[at]))
   Span { start: at - before, end: @run_end(layer, at) }
+}
+
+// The rest of a run, from this position on.
+pub inline fn Layers.run_from(self, at: Size) -> Span {
+  Span { start: at, end: @run_end(Span { start: 0, end: @homes.size }, at) }
+}
+
+// The first unsold home in a run, from this position on.
+pub inline fn Layers.unsold_twin(self, at: Size) -> Size? {
+  if @is_sold(at) { @first_unsold(@run_from(at)) } else { at }
 }
 
 inline fn Layers.run_end(self, layer: Span, at: Size) -> Size {

@@ -10,18 +10,35 @@ import ./scoring { Home }
 // counterclockwise, so along its cheap side first. It has every home on its outline, even in the
 // middle of an edge, which leaves the next layer strictly inside it. Homes with identical figures
 // are next to each other, in the order that they were given.
-pub data Peeled { order: List<u32>, layer_ends: List<u32> }
+//
+// `runs` says where in `order` each set of those starts, by area and then by price, and
+// `column_ends` says where in `runs` each area stops.
+pub data Peeled { order: List<u32>, layer_ends: List<u32>, runs: List<u32>, column_ends: List<u32> }
 
 pub fn peel(homes: [Home]) -> Peeled {
   require homes.size <= u32.max_value()
 
   plot = Plot(homes)
   var lower = HalfHull(plot.points, :lower), upper = HalfHull(plot.points, :upper)
-  var peeled = Peeled { order: [], layer_ends: [] }
+  var peeled = Peeled {
+    order: [],
+    layer_ends: [],
+    runs: List.filled(plot.points.size, u32(0)),
+    column_ends: [],
+  }
+
+  for at, point in plot.points {
+    if plot.points.get(at + 1)?.area != point.area { peeled.column_ends.push(u32(at + 1)) }
+  }
+
   peeled.order.reserve(homes.size)
   while peeled.order.size < homes.size {
     var outline = join_halves(lower.outline(), upper.outline())
-    for point in outline { peeled.order.extend(plot.homes_at(point)) }
+    for point in outline {
+      peeled.runs[point] = u32(peeled.order.size)
+      peeled.order.extend(plot.homes_at(point))
+    }
+
     peeled.layer_ends.push(u32(peeled.order.size))
 
     outline.sort()

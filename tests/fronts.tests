@@ -1,0 +1,67 @@
+// Inputs that are large enough to fill the front, widen it and outgrow it.
+
+import besthomes { Amount, Home, Index, Rate }
+import random { Rng }
+import ./plain
+import ./samples { any_rate, numbered }
+
+// Sells `count` homes, mostly from among the best, and checks every answer on the way.
+fn sell_and_compare(edit rng: Rng, homes: [Home], count: Size) {
+  var index = Index(homes), for_sale = copy homes
+  for _ in 0..count {
+    rate = any_rate(edit rng, for_sale)
+    best = plain.best(for_sale, rate, 1 + rng.below(14))
+    expect index.best(rate, best.size) == best
+    expect index.favorite(rate)?.home == best.first()
+
+    sold = rng.choice(if rng.chance(0.8) { best[..] } else { for_sale[..] }) else return
+    index.sell(sold.unit)
+    for_sale.retain(home => home != sold)
+  }
+}
+
+test "the front is refilled as twenty bowls, one inside another, sell out" (seed: u64) {
+  var rng = random.new(seed), figures = List<(Amount, Amount)>()
+  for _ in 0..220 {
+    area = rng.below(45)
+    figures.push((area, (area - 15) * (area - 15) + 3 * rng.below(20) / (1 + rng.below(9))))
+  }
+
+  sell_and_compare(edit rng, numbered(figures), figures.size)
+}
+
+test "a sale may uncover a layer that's too long for the front" {
+  // The homes under the bowl hide it, ten layers deep or less.
+  width = each(30, 31, 1022, 1023)
+  var figures: List<(Amount, Amount)> = List.filled_by(width, at => (at + 1, 100 + at * at))
+  for price in 0..each(0, 1, 10) { figures.extend([(0, price), (width + 1, price)]) }
+
+  homes = numbered(figures)
+  var index = Index(homes)
+  for home in homes[width..] { index.sell(home.unit) }
+  expect index.changes().map(change => change.rate)
+    == List.filled_by(width - 1, at => Rate(2 * at + 1))
+  expect index.best(Rate(41), 10) == plain.best(homes[..width], Rate(41), 10)
+}
+
+test "rates that round to the same slope as an edge fall on the right side of it" {
+  homes = numbered([(0, 0), (1, 1 << 30), (2, (1 << 31) + 1), (3, (3 << 30) + 3)])
+  index = Index(homes)
+  rate = Rate((1 << 32) + each(-1..10), 4)
+  expect index.favorite(rate) == plain.favorite(homes, rate)
+  expect index.best(rate, 2) == plain.best(homes, rate, 2)
+}
+
+test "figures and rates on either side of the front's limits give the same answers" {
+  area = (1 << 24) - each(0, 1)
+  price = (1 << 38) - each(0, 1)
+  homes = numbered([(0, 0), (0, price), (1, 1), (area - 1, 5), (area, price), (area, price - 1)])
+  index = Index(homes)
+  expect index.changes() == plain.changes(homes)
+  for rise in [0, 1, -1, 1 << 12, (1 << 53) - 1, 1 << 53, -(1 << 53)] {
+    for rate in [Rate(rise), Rate(rise, 3), Rate(rise, (1 << 53) + 1)] {
+      expect index.favorite(rate) == plain.favorite(homes, rate)
+      expect index.best(rate, 5) == plain.best(homes, rate, 5)
+    }
+  }
+}
