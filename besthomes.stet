@@ -8,6 +8,7 @@ pub module
 import ./favorites
 import ./front { Front }
 import ./front_favorites
+import ./front_ranking
 import ./layers { Layers }
 import ./peeling
 import ./ranking
@@ -76,6 +77,10 @@ pub fn Index.new(homes: [Home]) -> Index fails BuildError {
 // The `count` unsold homes that score highest at this rate, best first, or all of them if there are
 // fewer. Of homes with the same score, the one with the lower unit number comes first.
 pub fn Index.best(self, rate: Rate, count: Size) -> List<Home> {
+  if @front is some(front) and front_ranking.best(front, @layers, rate, count) is some(best) {
+    return best
+  }
+
   ranking.best(@layers, rate, count)
 }
 
