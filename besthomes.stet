@@ -7,7 +7,6 @@ pub module
 
 import ./favorites
 import ./front { Front }
-import ./front_favorites
 import ./front_ranking
 import ./layers { Layers }
 import ./peeling
@@ -87,13 +86,13 @@ pub fn Index.best(self, rate: Rate, count: Size) -> List<Home> {
 // The best unsold home at this rate, with the nearest lower and higher rates at which another would
 // take its place. It's none if no home is for sale.
 pub fn Index.favorite(self, rate: Rate) -> Favorite? {
-  if @front is some(front) { return front_favorites.favorite(front, @layers.homes, rate) }
+  if @front is some(front) { return front.edges.favorite(front.rows, @layers.homes, rate) }
   favorites.favorite(@layers, rate)
 }
 
 // Every rate at which the favorite changes, from the lowest to the highest.
 pub fn Index.changes(self) -> List<Change> {
-  if @front is some(front) { return front_favorites.changes(front, @layers.homes) }
+  if @front is some(front) { return front.edges.changes() }
   favorites.changes(@layers)
 }
 

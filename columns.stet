@@ -3,55 +3,92 @@
 // Real homes come in far fewer sizes than there are homes. All those of one size stand in a
 // *column* on the plot, and only the column's *head*, its cheapest home, can be on the cheap side.
 
+import masks
 import ./scoring { Amount }
 
-// Figures in these ranges can be multiplied in 64 bits. Larger ones take slower paths.
-const area_limit = 1 << 24
-const price_limit = 1 << 38
+// An F64 holds every whole number up to twice this. So products that stay below it, and their sums
+// and differences, are exact, and can be worked out in vectors.
+pub const exact_limit = 1 << 52
 
-pub type Area = Int where 0 <= it < area_limit
-pub type Price = Int where 0 <= it <= price_limit
-
-// The price of an empty column's head, which puts it above every line between two homes.
-pub const no_price: Price = price_limit
-
-pub fn are_in_range(area: Amount, price: Amount) -> Bool { area < area_limit and price < no_price }
-
-pub data Head { area: Area, price: Price }
-
-pub fn Head.is_empty(self) -> Bool { @price == no_price }
-
-// Whether this is strictly dearer than the line through two others, of which `left` is the smaller.
-pub inline fn Head.is_above(self, left: Head, right: Head) -> Bool {
-  claim never panics
-
-  (@price - left.price) * (right.area - left.area)
-    > (right.price - left.price) * (@area - left.area)
+// Whether homes whose figures go no higher than these can be `Dot`s.
+pub fn can_be_dots(max_area: Amount, max_price: Amount) -> Bool {
+  (i128(max_area) + 1) * (i128(max_price) + 1) <= exact_limit
 }
 
-// The cheap side of a hull, which is built from left to right by Andrew's monotone chain. It
-// includes the points in the middle of an edge.
-pub type Chain { pub links: List<Link> = [] }
+// A point on the plot, whose figures are whole numbers. An infinite price stands for no point.
+pub data Dot { area: F64, price: F64 }
 
-pub data Link { head: Head, column: Size }
+// Whether this is on or under the line through two others, of which `left` is the smaller. It's
+// false if there's no such point.
+pub inline fn Dot.reaches(self, left: Dot, right: Dot) -> Bool {
+  (@price - left.price) * (right.area - left.area)
+      - (right.price - left.price) * (@area - left.area)
+    <= 0.0
+}
 
-// Extends the chain to `end`, by way of the columns in between. Those above the straight line there
-// are passed over, so it's quickest if `end` is near the hull.
-pub fn Chain.extend_to(edit self, heads: [Head], end: Link) {
-  if @links.last() is some(start) {
-    from = start.head
-    first = start.column + 1
-    for offset, head in heads[first..end.column] {
-      if not head.is_above(from, end.head) { @add(Link { head, column: first + offset }) }
+const block_size = 16
+
+// The head of each column, from the smallest area up. Both lists have a spare block at the end.
+pub type Heads {
+  pub readonly size: Size,
+  pub readonly areas: List<F64>,
+  prices: List<F64>,
+  // What `trace_from` and `trace_to` have found.
+  pub readonly chain: List<Link> = [],
+}
+
+pub data Link { dot: Dot, column: Size }
+
+pub fn Heads.new(size: Size, head_of: fn(Size) -> Dot) -> Heads {
+  var areas = List.filled(size + block_size, 0.0), prices = List.filled(size + block_size, 0.0)
+  for column in 0..size {
+    head = head_of(column)
+    areas[column] = head.area
+    prices[column] = head.price
+  }
+
+  Heads { size, areas, prices }
+}
+
+pub inline fn Heads.link(self, column: Size) -> Link {
+  Link { dot: Dot { area: @areas[column], price: @prices[column] }, column }
+}
+
+pub inline fn Heads.is_empty(self, column: Size) -> Bool { @prices[column] == F64.infinity() }
+
+// An infinite price empties the column.
+pub inline fn Heads.set_price(edit self, column: Size, price: F64) { @prices[column] = price }
+
+// Starts a new chain.
+pub inline fn Heads.trace_from(edit self, start: Link) {
+  @chain.clear()
+  @chain.push(start)
+}
+
+// Extends the chain to `end` by way of the heads in between, keeping only its cheap side. This is
+// Andrew's monotone chain, and it keeps the points in the middle of an edge. Heads above the
+// straight line to `end` are passed over a block at a time, so it's quickest near the hull.
+pub inline fn Heads.trace_to(edit self, end: Link) {
+  start = @chain[@chain.size - 1]
+  for first in start.column + 1..end.column by block_size {
+    areas = @areas[first..first + block_size]
+    prices = @prices[first..first + block_size]
+    reaching = masks.bitmask_x16(
+      at => Dot { area: areas[at], price: prices[at] }.reaches(start.dot, end.dot)
+    )
+    var rest = u64(reaching) & ((u64(1) << min(end.column - first, block_size)) - 1)
+    while rest != 0 {
+      @add(@link(first + masks.first_set_bit(rest)))
+      rest = masks.clear_first_set_bit(rest)
     }
   }
 
   @add(end)
 }
 
-inline fn Chain.add(edit self, link: Link) {
-  var size = @links.size
-  while size >= 2 and @links[size - 1].head.is_above(@links[size - 2].head, link.head) { size -= 1 }
-  @links.truncate(size)
-  @links.push(link)
+inline fn Heads.add(edit self, link: Link) {
+  var size = @chain.size
+  while size >= 2 and not @chain[size - 1].dot.reaches(@chain[size - 2].dot, link.dot) { size -= 1 }
+  @chain.truncate(size)
+  @chain.push(link)
 }

@@ -1,130 +1,68 @@
 // Lists the best homes from the front, moving inward only as needed.
 
-import ./front { Front, Spot, depth_count, slope_of }
+import hint
+import ./front { Front }
 import ./layers { Layers }
+import ./rows { Place, Rows, depth_count }
 import ./scoring { Home, Rate }
+import ./windows
+
+// The front seldom has more of the best homes than this.
+const max_count = 64
 
 // The best homes, or none if the front can't be sure of so many.
 pub inline fn best(front: Front, layers: Layers, rate: Rate, count: Size) -> List<Home>? {
-  merged(front, layers, rate, count) else gathered(front, layers, rate, count)
+  windows.best(front, layers, rate, count) else walk(front.rows, layers, rate, count)
 }
 
-// A key is a spot's score, negated and shifted up, and then a cursor. That says which spots of its
-// layer will have been listed: the lowest place, how many more there are, and which end it's at.
-const merged_depth = 6
-const max_count = 32
-const width_bits = 5
-const place_shift = width_bits + 1
-const cursor_bits = 20
-const product_limit = 1 << (61 - cursor_bits)
-const no_key = 1 << 62
+// Walks out from each layer's peak in turn, while its homes are good enough for the list.
+fn walk(rows: Rows, layers: Layers, rate: Rate, count: Size) -> List<Home>? {
+  hint.no_inline()
+  if count == 0 { return [] }
+  if count > max_count { return none }
 
-// Merges the first few layers, each from its peak outward. It gives up on a tie, on a rate that's
-// too large for a key, and if a deeper layer might matter.
-simd fn merged(front: Front, layers: Layers, rate: Rate, count: Size) -> List<Home>? {
-  if count > max_count - 2 { return none }
-  if i128(rate.price).abs() * (front.stock.max_area + 1) >= product_limit { return none }
-  if i128(rate.area) * (front.stock.max_price + 1) >= product_limit { return none }
+  var list = Shortlist { rate, count, homes: [] }
+  list.homes.reserve_exact(count + 1)
+  for depth in 0..depth_count {
+    peak = rows.exact_peak(depth, rate.price, rate.area)
+    if rows.is_stop(peak) { return list.homes }
 
-  slope = try slope_of(rate)
-  spots = front.spots[..]
-  price_weight = rate.area << cursor_bits
-  area_weight = rate.price * (1 << cursor_bits)
+    var left = peak, right = peak + 1
+    while list.offer(rows, layers, left) { left -= 1 }
+    while list.offer(rows, layers, right) { right += 1 }
 
-  var queue = [0; merged_depth]
-  for depth in 0..merged_depth {
-    peak = front.peak(depth, rate.price, rate.area, slope)
-    queue[depth] = key(spots[peak], price_weight, area_weight, peak << place_shift)
+    // The next layer is strictly inside this one, so it can't even tie with the peak.
+    if list.bar >= rate.score(layers.homes[rows.spots[peak].first]) { return list.homes }
   }
 
-  ceiling = queue[merged_depth - 1]
-  var positions = [u32(0); max_count], size = 0, last = Int.min_value()
-  while size < count {
-    top = queue[0]
-    last = top
-    if top >= no_key { break }
-
-    cursor = top & ((1 << cursor_bits) - 1)
-    low = cursor >> place_shift
-    high = low + ((cursor >> 1) & ((1 << width_bits) - 1))
-    spot = spots[low + (high - low) * (cursor & 1)]
-    next = min(
-      key(spots[low - 1], price_weight, area_weight, (cursor & ~1) + 2 - (1 << place_shift)),
-      key(spots[high + 1], price_weight, area_weight, (cursor | 1) + 2),
-    )
-    var carry = next
-    for depth in 0..merged_depth - 1 {
-      queue[depth] = min(carry, queue[depth + 1])
-      carry = max(carry, queue[depth + 1])
-    }
-
-    queue[merged_depth - 1] = carry
-    if (queue[0] ^ top) >> cursor_bits == 0 { return none }
-
-    positions[size] = spot.first
-    positions[size + 1] = spot.second
-    size += spot.count
-    if spot.count > 2 {
-      size -= 1
-      var rest = layers.run_from(spot.second).after(spot.second)
-      while size < count and layers.first_unsold(rest) is some(at) {
-        positions[size] = u32(at)
-        size += 1
-        rest = rest.after(at)
-      }
-    }
-  }
-
-  if ceiling < no_key and last > ceiling { return none }
-  positions[..min(size, count)].map(at => layers.homes[at])
+  none
 }
 
-inline fn key(spot: Spot, price_weight: Int, area_weight: Int, cursor: Int) -> Int {
-  spot.head.price * price_weight
-    - spot.head.area * area_weight
-    + cursor
-    + Int(spot.is_stop()) * no_key
-}
+// The best homes so far, in order. Once there are `count` of them, `bar` is the last one's score.
+type Shortlist { rate: Rate, count: Size, homes: List<Home>, bar: i128 = i128.min_value() }
 
-// Opens layers until their peaks alone have enough homes, and sorts all that score as well as
-// those.
-fn gathered(front: Front, layers: Layers, rate: Rate, count: Size) -> List<Home>? {
-  var peaks = [0; depth_count], depth = 0, sure = 0, cutoff = i128.max_value()
-  while depth < depth_count and sure < count {
-    peaks[depth] = front.exact_peak(depth, rate.price, rate.area)
-    peak = front.spots[peaks[depth]]
-    if peak.is_stop() {
-      cutoff = i128.min_value()
-      break
-    }
+// Adds those of a point's homes that belong in the list. It's false if the point is below the bar.
+inline fn Shortlist.offer(edit self, rows: Rows, layers: Layers, at: Place) -> Bool {
+  if rows.is_stop(at) { return false }
 
-    cutoff = rate.score(layers.homes[peak.first])
-    sure += peak.count
-    depth += 1
+  first = rows.spots[at].first
+  score = @rate.score(layers.homes[first])
+  if score < @bar { return false }
+
+  var rest = layers.run_from(first)
+  while layers.first_unsold(rest) is some(position) {
+    home = layers.homes[position]
+    rank = @homes.partition_point(other => {
+      other_score = @rate.score(other)
+      other_score > score or (other_score == score and other.unit < home.unit)
+    })
+
+    if rank == @count { break }
+    @homes.insert(rank, home)
+    @homes.truncate(@count)
+    rest = rest.after(position)
   }
 
-  var found = List<Home>()
-  for peak in peaks[..depth] {
-    var at = peak
-    while reaches(front.spots[at - 1], layers, rate, cutoff) { at -= 1 }
-    while reaches(front.spots[at], layers, rate, cutoff) {
-      var rest = layers.run_from(front.spots[at].first)
-      for _ in 0..count {
-        position = layers.first_unsold(rest) else break
-        found.push(layers.homes[position])
-        rest = rest.after(position)
-      }
-
-      at += 1
-    }
-  }
-
-  if found.size < count and cutoff != i128.min_value() { return none }
-  found.sort_by(home => (-rate.score(home), home.unit))
-  found.truncate(count)
-  found
-}
-
-fn reaches(spot: Spot, layers: Layers, rate: Rate, cutoff: i128) -> Bool {
-  not spot.is_stop() and rate.score(layers.homes[spot.first]) >= cutoff
+  if @homes.size == @count { @bar = @rate.score(@homes[@count - 1]) }
+  true
 }

@@ -1,7 +1,7 @@
 // The unsold homes that are behind the front, in columns from which it's refilled.
 
-import ./columns { Chain, Head, Link, are_in_range, no_price }
-import ./layers { Layers }
+import ./columns { Dot, Heads, Link, can_be_dots }
+import ./layers { Layers, Span }
 import ./scoring { Home }
 
 // With more columns than this, they'd take much room, and a sale could take long to scan them.
@@ -12,11 +12,9 @@ pub type Stock {
   runs: List<u32>,
   // The runs that are left in each column. The first of them always has an unsold home.
   rests: List<Rest>,
-  heads: List<Head>,
-  pub readonly max_area: Int,
-  pub readonly max_price: Int,
-  // This is scratch space, kept so that a sale needn't allocate.
-  chain: Chain = Chain {},
+  heads: Heads,
+  // A point that's larger and dearer than every home.
+  pub readonly beyond: Dot,
 }
 
 type Rest { start: u32, end: u32 }
@@ -25,59 +23,59 @@ type Rest { start: u32, end: u32 }
 pub fn Stock.of(layers: Layers, take runs: List<u32>, column_ends: [u32]) -> Stock? {
   if column_ends.size > max_columns { return none }
 
-  var rests = List<Rest>(), heads = List<Head>(), max_area = 0, max_price = 0, start: u32 = 0
+  var rests = List<Rest>(), max_area = 0, max_price = 0
+  rests.reserve_exact(column_ends.size)
   for end in column_ends {
     dearest = layers.homes[runs[end - 1]]
-    if not are_in_range(dearest.area, dearest.price) { return none }
     max_area = dearest.area
     max_price = max(max_price, dearest.price)
-    rests.push(Rest { start, end })
-    heads.push(Head { area: dearest.area, price: layers.homes[runs[start]].price })
-    start = end
+    rests.push(Rest { start: rests.last()?.end else 0, end })
   }
 
-  Stock { runs, rests, heads, max_area, max_price }
+  if not can_be_dots(max_area, max_price) { return none }
+
+  heads = Heads(rests.size, column => dot_of(layers.homes[runs[rests[column].start]]))
+  Stock { runs, rests, heads, beyond: Dot { area: F64(max_area + 1), price: F64(max_price + 1) } }
 }
 
-// Takes out the runs that join up `left` and `right` into the cheap side of a hull. If either is
-// none, the hull goes to the last column on that side. `visit` gets each run's head and position.
-pub inline fn Stock.take_between(
-  edit self,
-  layers: Layers,
-  left: Link?,
-  right: Link?,
-  visit: fn(Link, Size),
-) {
+pub inline fn dot_of(home: Home) -> Dot { Dot { area: F64(home.area), price: F64(home.price) } }
+
+// Finds the heads that join up `left` and `right` into the cheap side of a hull. If either is none,
+// the hull goes to the last column on that side. Each number in the span is for `take_traced`.
+pub inline fn Stock.trace(edit self, left: Link?, right: Link?) -> Span {
   var start = if left is some(link) { link.column + 1 } else { 0 }
   var end = right?.column else @heads.size
-  while start < end and @heads[start].is_empty() { start += 1 }
-  while start < end and @heads[end - 1].is_empty() { end -= 1 }
-  if start == end { return }
+  while left is none and start < end and @heads.is_empty(start) { start += 1 }
+  while right is none and start < end and @heads.is_empty(end - 1) { end -= 1 }
+  if start == end { return Span { start: 0, end: 0 } }
 
-  @chain.links.clear()
-  @chain.links.push(left else Link { head: @heads[start], column: start })
-  last = right else Link { head: @heads[end - 1], column: end - 1 }
-  if last.column != @chain.links[0].column { @chain.extend_to(@heads, last) }
+  first = left else @heads.link(start)
+  last = right else @heads.link(end - 1)
+  @heads.trace_from(first)
+  if last.column != first.column { @heads.trace_to(last) }
+  Span { start: Int(left is not none), end: @heads.chain.size - Int(right is not none) }
+}
 
-  for at in Int(left is not none)..@chain.links.size - Int(right is not none) {
-    link = @chain.links[at]
-    visit(link, @runs[@rests[link.column].start])
-    @rests[link.column].start += 1
-    @find_head(layers, link.column)
-  }
+// Takes out a head that `trace` found, and returns it with the position of its run.
+pub inline fn Stock.take_traced(edit self, layers: Layers, number: Size) -> (Link, Size) {
+  link = @heads.chain[number]
+  position = @runs[@rests[link.column].start]
+  @rests[link.column].start += 1
+  @find_head(layers, link.column)
+  (link, position)
 }
 
 // Call this once a home in the stock has been marked as sold.
 pub fn Stock.note_sale(edit self, layers: Layers, home: Home) {
-  @find_head(layers, @heads.partition_point(head => head.area < home.area))
+  @find_head(layers, @heads.areas[..@heads.size].partition_point(area => area < F64(home.area)))
 }
 
-fn Stock.find_head(edit self, layers: Layers, column: Size) {
+inline fn Stock.find_head(edit self, layers: Layers, column: Size) {
   edit rest = @rests[column]
   while rest.start < rest.end and layers.unsold_twin(@runs[rest.start]) is none { rest.start += 1 }
-  @heads[column].price = if rest.start < rest.end {
-    layers.homes[@runs[rest.start]].price
+  if rest.start < rest.end {
+    @heads.set_price(column, F64(layers.homes[@runs[rest.start]].price))
   } else {
-    no_price
+    @heads.set_price(column, F64.infinity())
   }
 }

@@ -65,3 +65,18 @@ test "figures and rates on either side of the front's limits give the same answe
     }
   }
 }
+
+test "scores that round to the same float are still told apart" {
+  // After the first, each home is a billion behind, and only one ahead of the next.
+  var figures: List<(Amount, Amount)> = [(9, 0)]
+  for at in 0..each(2, 9, 30) { figures.push(((7 * at) % 19, 1_000_000_000 - at)) }
+  homes = numbered(figures)
+  expect Index(homes).best(Rate(0), 10) == plain.best(homes, Rate(0), 10)
+}
+
+test "a list may come from far along one layer, on either side of its peak" {
+  homes = numbered(List.filled_by(40, at => (at, 7 * at * at + at % 2)))
+  rate = Rate(each(-5, 30, 277, 530, 600))
+  count = each(4, 5, 9, 10, 15, 16, 41, 65)
+  expect Index(homes).best(rate, count) == plain.best(homes, rate, count)
+}
