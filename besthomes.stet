@@ -10,6 +10,7 @@ import ./front { Front }
 import ./front_ranking
 import ./layers { Layers }
 import ./peeling
+import ./plot { Plot }
 import ./ranking
 import ./scoring
 import ./stock { Stock }
@@ -60,11 +61,25 @@ pub fn Index.new(homes: [Home]) -> Index fails BuildError {
     if sorted[at].unit == sorted[at - 1].unit { fail :repeated_unit(sorted[at].unit) }
   }
 
-  peeled = peeling.peel(sorted)
-  var by_unit = List.filled(peeled.order.size, u32(0))
-  for position, at in peeled.order { by_unit[at] = u32(position) }
-  layers = Layers(peeled.order.map(at => sorted[at]), peeled.layer_ends)
-  front = if Stock.of(layers, peeled.runs, peeled.column_ends) is some(stock) {
+  plot = Plot(sorted)
+  peeled = peeling.peel(plot)
+  var order = List<u32>(), runs = List.filled(plot.point_count(), u32(0))
+  order.reserve_exact(sorted.size)
+  for point in peeled.points {
+    runs[point] = u32(order.size)
+    order.extend(plot.positions_at(point))
+  }
+
+  var by_unit = List.filled(order.size, u32(0))
+  for position, at in order { by_unit[at] = u32(position) }
+  ends = peeled.layer_ends.map(end => if peeled.points.get(end) is some(next) {
+    runs[next]
+  } else {
+    u32(order.size)
+  })
+
+  layers = Layers(order.map(at => sorted[at]), ends)
+  front = if Stock.of(layers, runs, plot.column_ends) is some(stock) {
     Front.of(layers, stock)
   } else {
     none

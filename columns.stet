@@ -86,6 +86,18 @@ pub inline fn Heads.trace_to(edit self, end: Link) {
   @add(end)
 }
 
+// Traces the cheap side of all the heads from column `first` to `last`, neither of which is empty.
+// It goes by way of the old chain's columns, whose new heads are likely to be near the new hull.
+pub inline fn Heads.retrace(edit self, first: Size, last: Size) {
+  guides = @chain.map(link => link.column)
+  @trace_from(@link(first))
+  for column in guides {
+    if first < column < last and not @is_empty(column) { @trace_to(@link(column)) }
+  }
+
+  if first < last { @trace_to(@link(last)) }
+}
+
 inline fn Heads.add(edit self, link: Link) {
   var size = @chain.size
   while size >= 2 and not @chain[size - 1].dot.reaches(@chain[size - 2].dot, link.dot) { size -= 1 }

@@ -9,7 +9,7 @@ pub data Span { start: Size, end: Size }
 // The part of a span that comes after this position.
 pub fn Span.after(self, at: Size) -> Span { Span { start: at + 1, end: @end } }
 
-// `homes` is in the order that `peeling.Peeled` describes, and each run is in order of unit number.
+// `homes` is in the order that `plot.Peeled` describes, and each run is in order of unit number.
 // A sold home keeps its place, so the layers stay convex and nested.
 pub type Layers { pub readonly homes: List<Home>, ends: List<u32>, sold: Marks }
   claim @homes.size <= @sold.capacity()
