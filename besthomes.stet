@@ -13,7 +13,7 @@ import ./peeling
 import ./plot { Plot }
 import ./ranking
 import ./scoring
-import ./stock { Stock }
+import ./sorting { Ranges }
 
 pub type Amount = scoring.Amount
 pub type PositiveAmount = scoring.PositiveAmount
@@ -55,36 +55,13 @@ pub type Index { layers: Layers, by_unit: List<u32>, front: Front? }
 pub fn Index.new(homes: [Home]) -> Index fails BuildError {
   if homes.size > u32.max_value() { fail :too_many_homes }
 
-  var sorted = copy homes
-  sorted.sort_by_int(home => home.unit)
-  for at in 1..sorted.size {
-    if sorted[at].unit == sorted[at - 1].unit { fail :repeated_unit(sorted[at].unit) }
-  }
-
-  plot = Plot(sorted)
+  ranges = Ranges.of(homes)
+  plot = Plot(homes, ranges)
   peeled = peeling.peel(plot)
-  var order = List<u32>(), runs = List.filled(plot.point_count(), u32(0))
-  order.reserve_exact(sorted.size)
-  for point in peeled.points {
-    runs[point] = u32(order.size)
-    order.extend(plot.positions_at(point))
-  }
-
-  var by_unit = List.filled(order.size, u32(0))
-  for position, at in order { by_unit[at] = u32(position) }
-  ends = peeled.layer_ends.map(end => if peeled.points.get(end) is some(next) {
-    runs[next]
-  } else {
-    u32(order.size)
-  })
-
-  layers = Layers(order.map(at => sorted[at]), ends)
-  front = if Stock.of(layers, runs, plot.column_ends) is some(stock) {
-    Front.of(layers, stock)
-  } else {
-    none
-  }
-
+  arranged = plot.arrange(peeled)
+  by_unit = sorting.by_unit(arranged.homes, ranges) catch e { fail :repeated_unit(e.unit) }
+  layers = Layers(take arranged.homes, take arranged.layer_ends)
+  front = Front.of(layers, take arranged.runs, arranged.column_ends)
   Index { layers, by_unit, front }
 }
 

@@ -37,7 +37,8 @@ pub type Heads {
   pub readonly chain: List<Link> = [],
 }
 
-pub data Link { dot: Dot, column: Size }
+// `runner_up` is the column of the last head that this one pushed off the chain, or else 0.
+pub data Link { dot: Dot, column: Size, runner_up: Size = 0 }
 
 pub fn Heads.new(size: Size, head_of: fn(Size) -> Dot) -> Heads {
   var areas = List.filled(size + block_size, 0.0), prices = List.filled(size + block_size, 0.0)
@@ -87,9 +88,9 @@ pub inline fn Heads.trace_to(edit self, end: Link) {
 }
 
 // Traces the cheap side of all the heads from column `first` to `last`, neither of which is empty.
-// It goes by way of the old chain's columns, whose new heads are likely to be near the new hull.
+// It goes by way of the last chain's runners-up, which are likely to be near the new hull.
 pub inline fn Heads.retrace(edit self, first: Size, last: Size) {
-  guides = @chain.map(link => link.column)
+  guides = @chain.map(link => link.runner_up)
   @trace_from(@link(first))
   for column in guides {
     if first < column < last and not @is_empty(column) { @trace_to(@link(column)) }
@@ -99,8 +100,12 @@ pub inline fn Heads.retrace(edit self, first: Size, last: Size) {
 }
 
 inline fn Heads.add(edit self, link: Link) {
-  var size = @chain.size
-  while size >= 2 and not @chain[size - 1].dot.reaches(@chain[size - 2].dot, link.dot) { size -= 1 }
+  var size = @chain.size, runner_up = 0
+  while size >= 2 and not @chain[size - 1].dot.reaches(@chain[size - 2].dot, link.dot) {
+    size -= 1
+    runner_up = @chain[size].column
+  }
+
   @chain.truncate(size)
-  @chain.push(link)
+  @chain.push(Link { ..link, runner_up })
 }

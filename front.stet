@@ -14,8 +14,10 @@ import ./stock { Stock, dot_of }
 
 pub type Front { pub readonly rows: Rows, pub readonly edges: Edges, pub readonly stock: Stock }
 
-// It's none if a layer is too long.
-pub fn Front.of(layers: Layers, take stock: Stock) -> Front? {
+// The front of an index that's just been built. It's none if the homes don't suit a stock, or a
+// layer is too long.
+pub fn Front.of(layers: Layers, take runs: List<u32>, column_ends: [u32]) -> Front? {
+  stock = try Stock.of(layers, runs, column_ends)
   var front = Front { rows: Rows(), edges: Edges(), stock }
   for depth in 0..depth_count {
     if not front.refill(layers, Gap {

@@ -1,5 +1,6 @@
 import random
 import ./scoring { Home }
+import ./sorting { Ranges }
 
 test "sweeping gives the same layers as the bridges do" (seed: u64) {
   var rng = random.new(seed)
@@ -11,7 +12,7 @@ test "sweeping gives the same layers as the bridges do" (seed: u64) {
     Home { unit, area, price: tilt * area + rng.below(prices) }
   })
 
-  plot = Plot(homes)
+  plot = Plot(homes, Ranges.of(homes))
   expect sweeping.suits(plot)
   expect sweeping.peel(plot) == peel_by_bridges(plot)
 }

@@ -1,6 +1,8 @@
 // The homes as points on a plot, with area across and price upward.
 
+import parallel
 import ./scoring { Amount, Home }
+import ./sorting { Ranges }
 
 // Homes with identical figures share a point. Points are numbered in order of area and then of
 // price, and those of one area make a column.
@@ -15,36 +17,58 @@ pub type Plot {
   pub readonly max_price: Amount,
 }
 
-// The homes have to be in order of unit number.
-pub fn Plot.new(homes: [Home]) -> Plot {
-  var sorted = List.filled_by(homes.size, at => u32(at))
-  sorted.sort_by_int(at => homes[at].price)
-  sorted.sort_by_int(at => homes[at].area)
+// How many homes or points a core is given at a time.
+const share = 1 << 15
 
-  var starts = List<u32>(), column_ends = List<u32>(), max_area = 0, max_price = 0
-  for rank, at in sorted {
-    home = homes[at]
-    if rank > 0 and home.has_figures_of(homes[sorted[rank - 1]]) { continue }
-    if rank > 0 and home.area != max_area { column_ends.push(u32(starts.size)) }
-    starts.push(u32(rank))
-    max_area = home.area
-    max_price = max(max_price, home.price)
+pub fn Plot.new(homes: [Home], ranges: Ranges) -> Plot {
+  sorted = sorting.by_figures(homes, ranges)
+  parts = parallel.filled_by(homes.size.ceil_div(share), part => {
+    breaks(homes, sorted, part * share, min((part + 1) * share, homes.size))
+  })
+
+  var starts = List<u32>(), column_ends = List<u32>()
+  starts.reserve_exact(parts.sum(part => part.points.size) + 1)
+  for part in parts {
+    for point in part.columns { column_ends.push(u32(starts.size + point)) }
+    starts.extend(part.points)
   }
 
   if not homes.is_empty() { column_ends.push(u32(starts.size)) }
   starts.push(u32(homes.size))
-  Plot { homes, sorted, starts, column_ends, max_area, max_price }
+  Plot {
+    homes,
+    sorted,
+    starts,
+    column_ends,
+    max_area: max(ranges.area.high, 0),
+    max_price: max(ranges.price.high, 0),
+  }
+}
+
+// Where in `sorted` each point starts, and which of those points follow the end of a column.
+type Breaks { points: List<u32>, columns: List<u32> }
+
+fn breaks(homes: [Home], sorted: [u32], start: Size, end: Size) -> Breaks {
+  var points = List.filled(end - start, u32(0)), columns = List<u32>(), count = Int(start == 0)
+  var last = homes[sorted[max(start - 1, 0)]]
+  for rank in start + count..end {
+    if sorted.get(rank + 32) is some(ahead) { homes.prefetch(ahead) }
+    home = homes[sorted[rank]]
+    if home.area != last.area { columns.push(u32(count)) }
+    points[count] = u32(rank)
+    count += Int((home.area != last.area) | (home.price != last.price))
+    last = home
+  }
+
+  points.truncate(count)
+  points.shrink_to_fit()
+  Breaks { points, columns }
 }
 
 pub fn Plot.point_count(self) -> Size { @starts.size - 1 }
 
 // The first of the homes at a point.
 pub inline fn Plot.home_at(self, point: Size) -> Home { @homes[@sorted[@starts[point]]] }
-
-// The positions of all the homes at a point, in order of unit number.
-pub inline fn Plot.positions_at(self, point: Size) -> [u32] {
-  @sorted[@starts[point]..@starts[point + 1]]
-}
 
 // `points` has every point, a layer at a time from the outside in, and `layer_ends` says where in
 // it each layer stops.
@@ -53,3 +77,54 @@ pub inline fn Plot.positions_at(self, point: Size) -> [u32] {
 // counterclockwise, so along its cheap side first. It has every point on its outline, even in the
 // middle of an edge, which leaves the next layer strictly inside it.
 pub data Peeled { points: List<u32> = [], layer_ends: List<u32> = [] }
+
+// The homes in the order of their layers, and where in that each layer stops. `runs` says where
+// each point's homes start, and `column_ends` where in `runs` each column stops.
+pub data Arranged {
+  homes: List<Home>,
+  layer_ends: List<u32>,
+  runs: List<u32>,
+  column_ends: List<u32>,
+}
+
+pub fn Plot.arrange(take self, peeled: Peeled) -> Arranged {
+  var runs = List.filled(@point_count(), u32(0)), size: u32 = 0
+  for point in peeled.points {
+    runs[point] = size
+    size += @starts[point + 1] - @starts[point]
+  }
+
+  layer_ends = peeled.layer_ends.map(end => start_of(peeled.points, runs, end, size))
+  parts = peeled.points.size.ceil_div(share)
+  bounds = List.filled_by(parts + 1, part => Int(start_of(peeled.points, runs, part * share, size)))
+  var homes = List.filled(@homes.size, Home { unit: 0, price: 0, area: 0 })
+  parallel.parts(edit homes, bounds, (part, edit own) => {
+    @gather(peeled.points.chunk_up_to(part, share), edit own)
+  })
+
+  Arranged { homes, layer_ends, runs, column_ends: take @column_ends }
+}
+
+// Where the homes of `points[at]` start, or `size` if that's past the last point.
+fn start_of(points: [u32], runs: [u32], at: Size, size: u32) -> u32 {
+  if points.get(at) is some(point) { runs[point] } else { size }
+}
+
+// Copies out the homes at these points. Their positions are listed first, so that the reads, which
+// miss the cache, don't wait for each other.
+fn Plot.gather(self, points: [u32], edit homes: [Home]) {
+  var positions = List.filled(homes.size + 3, u32(0)), size = 0
+  for point in points {
+    (start, end) = (Int(@starts[point]), Int(@starts[point + 1]))
+    if end - start <= 4 and start + 4 <= @sorted.size {
+      // Most points have few homes, and a copy of a fixed size takes no branch.
+      positions[size..size + 4].copy_from(@sorted[start..start + 4])
+    } else {
+      positions[size..size + end - start].copy_from(@sorted[start..end])
+    }
+
+    size += end - start
+  }
+
+  for at, edit home in homes { home = @homes[positions[at]] }
+}
