@@ -98,7 +98,7 @@ pub fn Index.sell(edit self, unit: Int) fails SaleError {
 
   claim if fails { identical(self, old self) }
 
-  at = @position_of(unit) else fail :unknown_unit(unit)
+  at = @quick_position_of(unit) else fail :unknown_unit(unit)
   if @layers.is_sold(at) { fail :already_sold(unit) }
   @layers.mark_sold(at)
   if edit @front is some(front) and not front.note_sale(@layers, at) { @front = none }
@@ -116,6 +116,11 @@ pub fn Index.for_sale(self) -> List<Home> {
 fn Index.position_of(self, unit: Int) -> Size? {
   at = try @by_unit.get(@by_unit.partition_point(each => @layers.homes[each].unit < unit))
   if @layers.homes[at].unit == unit { at } else { none }
+}
+
+fn Index.quick_position_of(self, unit: Int) -> Size? {
+  if @front is some(front) and front.hints.find(@layers.homes, unit) is some(at) { return at }
+  @position_of(unit)
 }
 
 pub fn Index.layer_count(self) -> Size { @layers.count() }

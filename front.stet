@@ -8,17 +8,23 @@
 
 import ./columns { Link }
 import ./front_favorites { Edges }
+import ./hints { Hints }
 import ./layers { Layers }
 import ./rows { Depth, Place, Rows, Spot, depth_count }
 import ./stock { Stock, dot_of }
 
-pub type Front { pub readonly rows: Rows, pub readonly edges: Edges, pub readonly stock: Stock }
+pub type Front {
+  pub readonly rows: Rows,
+  pub readonly edges: Edges,
+  pub readonly stock: Stock,
+  pub readonly hints: Hints,
+}
 
 // The front of an index that's just been built. It's none if the homes don't suit a stock, or a
 // layer is too long.
 pub fn Front.of(layers: Layers, take runs: List<u32>, column_ends: [u32]) -> Front? {
   stock = try Stock.of(layers, runs, column_ends)
-  var front = Front { rows: Rows(), edges: Edges(), stock }
+  var front = Front { rows: Rows(), edges: Edges(), stock, hints: Hints(layers.homes.size) }
   for depth in 0..depth_count {
     if not front.refill(layers, Gap {
       depth,
@@ -48,7 +54,7 @@ pub simd fn Front.note_sale(edit self, layers: Layers, position: Size) -> Bool {
       other = spot.first ^ spot.second ^ u32(position)
       @rows.spots[at] = Spot { ..spot, first: other, second: other, count: 1 }
     } else {
-      @rows.spots[at] = Spot(layers, spot.first, spot.column)
+      @rows.spots[at] = @new_spot(layers, spot.first, spot.column)
     }
 
     if depth == 0 and spot.first == position { @edges.mend(@rows, layers.homes, at, at + 1) }
@@ -131,11 +137,19 @@ simd fn Front.refill(edit self, layers: Layers, first: Gap) -> Bool {
   @rows.shift(gap.depth, gap.end, gap.start + count)
   for offset in 0..count {
     (link, position) = @stock.take_traced(layers, traced.start + offset)
-    @rows.put(gap.start + offset, link.dot, Spot(layers, position, link.column))
+    spot = @new_spot(layers, position, link.column)
+    @rows.put(gap.start + offset, link.dot, spot)
   }
 
   @join(layers, gap, count)
   true
+}
+
+inline fn Front.new_spot(edit self, layers: Layers, at: Size, column: Size) -> Spot {
+  spot = Spot(layers, at, column)
+  @hints.add(layers.homes, spot.first)
+  @hints.add(layers.homes, spot.second)
+  spot
 }
 
 inline fn link_at(rows: Rows, at: Place) -> Link? {

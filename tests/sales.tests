@@ -59,3 +59,27 @@ test "a refusal names the unit" {
   expect "{SaleError.already_sold(7)}" == "unit 7 is already sold"
   expect "{BuildError.repeated_unit(7)}" == "more than one home has the unit number 7"
 }
+
+// A sale looks for its home in the front's hints first, and `is_for_sale` doesn't.
+test "a sale works just when the home is for sale, and takes only it away" (
+  seed: u64,
+  shape: Shape,
+) {
+  var rng = random.new(seed)
+  count = rng.below(50)
+  var index = Index(generate(edit rng, shape, count))
+  tried = List.filled_by(3 * count + 3, at => at - 21)
+  for _ in 0..2 * count {
+    unit = if rng.chance(0.3) {
+      index.best(Rate(1), 1).first()?.unit else 0
+    } else {
+      tried[rng.below(tried.size)]
+    }
+
+    before = tried.filter(each => index.is_for_sale(each))
+    var is_sold = true
+    index.sell(unit) catch _ { is_sold = false }
+    expect is_sold == before.has(unit)
+    expect tried.filter(each => index.is_for_sale(each)) == before.filter(each => each != unit)
+  }
+}
