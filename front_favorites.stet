@@ -25,7 +25,7 @@ pub inline fn Edges.favorite(self, rows: Rows, homes: [Home], rate: Rate) -> Fav
   }
 }
 
-simd fn Edges.winner(self, rows: Rows, homes: [Home], rate: Rate) -> Place {
+inline fn Edges.winner(self, rows: Rows, homes: [Home], rate: Rate) -> Place {
   if -exact_limit < rate.price < exact_limit and rate.area < exact_limit {
     slope = slope_of(F64(rate.price), F64(rate.area))
     at = rows.climb(0, slope)

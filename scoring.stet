@@ -24,11 +24,22 @@ pub Rate is Shown {
   }
 }
 
+// Most rates are per unit, per tenth or per hundredth. Looking up their divisors saves a buyer from
+// Euclid's loop, whose end is hard to predict.
+const max_small = 100
+const small_gcds = List.filled_by(max_small + 1, a => List.filled_by(a, b => u8(a.gcd(b))))
+
 pub fn Rate.new(price: Int, area: PositiveAmount = 1) -> Rate {
   claim result.price * area == price * result.area
 
   // The remainder comes first because gcd doesn't accept the least Int.
-  divisor = area.gcd(price % area)
+  rest = price % area
+  divisor = if area <= max_small and rest >= 0 {
+    Int(small_gcds[area][rest])
+  } else {
+    area.gcd(rest)
+  }
+
   Rate { price: price / divisor, area: area / divisor }
 }
 

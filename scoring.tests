@@ -32,3 +32,9 @@ test "two homes break even at the extra price of the extra space" {
   expect break_even(studio, loft) == Rate(10_000, 3)
   expect break_even(loft, studio) == Rate(10_000, 3)
 }
+
+test "small denominators are reduced just as large ones are" {
+  for area in 1..=102 {
+    for price in -area..2 * area { expect Rate(price, area) == Rate(1009 * price, 1009 * area) }
+  }
+}
