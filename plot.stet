@@ -1,5 +1,6 @@
 // The homes as points on a plot, with area across and price upward.
 
+import masks
 import parallel
 import ./scoring { Amount, Home }
 import ./sorting { Ranges }
@@ -22,15 +23,21 @@ const share = 1 << 15
 
 pub fn Plot.new(homes: [Home], ranges: Ranges) -> Plot {
   sorted = sorting.by_figures(homes, ranges)
-  parts = parallel.filled_by(homes.size.ceil_div(share), part => {
-    breaks(homes, sorted, part * share, min((part + 1) * share, homes.size))
+  var blocks = List.filled(homes.size.ceil_div(64), Breaks { points: 0, columns: 0 })
+  blocks.parallel_chunks(share / 64, (first, edit own) => {
+    for at, edit block in own { block = breaks(homes, sorted, 64 * (first + at)) }
   })
 
   var starts = List<u32>(), column_ends = List<u32>()
-  starts.reserve_exact(parts.sum(part => part.points.size) + 1)
-  for part in parts {
-    for point in part.columns { column_ends.push(u32(starts.size + point)) }
-    starts.extend(part.points)
+  starts.reserve_exact(blocks.sum(block => block.points.count_ones()) + 1)
+  for at, block in blocks {
+    var rest = block.points
+    while rest != 0 {
+      bit = masks.first_set_bit(rest)
+      if ((block.columns >> bit) & 1) != 0 { column_ends.push(u32(starts.size)) }
+      starts.push(u32(64 * at + bit))
+      rest = masks.clear_first_set_bit(rest)
+    }
   }
 
   if not homes.is_empty() { column_ends.push(u32(starts.size)) }
@@ -45,24 +52,20 @@ pub fn Plot.new(homes: [Home], ranges: Ranges) -> Plot {
   }
 }
 
-// Where in `sorted` each point starts, and which of those points follow the end of a column.
-type Breaks { points: List<u32>, columns: List<u32> }
+// A bit for each of 64 homes in a row, to say if it starts a point, or follows the end of a column.
+type Breaks { points: u64, columns: u64 }
 
-fn breaks(homes: [Home], sorted: [u32], start: Size, end: Size) -> Breaks {
-  var points = List.filled(end - start, u32(0)), columns = List<u32>(), count = Int(start == 0)
-  var last = homes[sorted[max(start - 1, 0)]]
-  for rank in start + count..end {
-    if sorted.get(rank + 32) is some(ahead) { homes.prefetch(ahead) }
-    home = homes[sorted[rank]]
-    if home.area != last.area { columns.push(u32(count)) }
-    points[count] = u32(rank)
-    count += Int((home.area != last.area) | (home.price != last.price))
+fn breaks(homes: [Home], sorted: [u32], start: Size) -> Breaks {
+  var points = u64(start == 0), columns: u64 = 0, last = homes[sorted[max(start - 1, 0)]]
+  for bit, position in sorted[start..].first_items(64) {
+    if sorted.get(start + bit + 32) is some(ahead) { homes.prefetch(ahead) }
+    home = homes[position]
+    columns |= u64(home.area != last.area) << bit
+    points |= u64(home.price != last.price) << bit
     last = home
   }
 
-  points.truncate(count)
-  points.shrink_to_fit()
-  Breaks { points, columns }
+  Breaks { points: points | columns, columns }
 }
 
 pub fn Plot.point_count(self) -> Size { @starts.size - 1 }
