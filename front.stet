@@ -26,13 +26,8 @@ pub fn Front.of(layers: Layers, take runs: List<u32>, column_ends: [u32]) -> Fro
   stock = try Stock.of(layers, runs, column_ends)
   var front = Front { rows: Rows(), edges: Edges(), stock, hints: Hints(layers.homes.size) }
   for depth in 0..depth_count {
-    if not front.refill(layers, Gap {
-      depth,
-      start: front.rows.start(depth),
-      end: front.rows.start(depth),
-    }) {
-      return none
-    }
+    start = front.rows.start(depth)
+    if not front.refill(layers, Gap { depth, start, end: start }) { return none }
   }
 
   front
@@ -50,15 +45,10 @@ pub simd fn Front.note_sale(edit self, layers: Layers, position: Size) -> Bool {
     spot = @rows.spots[at]
     if spot.count == 1 { return @close(layers, Gap { depth, start: at, end: at + 1 }) }
 
-    if spot.count == 2 {
-      other = spot.first ^ spot.second ^ u32(position)
-      @rows.spots[at] = Spot { ..spot, first: other, second: other, count: 1 }
-    } else {
-      @rows.spots[at] = @new_spot(layers, spot.first, spot.column)
-    }
-
+    rest = spot.without(layers, u32(position))
+    @rows.spots[at] = rest
+    @hints.add(layers.homes, rest.second)
     if depth == 0 and spot.first == position { @edges.mend(@rows, layers.homes, at, at + 1) }
-
     return true
   }
 
@@ -137,19 +127,14 @@ simd fn Front.refill(edit self, layers: Layers, first: Gap) -> Bool {
   @rows.shift(gap.depth, gap.end, gap.start + count)
   for offset in 0..count {
     (link, position) = @stock.take_traced(layers, traced.start + offset)
-    spot = @new_spot(layers, position, link.column)
+    spot = Spot(layers, position, link.column)
     @rows.put(gap.start + offset, link.dot, spot)
+    @hints.add(layers.homes, spot.first)
+    @hints.add(layers.homes, spot.second)
   }
 
   @join(layers, gap, count)
   true
-}
-
-inline fn Front.new_spot(edit self, layers: Layers, at: Size, column: Size) -> Spot {
-  spot = Spot(layers, at, column)
-  @hints.add(layers.homes, spot.first)
-  @hints.add(layers.homes, spot.second)
-  spot
 }
 
 inline fn link_at(rows: Rows, at: Place) -> Link? {

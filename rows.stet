@@ -31,23 +31,40 @@ pub data Spot {
   // The positions of the first two. If there's only one, they're the same.
   first: u32,
   second: u32,
-  // How many there are, counting no further than 3. A stop has none.
-  count: u16,
-  column: u16,
+  // A stop has none.
+  count: u32,
+  column: u32,
 }
 
-// The spot for a run's homes from this position on, of which at least one has to be unsold.
-pub inline fn Spot.new(layers: Layers, at: Size, column: Size) -> Spot {
-  run = layers.run_from(at)
-  first = layers.first_unsold(run) else panic("the run has an unsold home")
-  second = layers.first_unsold(run.after(first))
-  has_third = second is some(twin) and layers.first_unsold(run.after(twin)) is not none
-  Spot {
-    first: u32(first),
-    second: u32(second else first),
-    count: u16(1 + Int(second is not none) + Int(has_third)),
-    column: u16(column),
+// The spot for the run that starts at this position.
+pub inline fn Spot.new(layers: Layers, start: Size, column: Size) -> Spot {
+  var spot = Spot { ..stop, column: u32(column) }
+  for at in reverse start..layers.run_from(start).end {
+    if layers.is_sold(at) { continue }
+    spot.second = if spot.count == 0 { u32(at) } else { spot.first }
+    spot.first = u32(at)
+    spot.count += 1
   }
+
+  spot
+}
+
+// What's left once the home at this position has been sold, which can't have been the last.
+pub inline fn Spot.without(self, layers: Layers, sold: u32) -> Spot {
+  var rest = Spot {
+    ..self,
+    first: if sold == @first { @second } else { @first },
+    count: @count - 1,
+  }
+
+  if rest.count == 1 {
+    rest.second = rest.first
+  } else if sold <= @second {
+    rest.second =
+      u32(layers.unsold_twin(@second + Int(sold == @first)) else panic("two homes are left"))
+  }
+
+  rest
 }
 
 // A stop is larger than any home, infinitely dear, and at the top of an infinite slope.

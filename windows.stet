@@ -143,8 +143,12 @@ inline fn listed(
     }
   }
 
-  if size < count { return none }
-  positions[..count].map(at => layers.homes[at])
+  // A list is also whole if all that's left is stops.
+  if size < count and keys[(is_last | is_level).trailing_zeros()] < F32.infinity().bits() {
+    return none
+  }
+
+  positions[..min(size, count)].map(at => layers.homes[at])
 }
 
 // Fills `positions` with the unsold homes that follow this one in its run, and says how many fit.

@@ -27,11 +27,16 @@ fn measure(market: Market, count: Size) {
   time_queries("none sold", index, rates)
 
   // Buyers take the best homes first, which is the hardest order for the index.
+  var selling = 0s
   for turn, rate in rates {
     share = (count / 10 + turn) / queries  // These add up to count / 10.
-    for home in index.best(rate, share) { index.sell(home.unit) }
+    chosen = index.best(rate, share)
+    before = Clock.monotonic()
+    for home in chosen { index.sell(home.unit) }
+    selling += Clock.monotonic() - before
   }
 
+  Console.print("  {count / 10} sold in {selling}")
   time_queries("10% sold ", index, rates)
 }
 

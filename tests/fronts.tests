@@ -80,3 +80,8 @@ test "a list may come from far along one layer, on either side of its peak" {
   count = each(4, 5, 9, 10, 15, 16, 41, 65)
   expect Index(homes).best(rate, count) == plain.best(homes, rate, count)
 }
+
+test "a long run of identical homes can be sold in any order" (seed: u64) {
+  var rng = random.new(seed)
+  sell_and_compare(edit rng, numbered(List.filled_by(140, at => (70 + at / 135, 300))), 140)
+}
