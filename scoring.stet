@@ -27,19 +27,28 @@ pub Rate is Shown {
 // Most rates are per unit, per tenth or per hundredth. Looking up their divisors saves a buyer from
 // Euclid's loop, whose end is hard to predict.
 const max_small = 100
-const small_gcds = List.filled_by(max_small + 1, a => List.filled_by(a, b => u8(a.gcd(b))))
+
+const small_gcds =
+  List.filled_by(max_small * max_small, at => u8((at / max_small + 1).gcd(at % max_small)))
+
+// The greatest common divisor. The table's answer is checked, so that the claim needn't trust it.
+inline fn divisor_of(price: Int, area: PositiveAmount) -> PositiveAmount {
+  claim price % result == 0 and area % result == 0
+
+  // The remainder comes first because gcd doesn't accept the least Int.
+  rest = price % area
+  if area <= max_small and rest >= 0 {
+    divisor = Int(small_gcds[(area - 1) * max_small + rest])
+    if divisor > 0 and price % divisor == 0 and area % divisor == 0 { return divisor }
+  }
+
+  area.gcd(rest)
+}
 
 pub fn Rate.new(price: Int, area: PositiveAmount = 1) -> Rate {
   claim result.price * area == price * result.area
 
-  // The remainder comes first because gcd doesn't accept the least Int.
-  rest = price % area
-  divisor = if area <= max_small and rest >= 0 {
-    Int(small_gcds[area][rest])
-  } else {
-    area.gcd(rest)
-  }
-
+  divisor = divisor_of(price, area)
   Rate { price: price / divisor, area: area / divisor }
 }
 
