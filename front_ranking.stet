@@ -1,6 +1,5 @@
 // Lists the best homes from the front, moving inward only as needed.
 
-import hint
 import ./front { Front }
 import ./layers { Layers }
 import ./rows { Place, Rows, depth_count }
@@ -17,7 +16,6 @@ pub inline fn best(front: Front, layers: Layers, rate: Rate, count: Size) -> Lis
 
 // Walks out from each layer's peak in turn, while its homes are good enough for the list.
 fn walk(rows: Rows, layers: Layers, rate: Rate, count: Size) -> List<Home>? {
-  hint.no_inline()
   if count == 0 { return [] }
   if count > max_count { return none }
 

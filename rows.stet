@@ -3,7 +3,6 @@
 // Each layer has a row of *places*, with its points from the smallest area up, and *stops* in the
 // spare places on either side. Each figure has a list of its own, for vector instructions to read.
 
-import hint
 import masks
 import ./columns { Dot, exact_limit }
 import ./layers { Layers }
@@ -104,7 +103,6 @@ pub inline fn Rows.dot(self, at: Place) -> Dot { Dot { area: @areas[at], price: 
 
 // The first of a layer's points that has its highest score, or a stop if it has none.
 pub fn Rows.exact_peak(self, depth: Depth, rise: Int, run: Int) -> Place {
-  hint.no_inline()
   start = @start(depth)
   start + max(@sizes[depth] - 1, 0).partition_point(offset => {
     (left, right) = (@dot(start + offset), @dot(start + offset + 1))

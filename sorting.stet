@@ -13,11 +13,9 @@ pub data Range { low: Int = Int.max_value(), high: Int = Int.min_value() }
 pub data Ranges { unit: Range = Range {}, price: Range = Range {}, area: Range = Range {} }
 
 pub fn Ranges.of(homes: [Home]) -> Ranges {
+  chunks = homes.size.ceil_div(chunk_size)
   var all = Ranges {}
-  for part in parallel.filled_by(
-    homes.size.ceil_div(chunk_size),
-    at => scan(homes.chunk_up_to(at, chunk_size)),
-  ) {
+  for part in parallel.filled_by(chunks, chunk => scan(homes.chunk_up_to(chunk, chunk_size))) {
     all = Ranges {
       unit: all.unit.joined(part.unit),
       price: all.price.joined(part.price),
@@ -79,15 +77,16 @@ pub fn by_unit(homes: [Home], ranges: Ranges) -> List<u32> fails Repeated {
   sorted_positions(
     homes,
     home => unit.of(home.unit),
-    (edit level) => {
-      level.sort_by_int(at => homes[at].unit)
-      for at in 1..level.size {
-        if homes[level[at]].unit == homes[level[at - 1]].unit {
-          fail Repeated { unit: homes[level[at]].unit }
-        }
-      }
-    },
+    (edit level) => settle_units(homes, edit level),
   )
+}
+
+fn settle_units(homes: [Home], edit positions: [u32]) fails Repeated {
+  positions.sort_by_int(at => homes[at].unit)
+  for at in 1..positions.size {
+    unit = homes[positions[at]].unit
+    if unit == homes[positions[at - 1]].unit { fail Repeated { unit } }
+  }
 }
 
 // A chunk is one core's share of the homes at a time, and a u16 can pick out any home in it.
@@ -104,56 +103,25 @@ inline fn sorted_positions<E>(
   position_bits = homes.size.bit_width()
   bucket_bits = (position_bits - 9).clamp(1, max_bucket_bits)
   buckets = 1 << bucket_bits
-  chunks = homes.size.ceil_div(chunk_size)
+  dealt = Dealt(homes, buckets, home => u16(key(home) >> (64 - bucket_bits)))
 
-  // Each chunk lists its own homes by bucket, and says where in that list each bucket starts.
-  var dealt = List.filled(homes.size, u16(0)), starts = List.filled(chunks * (buckets + 1), u32(0))
-  parallel.each_index(chunks, chunk => {
-    edit own_dealt = dealt.chunk_up_to(chunk, chunk_size)
-    edit own_starts = starts.chunk(chunk, buckets + 1)
-    own_buckets =
-      homes.chunk_up_to(chunk, chunk_size).map(home => u16(key(home) >> (64 - bucket_bits)))
-    deal(own_buckets, edit own_dealt, edit own_starts)
-  })
-
-  // A part is a set of buckets that one core sorts.
-  part_size = buckets.ceil_div(max(2 * chunks - 1, 1))
-  bounds = List.filled_by(buckets.ceil_div(part_size) + 1, part => {
-    var before = 0
-    for chunk in 0..chunks {
-      before += starts[chunk * (buckets + 1) + min(part * part_size, buckets)]
-    }
-
-    before
-  })
+  // A part is a range of buckets that one core sorts. A single chunk isn't worth a second core.
+  part_size = buckets.ceil_div(max(2 * dealt.chunks - 1, 1))
+  parts = buckets.ceil_div(part_size)
+  bounds = List.filled_by(parts + 1, part => dealt.count_before(min(part * part_size, buckets)))
 
   var sorted = List.filled(homes.size, u32(0))
   parallel.parts(edit sorted, bounds, (part, edit positions) => {
     var packed = List<u64>(), done = 0
     for bucket in part * part_size..min((part + 1) * part_size, buckets) {
-      packed.clear()
-      for chunk in 0..chunks {
-        own = starts.chunk(chunk, buckets + 1)
-        for offset in dealt[
-          chunk * chunk_size + own[bucket]..chunk * chunk_size + own[bucket + 1]
-        ] {
-          position = chunk * chunk_size + offset
-          homes.prefetch(position)
-          packed.push(u64(position))
-        }
-      }
-
+      dealt.list(homes, bucket, edit packed)
       for edit item in packed {
         item |= (key(homes[Int(item)]) <<% bucket_bits) >> position_bits << position_bits
       }
 
       numbers.sort_u64s(edit packed)
-      unpack(
-        packed,
-        position_bits,
-        edit positions[done..done + packed.size],
-        (edit level) => settle(edit level),
-      )
+      edit own = positions[done..done + packed.size]
+      unpack(packed, position_bits, edit own, (edit level) => settle(edit level))
       done += packed.size
     }
   })
@@ -161,16 +129,52 @@ inline fn sorted_positions<E>(
   sorted
 }
 
+// Each chunk lists the offsets of its own homes by bucket, and has a row of `starts` to say where
+// in that list each bucket starts, and where the last one ends.
+type Dealt { offsets: List<u16>, starts: List<u32>, chunks: Size, row_size: Size }
+
+inline fn Dealt.new(homes: [Home], buckets: Size, bucket_of: pure fn(Home) -> u16) -> Dealt {
+  (chunks, row_size) = (homes.size.ceil_div(chunk_size), buckets + 1)
+  var offsets = List.filled(homes.size, u16(0)), starts = List.filled(chunks * row_size, u32(0))
+  parallel.each_index(chunks, chunk => {
+    edit own_offsets = offsets.chunk_up_to(chunk, chunk_size)
+    edit own_starts = starts.chunk(chunk, row_size)
+    own_buckets = homes.chunk_up_to(chunk, chunk_size).map(home => bucket_of(home))
+    deal(own_buckets, edit own_offsets, edit own_starts)
+  })
+
+  Dealt { offsets, starts, chunks, row_size }
+}
+
 // A counting sort of the offsets in a chunk, given the bucket of each.
-fn deal(buckets: [u16], edit dealt: [u16], edit starts: [u32]) {
+fn deal(buckets: [u16], edit offsets: [u16], edit starts: [u32]) {
   for bucket in buckets { starts[bucket] += 1 }
   for bucket in 1..starts.size { starts[bucket] += starts[bucket - 1] }
   for offset, bucket in reverse buckets {
     starts[bucket] -= 1
-    dealt[starts[bucket]] = u16(offset)
+    offsets[starts[bucket]] = u16(offset)
   }
 }
 
+fn Dealt.count_before(self, bucket: Size) -> Int {
+  var count = 0
+  for chunk in 0..@chunks { count += @starts[chunk * @row_size + bucket] }
+  count
+}
+
+// Replaces `positions` with those in a bucket, and starts to fetch their homes.
+inline fn Dealt.list(self, homes: [Home], bucket: Size, edit positions: List<u64>) {
+  positions.clear()
+  for chunk in 0..@chunks {
+    starts = @starts.chunk(chunk, @row_size)
+    for offset in @offsets.chunk_up_to(chunk, chunk_size)[starts[bucket]..starts[bucket + 1]] {
+      homes.prefetch(chunk * chunk_size + offset)
+      positions.push(u64(chunk * chunk_size + offset))
+    }
+  }
+}
+
+// Writes out the positions of sorted items, and settles each stretch whose keys are level.
 inline fn unpack<E>(
   packed: [u64],
   position_bits: Shift,

@@ -49,9 +49,12 @@ test "the least and greatest unit numbers can be sorted together" {
 
 test "homes from more than one chunk are sorted together" {
   set_time_limit(120s)
+
+  // The smaller range repeats unit numbers in every part.
+  range = each(70_001, 60_001)
   var rng = random.new(1)
   expect_sorted(List.filled_by(chunk_size + 9, at => Home {
-    unit: at * 7919 % 70_001,
+    unit: at * 7919 % range,
     area: rng.below(300),
     price: rng.below(300),
   }))

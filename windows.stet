@@ -1,7 +1,6 @@
 // Ranks a short list in vectors, from a *window* of places around the peak of each layer of the
 // front. Scores fall on both sides of a peak, so each window is bitonic, and quick to sort.
 
-import hint
 import masks
 import ./bitonic { Keys, key_count, least_of, sort, sort_halves }
 import ./columns { exact_limit }
@@ -52,7 +51,6 @@ pub simd fn best(front: Front, layers: Layers, rate: Rate, count: Size) -> List<
 
 // The same, from all the layers, and with 16 places from each.
 simd fn from_wide(rows: Rows, layers: Layers, scale: Scale, count: Size) -> List<Home>? {
-  hint.no_inline()
   slope = slope_of(scale.rise, scale.run)
   var peaks = [u32(0); key_count], keys = [u32.max_value(); key_count]
   for depth in 0..depth_count {
@@ -127,7 +125,7 @@ inline fn listed(
   var places = [u32(0); key_count]
   for at in 0..key_count {
     peak = peaks[Int((keys[at] >> 4) & 15)]
-    place = if (keys[at] & 8) == 0 { peak -% (keys[at] & 7) } else { peak +% (keys[at] & 7) +% 1 }
+    place = if (keys[at] & 8) == 0 { peak - (keys[at] & 7) } else { peak + (keys[at] & 7) + 1 }
     places[at] = if u32(at) < sure { place } else { 0 }
   }
 
@@ -153,7 +151,6 @@ inline fn listed(
 
 // Fills `positions` with the unsold homes that follow this one in its run, and says how many fit.
 fn more_twins(layers: Layers, after: Size, edit positions: [u32]) -> Size {
-  hint.no_inline()
   var rest = layers.run_from(after).after(after)
   for size in 0..positions.size {
     at = layers.first_unsold(rest) else return size
