@@ -16,13 +16,15 @@ pub fn numbered(figures: [(Amount, Amount)]) -> List<Home> {
 
 pub fn units(homes: [Home]) -> List<Int> { homes.map(home => home.unit) }
 
-// The unit numbers are shuffled, and include negative ones.
+// The unit numbers are shuffled, and include negative ones. A third of the time the figures are
+// scaled up, too far for a front or a sweep, so that each shape also tests the general code.
 pub fn generate(edit rng: Rng, shape: Shape, count: Size) -> List<Home> {
   var numbers = List.filled_by(count, at => 3 * at - 20), homes = List<Home>()
   rng.shuffle(edit numbers)
+  scale = if shape != :extreme and rng.below(3) == 0 { 1 << 30 } else { 1 }
   for unit in numbers {
     (area, price) = figures_of(edit rng, shape)
-    homes.push(Home { unit, area, price })
+    homes.push(Home { unit, area: scale * area, price: scale * price })
   }
 
   homes
