@@ -44,23 +44,40 @@ A home's score is `rate × area − price`. The highest score wins, and a tie go
 A change has its `rate`, and the favorites just `below` it, exactly `at` it and just `above` it. Those all tie at that rate, so `at` can be a third home, whose size is in between.
 
 ## Size and speed
-The index is the records themselves, in the order of their layers. Beside them it keeps 4 bytes for each layer's boundary, a bit for each home to mark it sold, and 4 bytes for each home to find it by unit number. Building takes O(n log n) time, and about 100 bytes a home while it runs.
+The index is the records themselves, in the order of their layers. Beside them it keeps 4 bytes for each layer's boundary, a bit for each home to mark it sold, and 4 bytes for each home to find it by unit number.
 
-These rough times are for a realistic spread of homes, on one core. To repeat them, run `stet build bench/main.stet -o tmp/bench && tmp/bench 1000000`.
+Buyers take the best homes first, so sales soon eat through hundreds of layers. The index therefore also keeps a *front*: the cheap side of the ten outer layers of the homes that are still for sale. A search starts there, and each sale mends it. It takes 4 bytes for each distinct pair of price and area, 24 for each distinct area, and from 20 KB for a development to about 200 KB for a city.
 
-| Homes | Build | Best 10 | Favorite | Best 10, with the best tenth sold | Scoring every home |
-|-:|-:|-:|-:|-:|-:|
-| 1,000 | 0.7 ms | 1 µs | 1 µs | 2 µs | 5 µs |
-| 100,000 | 0.1 s | 1 µs | 1 µs | 30 µs | 300 µs |
-| 1,000,000 | 1 to 3 s | 1 µs | 1 µs | 200 to 600 µs | 2,000 to 8,000 µs |
+Building takes O(n log n) time, and uses every core from about 30,000 homes up. It needs about 35 bytes a home while it runs if the homes come in few sizes, and about 100 otherwise. A million homes in 1,600 sizes build in 35 ms on four cores.
 
-Two things slow a search, and at their worst make it several times slower than scoring every home.
-- **Sales.** It looks into each layer that has a better home that's sold. After many sales, `Index(index.for_sale())` brings back the full speed.
+bench/season.stet runs a season of sales in a city of a million homes and then in 50 developments. That's 600,000 buyers and 120,000 sales, and takes about 0.2 s and 60 MB, of which 24 MB is the caller's own list. To repeat it, run `stet build bench/season.stet -o tmp/season && tmp/season`.
+
+These rough times are for a realistic spread of homes in up to 16,000 sizes. To repeat them, run `stet build bench/main.stet -o tmp/bench && tmp/bench 1000000`.
+
+| Homes | Build | Best 10 | Favorite | Sale | Best 10, with the best tenth sold | Scoring every home |
+|-:|-:|-:|-:|-:|-:|-:|
+| 1,000 | 1 ms | 0.3 µs | 0.1 µs | 2 µs | 0.2 µs | 6 µs |
+| 100,000 | 0.15 s | 0.5 µs | 0.1 µs | 1.5 µs | 0.4 µs | 400 µs |
+| 1,000,000 | 0.2 s | 0.5 µs | 0.1 µs | 2 µs | 0.5 µs | 4,000 µs |
+
+At its worst a sale scans one home of every size, which takes tens of microseconds or more.
+
+### Without the front
+The answers are the same, but come from the index's own layers, if:
+- the homes come in more than 32,768 sizes, or the largest area times the largest price is about 2^52 or more
+- a layer of the front has ever had 1,024 points or more, as when the homes lie along one curve
+- a list goes deeper than the front, which can happen above 10 homes and always does above 64
+
+A search then takes a microsecond or two in a new index. Two things slow it, and at their worst make it several times slower than scoring every home.
+- **Sales.** It looks into each layer that has a better home that's sold, which takes 500 µs for the best 10 of a million with the best tenth sold. `Index(index.for_sale())` brings back the full speed.
 - **Long ties.** If many homes of different sizes tie exactly, at the buyer's rate or at a change, it compares all their unit numbers. Identical homes don't have this cost.
 
 ## What's proved
-- A score, and the rate at which two homes break even, are exact for all figures, and reducing a rate doesn't change its value. None of those can overflow, and nor can the test for a convex corner.
-- `sell` succeeds just when `is_for_sale` says that it can. It then makes that false for this unit and changes it for no other, and a refused sale changes nothing. Finding a home by its unit number is only tested.
+- `rate.score`, and the rate at which two homes break even, are exact for all figures, and reducing a rate doesn't change its value. None of those can overflow, and nor can the general test for a convex corner. The front and the build for few sizes have arithmetic of their own, which is only tested.
+- A sale changes `is_for_sale` for no other unit, and a refused sale changes nothing.
+- `sell` succeeds just when `is_for_sale` says that it can, and then makes that false, provided that the two find the same home. Finding a home by its unit number is only tested.
 
 ## What's only tested
-The layers, the ranking, the skipping of sold homes and the changes of favorite are tested, and not proved. The answers are compared with a plain version that scores every home (tests/plain.tests), as homes are sold down to the last. The inputs include identical homes, homes in a line, rates that cause ties and figures up to the largest Int. test/large.stet checks the rankings of 100,000 homes. List indexes that aren't proved to be in range are checked at run time.
+The sorting, the layers, the front, the ranking, the skipping of sold homes and the changes of favorite are tested, and not proved. The front works in floats, but only on whole numbers that they hold exactly, and wherever it rounds, it settles a close call with exact arithmetic.
+
+The answers are compared with a plain version that scores every home (tests/plain.tests), as homes are sold down to the last, both with and without a front. The inputs include identical homes, homes in a line, rates that cause ties, scores that round to the same float and figures up to the largest Int. test/large.stet checks the rankings of 100,000 homes, and test/season.stet checks that the season's answers are the ones that the layers alone gave. List indexes that aren't proved to be in range are checked at run time.
