@@ -5,6 +5,7 @@
 
 pub module
 
+import ./directory { is_directory }
 import ./favorites
 import ./front { Front }
 import ./front_ranking
@@ -49,7 +50,10 @@ SaleError is Shown {
 // `front` is a shortcut to the best unsold homes. If the homes don't suit one, the layers alone
 // give the same answers.
 pub type Index { layers: Layers, by_unit: List<u32>, front: Front? }
-  tested claim every at in @by_unit { at < @layers.homes.size }
+  claim is_directory(@by_unit, @layers.homes)
+
+// Whether this very home is in the index, and hasn't been sold. The claims below are in its terms.
+pub spec fn Index.offers(self, home: Home) -> Bool { @layers.offers(home) }
 
 // Takes O(n log n) time, however many layers there are.
 pub fn Index.new(homes: [Home]) -> Index fails BuildError {
@@ -59,7 +63,7 @@ pub fn Index.new(homes: [Home]) -> Index fails BuildError {
   plot = Plot(homes, ranges)
   peeled = peeling.peel(plot)
   arranged = plot.arrange(peeled)
-  by_unit = sorting.by_unit(arranged.homes, ranges) catch e { fail :repeated_unit(e.unit) }
+  by_unit = directory.of(arranged.homes, ranges) catch e { fail :repeated_unit(e.unit) }
   layers = Layers(take arranged.homes, take arranged.layer_ends)
   front = Front.of(layers, take arranged.runs, arranged.column_ends)
   Index { layers, by_unit, front }
@@ -90,13 +94,15 @@ pub fn Index.changes(self) -> List<Change> {
 
 // Leaves a home out of every later answer.
 pub fn Index.sell(edit self, unit: Int) fails SaleError {
-  // That a hint and a search find the same home is only tested.
-  spec is_found = (old self).quick_position_of(unit) == (old self).position_of(unit)
-
-  claim if is_found { succeeds == (old self).is_for_sale(unit) }
-  claim if is_found { not @is_for_sale(unit) }
+  claim succeeds == (old self).is_for_sale(unit)
+  claim not @is_for_sale(unit)
   claim every other: Int {
     other == unit or @is_for_sale(other) == (old self).is_for_sale(other)
+  }
+
+  // A sale takes away that home, and hides no other.
+  claim every home: Home {
+    @offers(home) == (home.unit != unit and (old self).offers(home))
   }
 
   claim if fails { identical(self, old self) }
@@ -108,18 +114,22 @@ pub fn Index.sell(edit self, unit: Int) fails SaleError {
 }
 
 pub fn Index.is_for_sale(self, unit: Int) -> Bool {
+  claim result == any home: Home { @offers(home) and home.unit == unit }
+
   @position_of(unit) is some(at) and not @layers.is_sold(at)
 }
 
 // The unsold homes, in order of unit number.
 pub fn Index.for_sale(self) -> List<Home> {
+  claim every home: Home { result.has(home) == @offers(home) }
+  claim every j in 0..result.size {
+    every i in 0..j { result[i].unit < result[j].unit }
+  }
+
   @by_unit.filter_map(at => if @layers.is_sold(at) { none } else { @layers.homes[at] })
 }
 
-fn Index.position_of(self, unit: Int) -> Size? {
-  at = try @by_unit.get(@by_unit.partition_point(each => @layers.homes[each].unit < unit))
-  if @layers.homes[at].unit == unit { at } else { none }
-}
+fn Index.position_of(self, unit: Int) -> Size? { directory.find(@by_unit, @layers.homes, unit) }
 
 // The same, but it tries the front's hints first.
 fn Index.quick_position_of(self, unit: Int) -> Size? {

@@ -14,14 +14,33 @@ pub fn Span.after(self, at: Size) -> Span { Span { start: at + 1, end: @end } }
 pub type Layers { pub readonly homes: List<Home>, ends: List<u32>, sold: Marks }
   claim @homes.size <= @sold.capacity()
 
+// Whether a home is at this position, and hasn't been sold.
+pub spec fn Layers.is_unsold(self, at: Int) -> Bool {
+  0 <= at < @homes.size and not @sold.is_marked(at)
+}
+
+pub spec fn Layers.offers(self, home: Home) -> Bool {
+  any at in 0..@homes.size { @is_unsold(at) and @homes[at] == home }
+}
+
 pub fn Layers.new(take homes: List<Home>, take ends: List<u32>) -> Layers {
+  claim result.homes == old homes
+  claim every at in 0..result.homes.size { result.is_unsold(at) }
+
   sold = Marks(homes.size)
   Layers { homes, ends, sold }
 }
 
 pub fn Layers.is_sold(self, at: Size) -> Bool { @sold.has(at) }
 
-pub fn Layers.mark_sold(edit self, at: Size) { @sold.add(at) }
+pub fn Layers.mark_sold(edit self, at: Size) {
+  claim @homes == old @homes
+  claim every other: Int {
+    @is_unsold(other) == (other != at and (old self).is_unsold(other))
+  }
+
+  @sold.add(at)
+}
 
 pub fn Layers.count(self) -> Size { @ends.size }
 
