@@ -5,7 +5,7 @@
 
 pub module
 
-import ./directory { is_directory }
+import ./directory { has_distinct_units, is_directory }
 import ./favorites
 import ./front { Front }
 import ./front_ranking
@@ -57,6 +57,13 @@ pub spec fn Index.offers(self, home: Home) -> Bool { @layers.offers(home) }
 
 // Takes O(n log n) time, however many layers there are.
 pub fn Index.new(homes: [Home]) -> Index fails BuildError {
+  // No home is lost, changed or made up, and no unit number is taken twice.
+  claim if succeeds {
+    every home: Home { result.offers(home) == homes.has(home) }
+  }
+
+  claim if succeeds { has_distinct_units(homes) }
+
   if homes.size > u32.max_value() { fail :too_many_homes }
 
   ranges = Ranges.of(homes)
@@ -64,6 +71,7 @@ pub fn Index.new(homes: [Home]) -> Index fails BuildError {
   peeled = peeling.peel(plot)
   arranged = plot.arrange(peeled)
   by_unit = directory.of(arranged.homes, ranges) catch e { fail :repeated_unit(e.unit) }
+  proof directory.none_is_lost(arranged.homes, homes)
   layers = Layers(take arranged.homes, take arranged.layer_ends)
   front = Front.of(layers, take arranged.runs, arranged.column_ends)
   Index { layers, by_unit, front }

@@ -99,3 +99,13 @@ pub fn find(positions: [u32], homes: [Home], unit: Int) -> Size? {
   at = try positions.get(positions.partition_point(each => homes[each].unit < unit))
   if homes[at].unit == unit { at } else { none }
 }
+
+// If as many different homes were taken from a list as it has, then they're all of it.
+pub proof fn none_is_lost(taken: [Home], given: [Home]) {
+  require taken.size == given.size, has_distinct_units(taken)
+  require every home in taken { given.has(home) }
+  claim every home in given { taken.has(home) }
+  claim has_distinct_units(given)
+
+  pigeonhole(taken, home => home, given)
+}

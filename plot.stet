@@ -8,7 +8,7 @@ import ./sorting { Ranges }
 // Homes with identical figures share a point. Points are numbered in order of area and then of
 // price, and those of one area make a column.
 pub type Plot {
-  homes: [Home],
+  pub readonly homes: [Home],
   // Point i stands for the homes at the positions `sorted[starts[i]..starts[i + 1]]`.
   sorted: List<u32>,
   starts: List<u32>,
@@ -22,6 +22,8 @@ pub type Plot {
 const share = 1 << 15
 
 pub fn Plot.new(homes: [Home], ranges: Ranges) -> Plot {
+  claim result.homes == homes
+
   sorted = sorting.by_figures(homes, ranges)
   var blocks = List.filled(homes.size.ceil_div(64), Breaks { points: 0, columns: 0 })
   blocks.parallel_chunks(share / 64, (first, edit own) => {
@@ -91,6 +93,9 @@ pub data Arranged {
 }
 
 pub fn Plot.arrange(take self, peeled: Peeled) -> Arranged {
+  claim result.homes.size == (old self).homes.size
+  claim every home in result.homes { (old self).homes.has(home) }
+
   var runs = List.filled(@point_count(), u32(0)), size: u32 = 0
   for point in peeled.points {
     runs[point] = size
@@ -100,8 +105,12 @@ pub fn Plot.arrange(take self, peeled: Peeled) -> Arranged {
   layer_ends = peeled.layer_ends.map(end => start_of(peeled.points, runs, end, size))
   parts = peeled.points.size.ceil_div(share)
   bounds = List.filled_by(parts + 1, part => Int(start_of(peeled.points, runs, part * share, size)))
+  if bounds[0] != 0 or bounds[parts] != @homes.size { panic("the layers don't have every point") }
+
   var homes = List.filled(@homes.size, Home { unit: 0, price: 0, area: 0 })
   parallel.parts(edit homes, bounds, (part, edit own) => {
+    invariant every at in 0..bounds[part] { @homes.has(homes[at]) }
+
     @gather(peeled.points.chunk_up_to(part, share), edit own)
   })
 
@@ -116,6 +125,8 @@ fn start_of(points: [u32], runs: [u32], at: Size, size: u32) -> u32 {
 // Copies out the homes at these points. Their positions are listed first, so that the reads, which
 // miss the cache, don't wait for each other.
 fn Plot.gather(self, points: [u32], edit homes: [Home]) {
+  claim every home in homes { @homes.has(home) }
+
   var positions = List.filled(homes.size + 3, u32(0)), size = 0
   for point in points {
     (start, end) = (Int(@starts[point]), Int(@starts[point + 1]))
