@@ -49,11 +49,14 @@ SaleError is Shown {
 // `by_unit` has the position of each home, in order of unit number, so that a sale can find it.
 // `front` is a shortcut to the best unsold homes. If the homes don't suit one, the layers alone
 // give the same answers.
-pub type Index { layers: Layers, by_unit: List<u32>, front: Front? }
+pub type Index { layers: Layers, by_unit: List<u32>, unsold_count: Size, front: Front? }
   claim is_directory(@by_unit, @layers.homes)
+  claim @unsold_count == @offer_count()
 
 // Whether this very home is in the index, and hasn't been sold. The claims below are in its terms.
 pub spec fn Index.offers(self, home: Home) -> Bool { @layers.offers(home) }
+
+pub spec fn Index.offer_count(self) -> Int { @by_unit.count(at => @layers.is_unsold(at)) }
 
 // Takes O(n log n) time, however many layers there are.
 pub fn Index.new(homes: [Home]) -> Index fails BuildError {
@@ -74,12 +77,21 @@ pub fn Index.new(homes: [Home]) -> Index fails BuildError {
   proof directory.none_is_lost(arranged.homes, homes)
   layers = Layers(take arranged.homes, take arranged.layer_ends)
   front = Front.of(layers, take arranged.runs, arranged.column_ends)
-  Index { layers, by_unit, front }
+  Index { layers, by_unit, unsold_count: homes.size, front }
 }
 
 // The `count` unsold homes that score highest at this rate, best first, or all of them if there are
 // fewer. Of homes with the same score, the one with the lower unit number comes first.
 pub fn Index.best(self, rate: Rate, count: Size) -> List<Home> {
+  claim every home in result { @offers(home) }
+  claim result.size == min(count, @offer_count())
+
+  best = @search(rate, count)
+  if best.size != min(count, @unsold_count) { panic("the search has lost a home") }
+  best
+}
+
+inline fn Index.search(self, rate: Rate, count: Size) -> List<Home> {
   if @front is some(front) and front_ranking.best(front, @layers, rate, count) is some(best) {
     return best
   }
@@ -118,6 +130,7 @@ pub fn Index.sell(edit self, unit: Int) fails SaleError {
   at = @quick_position_of(unit) else fail :unknown_unit(unit)
   if @layers.is_sold(at) { fail :already_sold(unit) }
   @layers.mark_sold(at)
+  @unsold_count -= 1
   if edit @front is some(front) and not front.note_sale(@layers, at) { @front = none }
 }
 
@@ -134,7 +147,9 @@ pub fn Index.for_sale(self) -> List<Home> {
     every i in 0..j { result[i].unit < result[j].unit }
   }
 
-  @by_unit.filter_map(at => if @layers.is_sold(at) { none } else { @layers.homes[at] })
+  claim result.size == @offer_count()
+
+  @by_unit.filter(at => not @layers.is_sold(at)).map(at => @layers.homes[at])
 }
 
 fn Index.position_of(self, unit: Int) -> Size? { directory.find(@by_unit, @layers.homes, unit) }

@@ -80,7 +80,8 @@ fn last_rate_on_top(layers: Layers, home: Home, direction: Direction) -> Rate {
 // there.
 fn leaders(layers: Layers, rate: Rate) -> Change? {
   var descent = Descent(layers, rate), found: Change? = none
-  descent.next_tie(run => {
+  score = try descent.top_score()
+  while descent.next_run(score) is some(run) {
     home = layers.homes[layers.first_unsold(run) else panic("a visited run has an unsold home")]
     if edit found is some(tie) {
       if home.area < tie.below.area { tie.below = home }
@@ -89,7 +90,7 @@ fn leaders(layers: Layers, rate: Rate) -> Change? {
     } else {
       found = Change { rate, below: home, at: home, above: home }
     }
-  })
+  }
 
   found
 }

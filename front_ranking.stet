@@ -11,11 +11,15 @@ const max_count = 64
 
 // The best homes, or none if the front can't be sure of so many.
 pub inline fn best(front: Front, layers: Layers, rate: Rate, count: Size) -> List<Home>? {
+  claim if result is some(homes) { layers.offers_all(homes) }
+
   windows.best(front, layers, rate, count) else walk(front.rows, layers, rate, count)
 }
 
 // Walks out from each layer's peak in turn, while its homes are good enough for the list.
 fn walk(rows: Rows, layers: Layers, rate: Rate, count: Size) -> List<Home>? {
+  claim if result is some(homes) { layers.offers_all(homes) }
+
   if count == 0 { return [] }
   if count > max_count { return none }
 
@@ -41,6 +45,8 @@ type Shortlist { rate: Rate, count: Size, homes: List<Home>, bar: i128 = i128.mi
 
 // Adds those of a point's homes that belong in the list. It's false if the point is below the bar.
 inline fn Shortlist.offer(edit self, rows: Rows, layers: Layers, at: Place) -> Bool {
+  claim if layers.offers_all(old @homes) { layers.offers_all(@homes) }
+
   if rows.is_stop(at) { return false }
 
   first = rows.spots[at].first

@@ -23,6 +23,10 @@ pub spec fn Layers.offers(self, home: Home) -> Bool {
   any at in 0..@homes.size { @is_unsold(at) and @homes[at] == home }
 }
 
+pub spec fn Layers.offers_all(self, homes: [Home]) -> Bool {
+  every home in homes { @offers(home) }
+}
+
 pub fn Layers.new(take homes: List<Home>, take ends: List<u32>) -> Layers {
   claim result.homes == old homes
   claim every at in 0..result.homes.size { result.is_unsold(at) }
@@ -32,6 +36,14 @@ pub fn Layers.new(take homes: List<Home>, take ends: List<u32>) -> Layers {
 }
 
 pub fn Layers.is_sold(self, at: Size) -> Bool { @sold.has(at) }
+
+// The home at a position where the front, which isn't proved, says that there's an unsold one.
+pub inline fn Layers.unsold_home(self, at: Size) -> Home {
+  claim @offers(result)
+
+  if @is_sold(at) { panic("the front has kept a sold home") }
+  @homes[at]
+}
 
 pub fn Layers.mark_sold(edit self, at: Size) {
   claim @homes == old @homes

@@ -6,32 +6,49 @@ import ./scoring { Home, Rate }
 
 // The `count` best unsold homes, by score and then by unit number.
 pub fn best(layers: Layers, rate: Rate, count: Size) -> List<Home> {
-  var descent = Descent(layers, rate), ranked = List<Home>(), tied = Heap<Home>()
-  while ranked.size < count {
-    // More homes may tie than there's room for, so this keeps those with the lowest unit numbers.
-    room = count - ranked.size
-    descent.next_tie(run => {
-      var rest = run
-      while layers.first_unsold(rest) is some(at) {
-        rest.start = at + 1
-        home = layers.homes[at]
-        if tied.size < room {
-          tied.push(home, has_higher_unit)
-        } else if tied.peek() is some(last) and has_higher_unit(last, home) {
-          tied.replace_first(home, has_higher_unit)
-        } else {
-          break
-        }
-      }
-    })
+  claim layers.offers_all(result)
 
-    if tied.is_empty() { break }
-    first_tied = ranked.size
-    while tied.pop(has_higher_unit) is some(home) { ranked.push(home) }
-    ranked[first_tied..].reverse()
+  var descent = Descent(layers, rate), ranked = List<Home>(), tied = Heap<Home>()
+  while ranked.size < count and descent.top_score() is some(score) {
+    invariant layers.offers_all(ranked) and tied.is_empty()
+
+    while descent.next_run(score) is some(run) {
+      invariant layers.offers_all(tied.items())
+
+      keep_lowest_units(layers, run, count - ranked.size, edit tied)
+    }
+
+    move_in_order(edit tied, edit ranked)
   }
 
   ranked
+}
+
+// More homes may tie than there's room for, so this keeps those with the lowest unit numbers.
+inline fn keep_lowest_units(layers: Layers, run: Span, room: Size, edit tied: Heap<Home>) {
+  claim if layers.offers_all((old tied).items()) { layers.offers_all(tied.items()) }
+
+  var rest = run
+  while layers.first_unsold(rest) is some(at) {
+    rest.start = at + 1
+    home = layers.homes[at]
+    if tied.size < room {
+      tied.push(home, has_higher_unit)
+    } else if tied.peek() is some(last) and has_higher_unit(last, home) {
+      tied.replace_first(home, has_higher_unit)
+    } else {
+      break
+    }
+  }
+}
+
+inline fn move_in_order(edit tied: Heap<Home>, edit ranked: List<Home>) {
+  claim tied.is_empty()
+  claim every home in ranked { (old ranked).has(home) or (old tied).items().has(home) }
+
+  first_tied = ranked.size
+  while tied.pop(has_higher_unit) is some(home) { ranked.push(home) }
+  ranked[first_tied..].reverse()
 }
 
 fn has_higher_unit(a: Home, b: Home) -> Bool { a.unit > b.unit }
@@ -51,23 +68,28 @@ pub fn Descent.new(layers: Layers, rate: Rate) -> Descent {
   Descent { layers, rate, arcs: Heap(), opened: 0, ceiling: i128.max_value() }
 }
 
-// Of the runs that are left and have an unsold home, visits all that have the highest score, in no
-// particular order. It visits nothing once they've run out.
-pub fn Descent.next_tie(edit self, visit: fn(Span)) {
+// The highest score of the unsold homes that haven't been visited, if there are any.
+pub fn Descent.top_score(edit self) -> i128? {
   while @opened < @layers.count() and not (@arcs.peek() is some(arc) and arc.score >= @ceiling) {
     @open_layer()
   }
 
-  top_score = @arcs.peek()?.score else return
-  while @arcs.peek() is some(arc) and arc.score == top_score {
-    run = @layers.run_around(arc.layer, arc.best_end)
-    visit(run)
-    if @layers.arc_without(arc, run, @rate) is some(rest) {
-      @arcs.replace_first(rest, scores_higher)
-    } else {
-      @arcs.pop(scores_higher)
-    }
+  @arcs.peek()?.score
+}
+
+// Visits one of the runs that have the top score and an unsold home, if any is left.
+pub inline fn Descent.next_run(edit self, top_score: i128) -> Span? {
+  arc = try @arcs.peek()
+  if arc.score != top_score { return none }
+
+  run = @layers.run_around(arc.layer, arc.best_end)
+  if @layers.arc_without(arc, run, @rate) is some(rest) {
+    @arcs.replace_first(rest, scores_higher)
+  } else {
+    @arcs.pop(scores_higher)
   }
+
+  run
 }
 
 fn Descent.open_layer(edit self) {

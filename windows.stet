@@ -27,6 +27,8 @@ type Scale { rise: F64, run: F64, least: F64 }
 // The best homes. It's none if two of them are level, if the windows can't be sure of so many, or
 // if the rate is too large for the scores to be exact as floats.
 pub simd fn best(front: Front, layers: Layers, rate: Rate, count: Size) -> List<Home>? {
+  claim if result is some(homes) { layers.offers_all(homes) }
+
   (rise, run) = (F64(rate.price), F64(rate.area))
   largest = rise.abs() * front.stock.beyond.area + run * front.stock.beyond.price
   if count >= key_count or largest >= F64(exact_limit) { return none }
@@ -51,6 +53,8 @@ pub simd fn best(front: Front, layers: Layers, rate: Rate, count: Size) -> List<
 
 // The same, from all the layers, and with 16 places from each.
 simd fn from_wide(rows: Rows, layers: Layers, scale: Scale, count: Size) -> List<Home>? {
+  claim if result is some(homes) { layers.offers_all(homes) }
+
   slope = slope_of(scale.rise, scale.run)
   var peaks = [u32(0); key_count], keys = [u32.max_value(); key_count]
   for depth in 0..depth_count {
@@ -111,6 +115,7 @@ inline fn listed(
   count: Size,
 ) -> List<Home>? {
   require count < key_count
+  claim if result is some(homes) { layers.offers_all(homes) }
 
   // What's outside the windows is worse than the end of one, or than the last peak. So the order is
   // sure up to the first of those, and until two keys are level.
@@ -146,7 +151,7 @@ inline fn listed(
     return none
   }
 
-  positions[..min(size, count)].map(at => layers.homes[at])
+  positions[..min(size, count)].map(at => layers.unsold_home(at))
 }
 
 // Fills `positions` with the unsold homes that follow this one in its run, and says how many fit.
