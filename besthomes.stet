@@ -56,6 +56,10 @@ pub type Index { layers: Layers, by_unit: List<u32>, unsold_count: Size, front: 
 // Whether this very home is in the index, and hasn't been sold. The claims below are in its terms.
 pub spec fn Index.offers(self, home: Home) -> Bool { @layers.offers(home) }
 
+pub spec fn Index.offers_homes_of(self, change: Change) -> Bool {
+  @offers(change.below) and @offers(change.at) and @offers(change.above)
+}
+
 pub spec fn Index.offer_count(self) -> Int { @by_unit.count(at => @layers.is_unsold(at)) }
 
 // Takes O(n log n) time, however many layers there are.
@@ -102,13 +106,28 @@ inline fn Index.search(self, rate: Rate, count: Size) -> List<Home> {
 // The best unsold home at this rate, with the nearest lower and higher rates at which another would
 // take its place. It's none if no home is for sale.
 pub fn Index.favorite(self, rate: Rate) -> Favorite? {
-  if @front is some(front) { return front.edges.favorite(front.rows, @layers.homes, rate) }
-  favorites.favorite(@layers, rate)
+  claim if result is some(found) { @offers(found.home) }
+  claim if result?.lower is some(change) { @offers_homes_of(change) }
+  claim if result?.upper is some(change) { @offers_homes_of(change) }
+  claim (result is none) == (@offer_count() == 0)
+
+  if @unsold_count == 0 { return none }
+
+  found = if @front is some(front) {
+    front.edges.favorite(front.rows, @layers, rate)
+  } else {
+    favorites.favorite(@layers, rate)
+  }
+
+  if found is none { panic("the search has lost a home") }
+  found
 }
 
 // Every rate at which the favorite changes, from the lowest to the highest.
 pub fn Index.changes(self) -> List<Change> {
-  if @front is some(front) { return front.edges.changes() }
+  claim every change in result { @offers_homes_of(change) }
+
+  if @front is some(front) { return front.edges.changes(@layers) }
   favorites.changes(@layers)
 }
 

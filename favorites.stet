@@ -13,7 +13,20 @@ pub data Change { rate: Rate, below: Home, at: Home, above: Home }
 // stays the favorite however far the rate goes that way.
 pub data Favorite { home: Home, lower: Change?, upper: Change? }
 
+// Whether every home that this names is for sale.
+internal spec fn Change.is_on_offer(self, layers: Layers) -> Bool {
+  layers.offers(@below) and layers.offers(@at) and layers.offers(@above)
+}
+
+internal spec fn Favorite.is_on_offer(self, layers: Layers) -> Bool {
+  layers.offers(@home)
+    and (if @lower is some(change) { change.is_on_offer(layers) })
+    and (if @upper is some(change) { change.is_on_offer(layers) })
+}
+
 pub fn favorite(layers: Layers, rate: Rate) -> Favorite? {
+  claim if result is some(found) { found.is_on_offer(layers) }
+
   home = (try leaders(layers, rate)).at
   Favorite {
     home,
@@ -23,6 +36,8 @@ pub fn favorite(layers: Layers, rate: Rate) -> Favorite? {
 }
 
 pub fn changes(layers: Layers) -> List<Change> {
+  claim every change in result { change.is_on_offer(layers) }
+
   var home = leaders(layers, Direction.falling.limit())?.at else return []
   var found = List<Change>()
   while next_change(layers, home, :rising) is some(change) {
@@ -44,6 +59,8 @@ table Direction.limit(self) -> Rate {
 
 // Where `home`, which has to be the favorite at some rate, stops being so.
 fn next_change(layers: Layers, home: Home, direction: Direction) -> Change? {
+  claim if result is some(change) { change.is_on_offer(layers) }
+
   tie = leaders(layers, last_rate_on_top(layers, home, direction)) else panic("the home is unsold")
   successor = match direction {
     :falling => tie.below
@@ -79,6 +96,8 @@ fn last_rate_on_top(layers: Layers, home: Home, direction: Direction) -> Rate {
 // The favorites just below, at and just above a rate, which are all one home unless it changes
 // there.
 fn leaders(layers: Layers, rate: Rate) -> Change? {
+  claim if result is some(change) { change.is_on_offer(layers) }
+
   var descent = Descent(layers, rate), found: Change? = none
   score = try descent.top_score()
   while descent.next_run(score) is some(run) {

@@ -2,30 +2,47 @@
 
 import ./columns { exact_limit }
 import ./favorites { Change, Favorite }
+import ./layers { Layers }
 import ./rows { Place, Rows, margin, slope_of }
 import ./scoring { Home, Rate, break_even }
 
-// The change between each point of the outer layer and the next. Points in a straight line are one
-// edge, so they all have the same change.
-pub type Edges { changes: List<Change> }
+// The edge from each point of the outer layer to the next. Points in a straight line are one edge,
+// so they all have the same.
+pub type Edges { edges: List<Edge> }
 
-pub fn Edges.new() -> Edges { Edges { changes: [] } }
+// A change, with the positions of its homes.
+type Edge { rate: Rate, below: u32, at: u32, above: u32 }
+
+inline fn Edge.change(self, layers: Layers) -> Change {
+  claim result.is_on_offer(layers)
+
+  Change {
+    rate: @rate,
+    below: layers.unsold_home(@below),
+    at: layers.unsold_home(@at),
+    above: layers.unsold_home(@above),
+  }
+}
+
+pub fn Edges.new() -> Edges { Edges { edges: [] } }
 
 // The outer layer starts at this place, however wide the rows are.
 const start = margin
 
-pub inline fn Edges.favorite(self, rows: Rows, homes: [Home], rate: Rate) -> Favorite? {
+pub inline fn Edges.favorite(self, rows: Rows, layers: Layers, rate: Rate) -> Favorite? {
+  claim if result is some(found) { found.is_on_offer(layers) }
+
   if rows.is_stop(start) { return none }
 
-  at = @winner(rows, homes, rate) - start
+  at = @winner(rows, rate) - start
   Favorite {
-    home: homes[rows.spots[start + at].first],
-    lower: if at > 0 { @changes[at - 1] } else { none },
-    upper: if at < @changes.size { @changes[at] } else { none },
+    home: layers.unsold_home(rows.spots[start + at].first),
+    lower: if at > 0 { @edges[at - 1].change(layers) } else { none },
+    upper: if at < @edges.size { @edges[at].change(layers) } else { none },
   }
 }
 
-inline fn Edges.winner(self, rows: Rows, homes: [Home], rate: Rate) -> Place {
+inline fn Edges.winner(self, rows: Rows, rate: Rate) -> Place {
   if -exact_limit < rate.price < exact_limit and rate.area < exact_limit {
     slope = slope_of(F64(rate.price), F64(rate.area))
     at = rows.climb(0, slope)
@@ -33,53 +50,54 @@ inline fn Edges.winner(self, rows: Rows, homes: [Home], rate: Rate) -> Place {
   }
 
   var at = rows.exact_peak(0, rate.price, rate.area)
-  if @changes.get(at - start) is some(change) and change.rate == rate {
-    while homes[rows.spots[at].first] != change.at { at += 1 }
+  if @edges.get(at - start) is some(edge) and edge.rate == rate {
+    while rows.spots[at].first != edge.at { at += 1 }
   }
 
   at
 }
 
-pub fn Edges.changes(self) -> List<Change> {
-  var distinct = copy @changes
-  distinct.dedup_by(change => change.rate)
-  distinct
+pub fn Edges.changes(self, layers: Layers) -> List<Change> {
+  claim every change in result { change.is_on_offer(layers) }
+
+  var distinct = copy @edges
+  distinct.dedup_by(edge => edge.rate)
+  distinct.map(edge => edge.change(layers))
 }
 
 // Call this once the outer layer's places from..old_end have been replaced.
 pub fn Edges.mend(edit self, rows: Rows, homes: [Home], from: Place, old_end: Place) {
   // The points first..=last span all the edges that are new, or that have lost a part.
-  var first = max(from - 1, start), old_last = min(old_end, start + @changes.size)
+  var first = max(from - 1, start), old_last = min(old_end, start + @edges.size)
   while first > start and @is_straight_at(first) { first -= 1 }
   while @is_straight_at(old_last) { old_last += 1 }
 
-  kept = @changes.size - (old_last - first)
+  kept = @edges.size - (old_last - first)
   size = max(rows.end(0) - start - 1, 0)
   last = first + size - kept
-  if size > @changes.size { @changes.grow_to(size, unknown) }
-  @changes.copy_items(old_last - start, last - start, size - (last - start))
-  @changes.truncate(size)
+  if size > @edges.size { @edges.grow_to(size, unknown) }
+  @edges.copy_items(old_last - start, last - start, size - (last - start))
+  @edges.truncate(size)
 
   while first < last {
-    below = homes[rows.spots[first].first]
-    var corner = first + 1, above = homes[rows.spots[corner].first]
-    var at = if above.unit < below.unit { above } else { below }
+    below = rows.spots[first].first
+    var corner = first + 1, above = rows.spots[corner].first
+    var at = if homes[above].unit < homes[below].unit { above } else { below }
     while corner < last and rows.dot(corner + 1).reaches(rows.dot(first), rows.dot(corner)) {
       corner += 1
-      above = homes[rows.spots[corner].first]
-      if above.unit < at.unit { at = above }
+      above = rows.spots[corner].first
+      if homes[above].unit < homes[at].unit { at = above }
     }
 
-    change = Change { rate: break_even(below, above), below, at, above }
-    for each in first..corner { @changes[each - start] = change }
+    edge = Edge { rate: break_even(homes[below], homes[above]), below, at, above }
+    for each in first..corner { @edges[each - start] = edge }
     first = corner
   }
 }
 
-const nowhere = Home { unit: 0, price: 0, area: 0 }
-const unknown = Change { rate: Rate(0), below: nowhere, at: nowhere, above: nowhere }
+const unknown = Edge { rate: Rate(0), below: 0, at: 0, above: 0 }
 
 // Whether the point that was at this place was in the middle of an edge.
 inline fn Edges.is_straight_at(self, at: Place) -> Bool {
-  start < at < start + @changes.size and @changes[at - start - 1].rate == @changes[at - start].rate
+  start < at < start + @edges.size and @edges[at - start - 1].rate == @edges[at - start].rate
 }
