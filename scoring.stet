@@ -56,10 +56,17 @@ pub fn Rate.is_below(self, other: Rate) -> Bool {
   i128(@price) * other.area < i128(other.price) * @area
 }
 
+// The score as claims know it, in arithmetic that has no limits.
+pub spec fn Rate.worth(self, home: Home) -> Int {
+  opaque
+
+  home.area * @price - home.price * @area
+}
+
 // What the home's space is worth at this rate, less its price. That's multiplied by the rate's
 // `area` to keep it whole, so only compare scores that come from the same rate.
 pub fn Rate.score(self, home: Home) -> i128 {
-  claim result == home.area * @price - home.price * @area
+  claim result == @worth(home)
 
   i128(home.area) * @price - i128(home.price) * @area
 }
