@@ -62,6 +62,16 @@ pub spec fn Index.offers_homes_of(self, change: Change) -> Bool {
 
 pub spec fn Index.offer_count(self) -> Int { @by_unit.count(at => @layers.is_unsold(at)) }
 
+// Whether the layers are convex and nested. That a new index's are is only tested.
+pub spec fn Index.is_peeled(self) -> Bool { @layers.is_peeled() }
+
+// The front's answers are only proved to be homes that are on offer, and not to be the best.
+pub spec fn Index.has_front(self) -> Bool { @front is not none }
+
+pub spec fn Index.may_list_from_front(self, count: Size) -> Bool {
+  @has_front() and count <= front_ranking.max_count
+}
+
 // Takes O(n log n) time, however many layers there are.
 pub fn Index.new(homes: [Home]) -> Index fails BuildError {
   // No home is lost, changed or made up, and no unit number is taken twice.
@@ -89,6 +99,13 @@ pub fn Index.new(homes: [Home]) -> Index fails BuildError {
 pub fn Index.best(self, rate: Rate, count: Size) -> List<Home> {
   claim every home in result { @offers(home) }
   claim result.size == min(count, @offer_count())
+
+  // The list is in order, and any home that's left out is worse than all those in it.
+  claim if @is_peeled() and not @may_list_from_front(count) {
+    rate.has_in_order(result) and every home: Home {
+      if @offers(home) { rate.accounts_for(result, count, home) }
+    }
+  }
 
   best = @search(rate, count)
   if best.size != min(count, @unsold_count) { panic("the search has lost a home") }
@@ -144,6 +161,7 @@ pub fn Index.sell(edit self, unit: Int) fails SaleError {
     @offers(home) == (home.unit != unit and (old self).offers(home))
   }
 
+  claim @is_peeled() == (old self).is_peeled()
   claim if fails { identical(self, old self) }
 
   at = @quick_position_of(unit) else fail :unknown_unit(unit)

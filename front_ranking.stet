@@ -7,11 +7,11 @@ import ./scoring { Home, Rate }
 import ./windows
 
 // The front seldom has more of the best homes than this.
-const max_count = 64
+pub const max_count = 64
 
 // The best homes, or none if the front can't be sure of so many.
 pub inline fn best(front: Front, layers: Layers, rate: Rate, count: Size) -> List<Home>? {
-  claim if result is some(homes) { layers.offers_all(homes) }
+  claim if result is some(homes) { layers.offers_all(homes) and count <= max_count }
 
   windows.best(front, layers, rate, count) else walk(front.rows, layers, rate, count)
 }

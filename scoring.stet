@@ -63,6 +63,23 @@ pub spec fn Rate.worth(self, home: Home) -> Int {
   home.area * @price - home.price * @area
 }
 
+// Whether `a` comes before `b` in a buyer's list.
+pub spec fn Rate.prefers(self, a: Home, b: Home) -> Bool {
+  @worth(a) > @worth(b) or (@worth(a) == @worth(b) and a.unit < b.unit)
+}
+
+// Whether each home comes before all those after it, which also means that none is there twice.
+pub spec fn Rate.has_in_order(self, homes: [Home]) -> Bool {
+  every j in 0..homes.size {
+    every i in 0..j { @prefers(homes[i], homes[j]) }
+  }
+}
+
+// Whether a list with room for `count` has this home, or else is full of better ones.
+pub spec fn Rate.accounts_for(self, list: [Home], count: Int, home: Home) -> Bool {
+  list.has(home) or (list.size == count and every listed in list { @prefers(listed, home) })
+}
+
 // What the home's space is worth at this rate, less its price. That's multiplied by the rate's
 // `area` to keep it whole, so only compare scores that come from the same rate.
 pub fn Rate.score(self, home: Home) -> i128 {
