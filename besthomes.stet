@@ -127,6 +127,9 @@ pub fn Index.favorite(self, rate: Rate) -> Favorite? {
   claim if result?.lower is some(change) { @offers_homes_of(change) }
   claim if result?.upper is some(change) { @offers_homes_of(change) }
   claim (result is none) == (@offer_count() == 0)
+  claim if @is_peeled() and not @has_front() and result is some(found) {
+    favorites.is_right(@layers, found, rate)
+  }
 
   if @unsold_count == 0 { return none }
 
@@ -143,6 +146,7 @@ pub fn Index.favorite(self, rate: Rate) -> Favorite? {
 // Every rate at which the favorite changes, from the lowest to the highest.
 pub fn Index.changes(self) -> List<Change> {
   claim every change in result { @offers_homes_of(change) }
+  claim if @is_peeled() and not @has_front() { favorites.are_all_changes(@layers, result) }
 
   if @front is some(front) { return front.edges.changes(@layers) }
   favorites.changes(@layers)

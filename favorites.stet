@@ -1,6 +1,9 @@
 // Finds the favorite home for a rate, and the rates at which another would take its place.
 
-import ./layers { Layers }
+part proofs/favorites
+
+import ./convexity { cheaper_is_better }
+import ./layers { Layers, best_end_is_best }
 import ./ranking { Descent }
 import ./scoring { Home, Rate, break_even }
 
@@ -24,27 +27,117 @@ internal spec fn Favorite.is_on_offer(self, layers: Layers) -> Bool {
     and (if @upper is some(change) { change.is_on_offer(layers) })
 }
 
+// Whether this home would top the list at this rate.
+pub spec fn is_favorite(layers: Layers, home: Home, rate: Rate) -> Bool {
+  layers.offers(home) and every at in 0..layers.homes.size {
+    not layers.is_unsold(at) or layers.homes[at] == home or rate.prefers(home, layers.homes[at])
+  }
+}
+
+// Whether `home` is the favorite at every rate between two changes, and at none beyond either.
+pub spec fn holds_between(layers: Layers, home: Home, lower: Change?, upper: Change?) -> Bool {
+  opaque
+
+  every rate: Rate {
+    above_lower = if lower is some(change) { rate.lead_over(change.rate) } else { 1 }
+    below_upper = if upper is some(change) { -rate.lead_over(change.rate) } else { 1 }
+    margin = min(above_lower, below_upper)
+    margin == 0 or is_favorite(layers, home, rate) == (margin > 0)
+  }
+}
+
+// Whether the favorite really changes there, and is `at` at that very rate.
+pub spec fn is_change(layers: Layers, change: Change) -> Bool {
+  is_favorite(layers, change.at, change.rate)
+    and change.below.area < change.above.area
+    and change.rate.worth(change.below) == change.rate.worth(change.at)
+    and change.rate.worth(change.above) == change.rate.worth(change.at)
+}
+
+pub spec fn is_right(layers: Layers, found: Favorite, rate: Rate) -> Bool {
+  is_favorite(layers, found.home, rate)
+    and holds_between(layers, found.home, found.lower, found.upper)
+    and (if found.lower is some(change) { is_change(layers, change) })
+    and (if found.upper is some(change) { is_change(layers, change) })
+}
+
+// Whether these changes are in order, and name the favorite at every rate.
+pub spec fn are_all_changes(layers: Layers, list: [Change]) -> Bool {
+  (every at in 0..list.size { follows(layers, list.get(at - 1), list[at]) })
+    and if list.last() is some(last) {
+      holds_between(layers, last.above, last, none)
+    } else {
+      every rate: Rate {
+        every home: Home {
+          if is_favorite(layers, home, rate) { holds_between(layers, home, none, none) }
+        }
+      }
+    }
+}
+
+// Whether `change` is the next after `previous`, or else the first of all.
+pub spec fn follows(layers: Layers, previous: Change?, change: Change) -> Bool {
+  is_change(layers, change)
+    and holds_between(layers, change.below, previous, change)
+    and if previous is some(last) {
+      last.above == change.below and change.rate.lead_over(last.rate) > 0
+    }
+}
+
 pub fn favorite(layers: Layers, rate: Rate) -> Favorite? {
   claim if result is some(found) { found.is_on_offer(layers) }
+  claim if layers.is_peeled() and result is some(found) { is_right(layers, found, rate) }
+  claim if layers.is_peeled() and result is none { is_sold_out(layers) }
 
-  home = (try leaders(layers, rate)).at
-  Favorite {
-    home,
-    lower: next_change(layers, home, :falling),
-    upper: next_change(layers, home, :rising),
+  tie = try leaders(layers, rate)
+  home = tie.at
+  prove if layers.is_peeled() { leads(layers, home, rate) } by { leaders_lead(layers, tie) }
+  lower = next_change(layers, home, proof_only(rate), :falling)
+  upper = next_change(layers, home, proof_only(rate), :rising)
+  prove if layers.is_peeled() { holds_between(layers, home, lower, upper) } by {
+    holds_between_bounds(layers, home, rate, lower, upper)
   }
+
+  Favorite { home, lower, upper }
 }
 
 pub fn changes(layers: Layers) -> List<Change> {
   claim every change in result { change.is_on_offer(layers) }
+  claim if layers.is_peeled() { are_all_changes(layers, result) }
 
-  var home = leaders(layers, Direction.falling.limit())?.at else return []
-  var found = List<Change>()
-  while next_change(layers, home, :rising) is some(change) {
-    found.push(change)
-    home = change.above
+  first = leaders(layers, Direction.falling.limit()) else return []
+  var home = first.at, found = List<Change>()
+  spec var rate = first.rate
+  prove if layers.is_peeled() { has_reached(layers, none, home, rate) } by {
+    smallest_leads_first(layers, first)
   }
 
+  loop {
+    invariant every change in found { change.is_on_offer(layers) }
+    invariant if layers.is_peeled() { has_reached(layers, found.last(), home, rate) }
+    invariant every at in 0..found.size {
+      if layers.is_peeled() { follows(layers, found.get(at - 1), found[at]) }
+    }
+
+    next = next_change(layers, home, proof_only(rate), :rising)
+    prove if layers.is_peeled() { holds_between(layers, home, found.last(), next) } by {
+      holds_between_bounds(layers, home, rate, found.last(), next)
+    }
+
+    change = next else break
+    prove if layers.is_peeled() {
+      follows(layers, found.last(), change)
+        and has_reached(layers, change, change.above, change.rate)
+    } by {
+      next_follows(layers, found.last(), home, rate, change)
+    }
+
+    found.push(change)
+    home = change.above
+    spec rate = change.rate
+  }
+
+  proof lone_favorite(layers, home)
   found
 }
 
@@ -57,14 +150,22 @@ table Direction.limit(self) -> Rate {
   :rising  => Rate(Int.max_value())
 }
 
-// Where `home`, which has to be the favorite at some rate, stops being so.
-fn next_change(layers: Layers, home: Home, direction: Direction) -> Change? {
+// Where `home`, which has to lead at the rate `from`, stops being the favorite.
+fn next_change(layers: Layers, home: Home, from: ProofOnly<Rate>, direction: Direction) -> Change? {
+  spec is_valid = layers.is_peeled() and leads(layers, home, from)
   claim if result is some(change) { change.is_on_offer(layers) }
+  claim if is_valid { is_bound(layers, home, result, direction) }
 
-  tie = leaders(layers, last_rate_on_top(layers, home, direction)) else panic("the home is unsold")
+  rate = last_rate_on_top(layers, home, from, direction)
+  tie = leaders(layers, rate) else panic("the home is unsold")
   successor = match direction {
     :falling => tie.below
     :rising => tie.above
+  }
+
+  prove if is_valid and successor.area == home.area { successor == home } by {
+    leaders_lead(layers, tie)
+    cheaper_is_better(rate, home, successor)
   }
 
   if successor == home { none } else { tie }
@@ -75,16 +176,49 @@ fn next_change(layers: Layers, home: Home, direction: Direction) -> Change? {
 // This is Newton's method. It starts at a rate that's too far, and while a rival wins there, moves
 // back to where the two break even. A layer with no rival can't gain one as the rate moves back, so
 // one pass inward is enough.
-fn last_rate_on_top(layers: Layers, home: Home, direction: Direction) -> Rate {
+fn last_rate_on_top(
+  layers: Layers,
+  home: Home,
+  from: ProofOnly<Rate>,
+  direction: Direction,
+) -> Rate {
+  spec is_valid = layers.is_peeled() and leads(layers, home, from)
+  claim if is_valid { tops(layers, home, result, layers.homes.size) }
+  claim if is_valid { is_far_enough(layers, home, result, direction) }
+
   var rate = direction.limit(), depth = 0
+  proof limit_is_far_enough(layers, home, from, rate, direction)
   while depth < layers.count() {
+    invariant 0 <= depth <= layers.count()
+    invariant if is_valid {
+      lead(direction, rate, from) >= 0
+        and tops(layers, home, rate, layers.start_of(depth))
+        and is_far_enough(layers, home, rate, direction)
+    }
+
     layer = layers.span(depth)
     peak = layers.peak(layer, rate)
     to_beat = rate.score(home)
     if rate.score(layers.homes[peak]) <= to_beat { break }
 
-    if layers.unsold_arc(layer, peak, rate) is some(arc) and arc.score > to_beat {
-      rate = break_even(home, layers.homes[arc.best_end])
+    unsold = layers.unsold_arc(layer, peak, rate)
+    proof if is_valid and unsold is some(arc) { best_end_is_best(layers, arc, rate) }
+    if unsold is some(arc) and arc.score > to_beat {
+      nearer = break_even(home, layers.homes[arc.best_end])
+      proof if is_valid {
+        moves_back(
+          layers,
+          home,
+          from,
+          direction,
+          rate,
+          nearer,
+          arc.best_end,
+          layers.start_of(depth),
+        )
+      }
+
+      rate = nearer
     } else {
       depth += 1
     }
@@ -96,11 +230,19 @@ fn last_rate_on_top(layers: Layers, home: Home, direction: Direction) -> Rate {
 // The favorites just below, at and just above a rate, which are all one home unless it changes
 // there.
 fn leaders(layers: Layers, rate: Rate) -> Change? {
-  claim if result is some(change) { change.is_on_offer(layers) }
+  claim if result is some(tie) { tie.is_on_offer(layers) and tie.rate == rate }
+  claim if layers.is_peeled() and result is some(tie) { are_leaders(layers, tie) }
+  claim if layers.is_peeled() and result is none { is_sold_out(layers) }
 
   var descent = Descent(layers, rate), found: Change? = none
   score = try descent.top_score()
   while descent.next_run(score) is some(run) {
+    invariant descent.is_of(layers, rate)
+    invariant if found is some(tie) { tie.is_on_offer(layers) and tie.rate == rate }
+    invariant if layers.is_peeled() {
+      descent.is_valid() and descent.has_top(score) and has_met(layers, descent, score, found)
+    }
+
     home = layers.homes[layers.first_unsold(run) else panic("a visited run has an unsold home")]
     if edit found is some(tie) {
       if home.area < tie.below.area { tie.below = home }

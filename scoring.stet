@@ -52,7 +52,16 @@ pub fn Rate.new(price: Int, area: PositiveAmount = 1) -> Rate {
   Rate { price: price / divisor, area: area / divisor }
 }
 
+// It's positive if this rate is the higher, negative if it's the lower, and otherwise 0.
+pub spec fn Rate.lead_over(self, other: Rate) -> Int {
+  opaque
+
+  @price * other.area - other.price * @area
+}
+
 pub fn Rate.is_below(self, other: Rate) -> Bool {
+  claim result == (@lead_over(other) < 0)
+
   i128(@price) * other.area < i128(other.price) * @area
 }
 
@@ -91,7 +100,7 @@ pub fn Rate.score(self, home: Home) -> i128 {
 // The one rate at which two homes of different sizes have the same score.
 pub fn break_even(a: Home, b: Home) -> Rate {
   require a.area != b.area
-  claim result.score(a) == result.score(b)
+  claim result.worth(a) == result.worth(b)
 
   (smaller, larger) = if a.area < b.area { (a, b) } else { (b, a) }
   Rate(larger.price - smaller.price, larger.area - smaller.area)
