@@ -33,15 +33,18 @@ fn check(name: Str, homes: [Home], allowance: Int) {
 
 // A task with a memory limit has a heap of its own, whose use the runtime counts.
 fn bytes_taken(homes: [Home]) -> Int {
-  tasks.isolated(limits: tasks.Limits { memory: 1 << 28 }, () => {
+  (taken, layers) = tasks.isolated(limits: tasks.Limits { memory: 1 << 28 }, () => {
     before = memory_left()
     index = Index(homes)
-    taken = before - memory_left()
 
-    // This use keeps the index from being freed before it's measured.
-    if index.layer_count() == 0 { panic("there are homes") }
-    taken
+    // The index is used after it's measured, so that it can't be freed before.
+    (before - memory_left(), index.layer_count())
   })
+
+  if layers != Index(homes).layer_count() { panic("one core and several found different layers") }
+  taken
 }
 
-fn memory_left() -> Int { runtime.read(:memory_left) else panic("the task has a limit") }
+fn memory_left() -> Int {
+  runtime.read(:memory_left) else panic("the task has a limit")
+}
