@@ -96,7 +96,7 @@ pub fn Index.new(homes: [Home]) -> Index fails BuildError {
 
 // The `count` unsold homes that score highest at this rate, best first, or all of them if there are
 // fewer. Of homes with the same score, the one with the lower unit number comes first.
-pub fn Index.best(self, rate: Rate, count: Size) -> List<Home> {
+pub inline fn Index.best(self, rate: Rate, count: Size) -> List<Home> {
   claim every home in result { @offers(home) }
   claim result.size == min(count, @offer_count())
 
@@ -122,7 +122,7 @@ inline fn Index.search(self, rate: Rate, count: Size) -> List<Home> {
 
 // The best unsold home at this rate, with the nearest lower and higher rates at which another would
 // take its place. It's none if no home is for sale.
-pub fn Index.favorite(self, rate: Rate) -> Favorite? {
+pub inline fn Index.favorite(self, rate: Rate) -> Favorite? {
   claim if result is some(found) { @offers(found.home) }
   claim if result?.lower is some(change) { @offers_homes_of(change) }
   claim if result?.upper is some(change) { @offers_homes_of(change) }
