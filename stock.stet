@@ -1,6 +1,6 @@
 // The unsold homes that are behind the front, in columns from which it's refilled.
 
-import ./columns { Dot, Heads, Link, can_be_dots }
+import ./columns { Dot, Heads, Link, can_be_dots, exact_limit }
 import ./layers { Layers, Span }
 import ./scoring { Home }
 
@@ -13,9 +13,14 @@ pub type Stock {
   // The runs that are left in each column. The first of them always has an unsold home.
   rests: List<Rest>,
   heads: Heads,
-  // A point that's larger and dearer than every home.
-  pub readonly beyond: Dot,
+  pub readonly bounds: Bounds,
 }
+
+// Figures that are above every home's.
+pub data Bounds { area: Bound, price: Bound }
+pub type Bound = Int where 1 <= it <= exact_limit
+
+pub spec fn Bounds.has(self, home: Home) -> Bool { home.area < @area and home.price < @price }
 
 type Rest { start: u32, end: u32 }
 
@@ -35,7 +40,7 @@ pub fn Stock.of(layers: Layers, take runs: List<u32>, column_ends: [u32]) -> Sto
   if not can_be_dots(max_area, max_price) { return none }
 
   heads = Heads(rests.size, column => dot_of(layers.homes[runs[rests[column].start]]))
-  Stock { runs, rests, heads, beyond: Dot { area: F64(max_area + 1), price: F64(max_price + 1) } }
+  Stock { runs, rests, heads, bounds: Bounds { area: max_area + 1, price: max_price + 1 } }
 }
 
 pub inline fn dot_of(home: Home) -> Dot { Dot { area: F64(home.area), price: F64(home.price) } }

@@ -8,6 +8,7 @@ import ./front { Front }
 import ./layers { Layers }
 import ./rows { Depth, Place, Rows, depth_count, slope_of }
 import ./scoring { Home, Rate }
+import ./stock { Bounds }
 
 // A key is how far a point's score falls short of the best, rounded, with a *tag* in its low bits
 // to say which point that is. Rounding may make two keys level, but never puts them out of order.
@@ -29,12 +30,10 @@ type Scale { rise: F64, run: F64, least: F64 }
 pub simd fn best(front: Front, layers: Layers, rate: Rate, count: Size) -> List<Home>? {
   claim if result is some(homes) { layers.offers_all(homes) }
 
-  (rise, run) = (F64(rate.price), F64(rate.area))
-  largest = rise.abs() * front.stock.beyond.area + run * front.stock.beyond.price
-  if count >= key_count or largest >= F64(exact_limit) { return none }
+  if count >= key_count or not has_small_scores(rate, front.stock.bounds) { return none }
 
   // Six layers, with 8 places from each, are nearly always enough.
-  rows = front.rows
+  (rows, rise, run) = (front.rows, F64(rate.price), F64(rate.area))
   slope = slope_of(rise, run)
   var peaks = [u32(0); key_count]
   a = try peak_of(rows, 0, slope, edit peaks)
@@ -49,6 +48,17 @@ pub simd fn best(front: Front, layers: Layers, rate: Rate, count: Size) -> List<
   outer = least_of(narrow_keys(rows, 0, a, b, scale), narrow_keys(rows, 2, c, d, scale))
   keys = least_of(outer, narrow_keys(rows, 4, e, f, scale))
   listed(rows, layers, keys, peaks, 4, 5, count) else from_wide(rows, layers, scale, count)
+}
+
+// Whether an F64 can hold the rate, each home's score, and the difference between any two.
+inline fn has_small_scores(rate: Rate, bounds: Bounds) -> Bool {
+  spec rise = max(rate.price, -rate.price)
+  claim if result { max(rise, rate.area) <= 1 << 53 }
+  claim every home: Home {
+    if result and bounds.has(home) { 2 * (home.area * rise + home.price * rate.area) <= 1 << 53 }
+  }
+
+  i128(rate.price).abs() * bounds.area + i128(rate.area) * bounds.price < exact_limit
 }
 
 // The same, from all the layers, and with 16 places from each.
