@@ -53,16 +53,37 @@ test "rates that round to the same slope as an edge fall on the right side of it
 }
 
 test "figures and rates on either side of the front's limits give the same answers" {
+  // With 1 added to each, the figures multiply to just 2^52, to just over it, or to about 2^62.
   area = (1 << 24) - each(0, 1)
-  price = (1 << 38) - each(0, 1)
+  price = (1 << each(28, 38)) - each(0, 1)
   homes = numbered([(0, 0), (0, price), (1, 1), (area - 1, 5), (area, price), (area, price - 1)])
   index = Index(homes)
   expect index.changes() == plain.changes(homes)
-  for rise in [0, 1, -1, 1 << 12, (1 << 53) - 1, 1 << 53, -(1 << 53)] {
-    for rate in [Rate(rise), Rate(rise, 3), Rate(rise, (1 << 53) + 1)] {
-      expect index.favorite(rate) == plain.favorite(homes, rate)
-      expect index.best(rate, 5) == plain.best(homes, rate, 5)
+
+  // The windows take rates up to 2^52 divided by the figures, and the edges up to 2^52.
+  for size in [0, 1, 1 << 12, 1 << 24, (1 << 28) - 16, 1 << 28, 1 << 52, 1 << 53] {
+    for rise in [size - 1, size, 1 - size, -size] {
+      for run in [1, 3, (1 << 24) - 1, (1 << 52) - 1, (1 << 52) + 1, (1 << 53) + 1] {
+        rate = Rate(rise, run)
+        expect index.favorite(rate) == plain.favorite(homes, rate)
+        expect index.best(rate, 5) == plain.best(homes, rate, 5)
+      }
     }
+  }
+}
+
+// The edge's slope is halfway between two F32s, so a rate whose figures were rounded to F64s could
+// round to the wrong side of it.
+test "a huge rate that's a hair from an edge falls on the right side of it" (seed: u64) {
+  var rng = random.new(seed)
+  (rise, run) = ((1 << 24) + 2 * rng.below(1000) + 1, 1 << 24)
+  homes = numbered([(0, 0), (run, rise)])
+  index = Index(homes)
+  for bits in 26..38 {
+    scale = rng.between(1 << bits, 2 << bits)
+    rate = Rate(scale * rise + rng.between(-9, 9), scale * run + rng.between(-9, 9))
+    expect index.favorite(rate) == plain.favorite(homes, rate)
+    expect index.best(rate, 1) == plain.best(homes, rate, 1)
   }
 }
 

@@ -3,7 +3,16 @@
 import besthomes { Amount, Home, Rate }
 import random { Rng }
 
-pub type Shape = scattered | tiny_grid | grid | one_line | one_size | parabola | nested | extreme
+pub type Shape =
+  | scattered
+  | tiny_grid
+  | grid
+  | one_line
+  | one_size
+  | parabola
+  | nested
+  | extreme
+  | sliver
 
 // Numbers the homes from 1, in the order of their (area, price) pairs.
 pub fn numbered(figures: [(Amount, Amount)]) -> List<Home> {
@@ -21,16 +30,19 @@ pub fn units(homes: [Home]) -> List<Int> { homes.map(home => home.unit) }
 pub fn generate(edit rng: Rng, shape: Shape, count: Size) -> List<Home> {
   var numbers = List.filled_by(count, at => 3 * at - 20), homes = List<Home>()
   rng.shuffle(edit numbers)
-  scale = if shape != :extreme and rng.below(3) == 0 { 1 << 30 } else { 1 }
+  scale = if shape is not (:extreme | :sliver) and rng.below(3) == 0 { 1 << 30 } else { 1 }
+
+  // Half of the slivers are within the limit on floats, which is 2^52, and half are beyond it.
+  lattice = any_lattice(edit rng, rng.between(47, 58))
   for unit in numbers {
-    (area, price) = figures_of(edit rng, shape)
+    (area, price) = figures_of(edit rng, shape, lattice)
     homes.push(Home { unit, area: scale * area, price: scale * price })
   }
 
   homes
 }
 
-fn figures_of(edit rng: Rng, shape: Shape) -> (Amount, Amount) {
+fn figures_of(edit rng: Rng, shape: Shape, lattice: Lattice) -> (Amount, Amount) {
   step = rng.below(21)
   match shape {
     :scattered => (rng.below(1000), rng.below(1000))
@@ -41,7 +53,29 @@ fn figures_of(edit rng: Rng, shape: Shape) -> (Amount, Amount) {
     :parabola => (step, (step - 8) * (step - 8) + rng.below(2))
     :nested => [(20 - step, 20 + step), (20, 20 - step), (20 + step, 20 + step)][rng.below(3)]
     :extreme => (extreme_amount(edit rng), extreme_amount(edit rng))
+    :sliver => lattice.point(rng.below(lattice_size), rng.below(lattice_size))
   }
+}
+
+// Two long steps that are as nearly parallel as whole numbers allow. Whether three of the points
+// that they reach turn left or right depends on the last few bits of two huge products.
+pub type Lattice { short: (Amount, Amount), long: (Amount, Amount) }
+
+pub const lattice_size = 6
+
+// Its farthest point's area times its price is a little over 2^bits.
+pub fn any_lattice(edit rng: Rng, bits: Int) -> Lattice {
+  var lattice = Lattice { short: (0, 1), long: (1, rng.between(1, 1 << rng.between(1, 20))) }
+  loop {
+    (area, price) = lattice.point(lattice_size - 1, lattice_size - 1)
+    if area * price >= 1 << bits { return lattice }
+    kept = if rng.chance(0.8) { lattice.long } else { lattice.short }
+    lattice = Lattice { short: kept, long: lattice.point(1, 1) }
+  }
+}
+
+pub fn Lattice.point(self, shorts: Int, longs: Int) -> (Amount, Amount) {
+  (shorts * @short.0 + longs * @long.0, shorts * @short.1 + longs * @long.1)
 }
 
 fn extreme_amount(edit rng: Rng) -> Amount {
@@ -49,13 +83,15 @@ fn extreme_amount(edit rng: Rng) -> Amount {
   [0, most / 2, most - 2, rng.below(most - 2)][rng.below(4)] + rng.below(3)
 }
 
-// Half of these are rates at which two of the homes tie, since those are the hard ones.
+// Half of these are rates at which two of the homes tie or very nearly do, since those are the hard
+// ones.
 pub fn any_rate(edit rng: Rng, homes: [Home]) -> Rate {
   if rng.chance(0.5)
       and rng.choice(homes) is some(a)
       and rng.choice(homes) is some(b)
       and a.area != b.area {
-    return Rate((b.price - a.price) * (b.area - a.area).sign(), (b.area - a.area).abs())
+    tie = Rate((b.price - a.price) * (b.area - a.area).sign(), (b.area - a.area).abs())
+    return if rng.chance(0.75) { tie } else { beside(edit rng, tie) }
   }
 
   match rng.below(8) {
@@ -64,4 +100,11 @@ pub fn any_rate(edit rng: Rng, homes: [Home]) -> Rate {
     2 => Rate([Int.min_value(), -Int.max_value(), Int.max_value()][rng.below(3)])
     else => Rate(rng.between(-20, 40), rng.between(1, 9))
   }
+}
+
+// A rate that's a hair above or below this one, if there's room for its figures.
+pub fn beside(edit rng: Rng, rate: Rate) -> Rate {
+  scale = 1 << rng.below(56)
+  price = rate.price.checked_mul(scale)?.checked_add(2 * rng.below(2) - 1) else return rate
+  Rate(price, rate.area.checked_mul(scale) else return rate)
 }

@@ -1,0 +1,25 @@
+import random
+import ./tests/samples { any_lattice }
+
+test "rounding never puts two slopes out of order" (seed: u64) {
+  var rng = random.new(seed)
+  lattice = any_lattice(edit rng, rng.between(8, 58))
+  sign = 2 * rng.below(2) - 1
+  for _ in 0..50 {
+    (run, rise) = lattice.point(rng.below(9), 1 + rng.below(9))
+    (other_run, other_rise) = lattice.point(rng.below(9), 1 + rng.below(9))
+    if i128(sign * rise) * other_run <= i128(sign * other_rise) * run {
+      expect slope_of(F64(sign * rise), F64(run))
+        <= slope_of(F64(sign * other_rise), F64(other_run))
+    }
+  }
+}
+
+// A slope that's halfway between two F32s rounds either way if the rise or the run is rounded
+// first.
+test "equal slopes round alike, even halfway between two floats" {
+  (rise, run) = ((1 << 24) + each(1, 3), 1 << 24)
+  for scale in [3, 5, 1_000_003, (1 << 27) - 1] {
+    expect slope_of(F64(scale * rise), F64(scale * run)) == slope_of(F64(rise), F64(run))
+  }
+}
