@@ -1,7 +1,11 @@
 // Tests that look inside an index, for what its answers alone wouldn't show.
 
-import random
-import ./tests/samples { Shape, generate, numbered }
+import random { Rng }
+import ./bench/seasons { buildings }
+import ./rows { Spot, depth_count }
+import ./stock { dot_of }
+import ./tests/samples { Shape, any_rate, beside, bowls, generate, numbered }
+import ./windows
 
 // The searches' proofs take this for granted, so it's tried here in their own words.
 fn peeled(homes: [Home]) -> Index {
@@ -22,4 +26,149 @@ test "there's a front up to the limit on figures, and none beyond it" {
   expect Index(numbered([(0, 0), (area, price)])).front is not none
   expect Index(numbered([(0, 0), (area + 1, price)])).front is none
   expect Index(numbered([(0, 0), (area, price + 1)])).front is none
+}
+
+test "there's a front up to the limit on sizes, and none beyond it" {
+  set_time_limit(120s)
+
+  sizes = (1 << 15) + each(0, 1)
+  var rng = random.new(1)
+  index = Index(numbered(List.filled_by(sizes, area => (area, rng.below(1_000_000)))))
+  expect (index.front is not none) == (sizes == 1 << 15)
+}
+
+test "the front lasts until a sale gives one of its layers 1,024 points" {
+  width = each(1023, 1024)
+  curve: List<(Amount, Amount)> = List.filled_by(width, at => (at + 1, 100 + at * at))
+  var figures = List<(Amount, Amount)>()
+  for price in 0..depth_count { figures.extend([(0, price), (width + 1, price)]) }
+
+  var index = Index(numbered(figures + curve))
+  expect index.front is not none
+  for unit in 1..=figures.size { index.sell(unit) }
+  expect (index.front is not none) == (width < 1024)
+}
+
+// A front that gave up would still give the right answers, only 100 times more slowly.
+test "the front answers a season's buyers, nearly always from its windows" {
+  set_time_limit(120s)
+
+  var rng = random.new(1), from_windows = 0
+  var index = Index(buildings(edit rng, 10))
+  buyers = 1500
+  for _ in 0..buyers {
+    rate = Rate(rng.between(3000, 7000), 10)
+    front = index.front else panic("the front has been given up")
+    from_windows += Int(windows.best(front, index.layers, rate, 10) is not none)
+    best = front_ranking.best(front, index.layers, rate, 10) else panic("the front has no list")
+    index.sell(best[rng.below(10)].unit)
+  }
+
+  expect from_windows >= buyers * 9 / 10
+}
+
+// With no boundaries between its layers, the index's own search would find nothing.
+test "an index that has a front takes its answers from it" {
+  var index = Index(numbered([(40, 200), (70, 320), (100, 530), (70, 340)]))
+  (best, favorite, changes) = (index.best(Rate(5), 3), index.favorite(Rate(5)), index.changes())
+  index.layers = Layers(copy index.layers.homes, [])
+  expect index.best(Rate(5), 3) == best and best.size == 3
+  expect index.favorite(Rate(5)) == favorite
+  expect index.changes() == changes and changes.size == 2
+}
+
+// Peels the cheap side off some points, which are runs in order of area and then of price.
+fn take_cheap_side(homes: [Home], edit points: List<List<Size>>) -> List<List<Size>> {
+  var side = List<List<Size>>()
+  for column in points.chunks_by(run => homes[run[0]].area) {
+    c = homes[column[0][0]]
+    while side.size >= 2 {
+      (a, b) = (homes[side[side.size - 2][0]], homes[side[side.size - 1][0]])
+      if (b.area - a.area) * (c.price - a.price) >= (c.area - a.area) * (b.price - a.price) {
+        break
+      }
+
+      _ = side.pop()
+    }
+
+    side.push(column[0])
+  }
+
+  taken = Set.of(side.map(run => run[0]))
+  points.retain(run => not taken.has(run[0]))
+  side
+}
+
+// A flaw deep in the front may not reach a buyer for hundreds of sales, so this looks at all of it.
+fn expect_freshly_peeled(index: Index) {
+  rows = index.front?.rows else panic("these homes suit a front")
+  homes = index.layers.homes
+  unsold = index.by_unit.map(at => Size(at)).filter(at => not index.layers.is_sold(at))
+  var points = unsold
+    .sorted_by(at => (homes[at].area, homes[at].price))
+    .chunks_by(at => (homes[at].area, homes[at].price))
+    .map(run => copy run)
+  for depth in 0..depth_count {
+    side = take_cheap_side(homes, edit points)
+    start = rows.start(depth)
+    expect rows.end(depth) == start + side.size
+    expect rows.is_stop(start - 1) and rows.is_stop(start + side.size)
+    for offset, run in side {
+      spot = rows.spots[start + offset]
+      expect rows.dot(start + offset) == dot_of(homes[run[0]])
+      expect spot.first == run[0]
+        and spot.second == run[min(1, run.size - 1)]
+        and spot.count == run.size
+    }
+  }
+}
+
+// Sells homes, mostly from among the best. The layers' own search, which is proved, is the judge.
+fn sell_and_inspect(edit rng: Rng, homes: [Home], count: Size, inspect_every: Size) {
+  var index = Index(homes)
+  for turn in 0..min(count, homes.size) {
+    changes = index.changes()
+    if turn % inspect_every == 0 {
+      expect_freshly_peeled(index)
+      expect changes == favorites.changes(index.layers)
+    }
+
+    edge = rng.choice(changes)?.rate else Rate(0)
+    rates = [
+      edge,
+      beside(edit rng, edge),
+      Rate(edge.price / edge.area * 2 + 1, 2),
+      any_rate(edit rng, homes),
+    ]
+    for rate in rates {
+      wanted = rng.between(1, [10, 16, 70][rng.below(3)])
+      expect index.best(rate, wanted) == ranking.best(index.layers, rate, wanted)
+      expect index.favorite(rate) == favorites.favorite(index.layers, rate)
+    }
+
+    choices = if rng.chance(0.8) { index.best(rates[rng.below(4)], 12) } else { index.for_sale() }
+    index.sell(choices[rng.below(choices.size)].unit)
+  }
+}
+
+test "after each sale, the front is what peeling the unsold homes would give" (
+  seed: u64,
+  shape: Shape,
+) {
+  var rng = random.new(seed)
+  homes = generate(edit rng, shape, 120)
+  if Index(homes).front is not none { sell_and_inspect(edit rng, homes, 120, 1) }
+}
+
+test "a wide front is mended rightly too" (seed: u64) {
+  var rng = random.new(seed)
+  width = rng.between(30, 300)
+  sell_and_inspect(edit rng, bowls(edit rng, width, 4 * width), 80, 10)
+}
+
+test "a development's front is right until it sells out" {
+  set_time_limit(120s)
+
+  var rng = random.new(1)
+  sell_and_inspect(edit rng, buildings(edit rng, 6), 1200, 40)
 }

@@ -47,6 +47,7 @@ test "the changes match trying every pair of unsold homes" (seed: u64, shape: Sh
   while rng.choice(for_sale) is some(anyone) {
     changes = index.changes()
     expect changes == plain.changes(for_sale)
+    expect changes == plain.changes_in_turn(for_sale)
 
     at_a_change = rng.choice(changes)?.rate else Rate(0)
     for rate in [any_rate(edit rng, for_sale), at_a_change] {

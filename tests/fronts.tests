@@ -3,7 +3,7 @@
 import besthomes { Amount, Home, Index, Rate }
 import random { Rng }
 import ./plain
-import ./samples { any_rate, numbered }
+import ./samples { any_rate, bowls, numbered }
 
 // Sells `count` homes, mostly from among the best, and checks every answer on the way.
 fn sell_and_compare(edit rng: Rng, homes: [Home], count: Size) {
@@ -12,7 +12,12 @@ fn sell_and_compare(edit rng: Rng, homes: [Home], count: Size) {
     rate = any_rate(edit rng, for_sale)
     best = plain.best(for_sale, rate, 1 + rng.below(14))
     expect index.best(rate, best.size) == best
-    expect index.favorite(rate)?.home == best.first()
+
+    changes = plain.changes_in_turn(for_sale)
+    expect index.changes() == changes
+    for asked in [rate, rng.choice(changes)?.rate else rate] {
+      expect index.favorite(asked) == plain.favorite_among(for_sale, changes, asked)
+    }
 
     sold = rng.choice(if rng.chance(0.8) { best[..] } else { for_sale[..] }) else return
     index.sell(sold.unit)
@@ -28,6 +33,12 @@ test "the front is refilled as twenty bowls, one inside another, sell out" (seed
   }
 
   sell_and_compare(edit rng, numbered(figures), figures.size)
+}
+
+test "wide layers with straight edges and twins keep their changes as they sell" (seed: u64) {
+  var rng = random.new(seed)
+  homes = bowls(edit rng, 70, 200)
+  sell_and_compare(edit rng, homes, 60)
 }
 
 test "a sale may uncover a layer that's too long for the front" {

@@ -34,9 +34,42 @@ pub fn changes(for_sale: [Home]) -> List<Change> {
   found.sorted_by(change => change.below.area)
 }
 
+// The same, quickly enough for hundreds of homes. It starts from the smallest, and each change is
+// at the lowest rate at which a larger home catches up.
+pub fn changes_in_turn(for_sale: [Home]) -> List<Change> {
+  var home = for_sale.min_by(each => (each.area, each.price, each.unit)) else return []
+  var found = List<Change>()
+  loop {
+    var next: Home? = none
+    for large in for_sale {
+      if large.area > home.area
+          and (next is not some(rival) or catches_up_sooner(home, large, rival)) {
+        next = large
+      }
+    }
+
+    rival = next else return found
+    rate = Rate(rival.price - home.price, rival.area - home.area)
+    top = score(home, rate)
+    tied = for_sale.filter(each => score(each, rate) == top).sorted_by(each => each.unit)
+    above = tied.sorted_by(each => -each.area)[0]
+    found.push(Change { rate, below: home, at: tied[0], above })
+    home = above
+  }
+}
+
+fn catches_up_sooner(home: Home, a: Home, b: Home) -> Bool {
+  i128(a.price - home.price) * (b.area - home.area)
+    < i128(b.price - home.price) * (a.area - home.area)
+}
+
 pub fn favorite(for_sale: [Home], rate: Rate) -> Favorite? {
+  favorite_among(for_sale, changes(for_sale), rate)
+}
+
+// The same, if all the changes are known already.
+pub fn favorite_among(for_sale: [Home], all: [Change], rate: Rate) -> Favorite? {
   home = try best(for_sale, rate, 1).first()
-  all = changes(for_sale)
   Favorite {
     home,
     lower: all.last_where(change => not is_less(rate, change.rate) and change.below != home),

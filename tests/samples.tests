@@ -78,6 +78,24 @@ pub fn Lattice.point(self, shorts: Int, longs: Int) -> (Amount, Amount) {
   (shorts * @short.0 + longs * @long.0, shorts * @short.1 + longs * @long.1)
 }
 
+// Bowls of up to `width` sizes, one inside another, which make the front's rows long. Their sides
+// may be made of straight edges, and many of the homes have twins.
+pub fn bowls(edit rng: Rng, width: Size, count: Size) -> List<Home> {
+  (edge, depth, rim) = (rng.between(1, 5), 1 << rng.below(6), rng.below(2) * rng.below(12))
+  var figures = List<(Amount, Amount)>()
+  for _ in 0..count {
+    area = rng.below(width)
+    corner = area - area % edge
+    side = corner * corner + (area - corner) * (2 * corner + edge) + width * (width - area)
+    figures.push((area + 1, 20 + side + rng.below(depth)))
+  }
+
+  // Cheap homes at the rim hide the bowls, which their sale then uncovers all at once.
+  for price in 0..rim { figures.extend([(0, price), (width + 1, price)]) }
+  rng.shuffle(edit figures)
+  numbered(figures)
+}
+
 fn extreme_amount(edit rng: Rng) -> Amount {
   most = Int.max_value()
   [0, most / 2, most - 2, rng.below(most - 2)][rng.below(4)] + rng.below(3)
