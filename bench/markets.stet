@@ -1,6 +1,6 @@
 // Times the index on made-up homes, beside scoring every home, and panics if the two disagree.
 
-import besthomes { Amount, Home, Index, Rate }
+import besthomes { Amount, Change, Favorite, Home, Index, PositiveAmount, Rate }
 import random { Rng }
 
 // The last four are worst cases: the most layers, one huge layer, and huge ties.
@@ -8,6 +8,9 @@ type Market = realistic | uniform | nested | parabola | one_line | identical
 
 const queries = 200
 const list_size = 10
+
+// Checking a change takes a scan of every home, so a long list of them is only sampled.
+const changes_checked = 100
 
 pub fn measure_all(count: Size) {
   for market in Market.all { measure(market, count) }
@@ -62,9 +65,9 @@ fn figures(edit rng: Rng, market: Market, count: Size) -> (Amount, Amount) {
 fn time_queries(label: Str, index: Index, rates: [Rate]) {
   for_sale = index.for_sale()
   (lists, best_time) = timed(rates, rate => index.best(rate, list_size))
-  (favorites, favorite_time) = timed(rates, rate => index.favorite(rate)?.home)
+  (favorites, favorite_time) = timed(rates, rate => index.favorite(rate))
   (scanned, scan_time) = timed(rates, rate => scan(for_sale, rate))
-  if lists != scanned or favorites != scanned.map(list => list.first()) {
+  if lists != scanned or favorites.map(found => found?.home) != scanned.map(list => list.first()) {
     panic("the index disagrees with scoring every home")
   }
 
@@ -74,6 +77,52 @@ fn time_queries(label: Str, index: Index, rates: [Rate]) {
     "  {label}  best {best_time}, favorite {favorite_time}, scoring all {scan_time}, "
       + "all {changes.size} changes {Clock.monotonic() - start}"
   )
+
+  for favorite in favorites.first_items(changes_checked) {
+    if favorite is some(found) { check_favorite(for_sale, found) }
+  }
+
+  check_changes(for_sale, changes)
+}
+
+fn check_favorite(for_sale: [Home], found: Favorite) {
+  if found.lower != scan_for_change(for_sale, found.home, -1)
+      or found.upper != scan_for_change(for_sale, found.home, 1) {
+    panic("a favorite's changes disagree with scanning every home")
+  }
+}
+
+// Each change has to start where the last one ended, and none may come before or after them all.
+fn check_changes(for_sale: [Home], changes: [Change]) {
+  var home = for_sale.min_by(each => (each.area, each.price, each.unit)) else return
+  stride = max(changes.size.ceil_div(changes_checked), 1)
+  for at, change in changes {
+    if change.below != home or (at % stride == 0 and change != scan_for_change(for_sale, home, 1)) {
+      panic("a change disagrees with scanning every home")
+    }
+
+    home = change.above
+  }
+
+  if scan_for_change(for_sale, home, 1) is not none { panic("a change is missing") }
+}
+
+// Where a favorite is first caught by a larger home if `sign` is 1, or by a smaller if it's -1. The
+// homes are in order of unit number.
+fn scan_for_change(homes: [Home], favorite: Home, sign: Int) -> Change? {
+  var rise = 0, run = 0
+  for home in homes {
+    (its_rise, its_run) = (home.price - favorite.price, sign * (home.area - favorite.area))
+    if its_run > 0 and (run == 0 or i128(its_rise) * run < i128(rise) * its_run) {
+      (rise, run) = (its_rise, its_run)
+    }
+  }
+
+  rate = Rate(sign * rise, PositiveAmount.of(run) else return none)
+  tied = homes.filter(home => rate.score(home) == rate.score(favorite))
+  below = try tied.min_by(home => (home.area, home.unit))
+  above = try tied.min_by(home => (-home.area, home.unit))
+  Change { rate, below, at: tied[0], above }
 }
 
 // The answers, and the mean time that each took.
