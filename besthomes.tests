@@ -3,7 +3,7 @@
 import random { Rng }
 import ./bench/seasons { buildings }
 import ./rows { Spot, depth_count }
-import ./stock { dot_of }
+import ./stock { Bounds, dot_of }
 import ./tests/samples { Shape, any_rate, beside, bowls, generate, numbered }
 import ./windows
 
@@ -26,6 +26,19 @@ test "there's a front up to the limit on figures, and none beyond it" {
   expect Index(numbered([(0, 0), (area, price)])).front is not none
   expect Index(numbered([(0, 0), (area + 1, price)])).front is none
   expect Index(numbered([(0, 0), (area, price + 1)])).front is none
+}
+
+// The proof that scores fit in floats takes these bounds on trust.
+test "a front's bounds are just above every home's figures" (seed: u64, shape: Shape) {
+  var rng = random.new(seed)
+  homes = generate(edit rng, shape, 20)
+  area = homes.map(home => home.area).max() else panic("there are homes")
+  price = homes.map(home => home.price).max() else panic("there are homes")
+  if (i128(area) + 1) * (i128(price) + 1) <= 1 << 52 {
+    expect Index(homes).front?.stock.bounds == Bounds { area: area + 1, price: price + 1 }
+  } else {
+    expect Index(homes).front is none
+  }
 }
 
 test "there's a front up to the limit on sizes, and none beyond it" {
@@ -53,7 +66,7 @@ test "the front lasts until a sale gives one of its layers 1,024 points" {
 test "the front answers a season's buyers, nearly always from its windows" {
   set_time_limit(120s)
 
-  var rng = random.new(1), from_windows = 0
+  var rng = random.new(1), from_windows = 0, from_hints = 0
   var index = Index(buildings(edit rng, 10))
   buyers = 1500
   for _ in 0..buyers {
@@ -61,10 +74,13 @@ test "the front answers a season's buyers, nearly always from its windows" {
     front = index.front else panic("the front has been given up")
     from_windows += Int(windows.best(front, index.layers, rate, 10) is not none)
     best = front_ranking.best(front, index.layers, rate, 10) else panic("the front has no list")
-    index.sell(best[rng.below(10)].unit)
+    unit = best[rng.below(10)].unit
+    from_hints += Int(front.hints.find(index.layers.homes, unit) is not none)
+    index.sell(unit)
   }
 
   expect from_windows >= buyers * 9 / 10
+  expect from_hints >= buyers * 3 / 4
 }
 
 // With no boundaries between its layers, the index's own search would find nothing.

@@ -17,9 +17,11 @@ test "rounding never puts two slopes out of order" (seed: u64) {
 
 // A slope that's halfway between two F32s rounds either way if the rise or the run is rounded
 // first.
-test "equal slopes round alike, even halfway between two floats" {
-  (rise, run) = ((1 << 24) + each(1, 3), 1 << 24)
-  for scale in [3, 5, 1_000_003, (1 << 27) - 1] {
+test "equal slopes round alike, even halfway between two floats" (seed: u64) {
+  var rng = random.new(seed)
+  (rise, run) = ((1 << 24) + 2 * rng.below(1 << 23) + 1, 1 << 24)
+  for _ in 0..50 {
+    scale = rng.between(1, 1 << rng.below(27))
     expect slope_of(F64(scale * rise), F64(scale * run)) == slope_of(F64(rise), F64(run))
   }
 }
