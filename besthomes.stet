@@ -171,6 +171,11 @@ pub fn Index.sell(edit self, unit: Int) fails SaleError {
   at = @quick_position_of(unit) else fail :unknown_unit(unit)
   if @layers.is_sold(at) { fail :already_sold(unit) }
   @layers.mark_sold(at)
+
+  // Just one of the positions has been sold. Saying so makes the proof of the count quick.
+  prove @by_unit.count(each => each == at) == 1
+  prove @by_unit.count(each => @layers.is_unsold(each)) + @by_unit.count(each => each == at)
+    == (old self).offer_count()
   @unsold_count -= 1
   if edit @front is some(front) and not front.note_sale(@layers, at) { @front = none }
 }

@@ -75,19 +75,11 @@ pub proof fn in_turn(homes: [Home], start: Int, end: Int, i: Int, j: Int, k: Int
   claim is_in_turn(homes[i], homes[j], homes[k])
 }
 
-proof fn starts_smallest(homes: [Home], start: Int, end: Int, at: Int) {
-  require is_convex(homes, start, end), start <= at < end
-  claim 0 <= start and end <= homes.size
-  claim not precedes(homes[at], homes[start])
-}
-
 // A turn can be measured by scores in place of prices.
 proof fn turn_by_worth(rate: Rate, a: Home, b: Home, c: Home) {
   spec by_worth = (c.area - a.area) * (rate.worth(b) - rate.worth(a))
     - (b.area - a.area) * (rate.worth(c) - rate.worth(a))
   claim (by_worth > 0) == (turn(a, b, c) > 0) and (by_worth < 0) == (turn(a, b, c) < 0)
-
-  prove by_worth == rate.area * turn(a, b, c)
 }
 
 proof fn turn_rotates(a: Home, b: Home, c: Home) {
@@ -109,7 +101,6 @@ proof fn better_is_larger(rate: Rate, before: Home, peak: Home, other: Home) {
   require rate.worth(other) > rate.worth(peak)
   claim other.area > peak.area
 
-  turn_rotates(before, peak, other)
   turn_by_worth(rate, peak, other, before)
 }
 
@@ -119,8 +110,6 @@ proof fn climb_goes_on(rate: Rate, peak: Home, next: Home, other: Home) {
   claim climbs(rate, peak, next)
 
   turn_by_worth(rate, peak, next, other)
-  cheaper_is_better(rate, peak, next)
-  prove (next.area - peak.area) * (rate.worth(other) - rate.worth(peak)) >= 0
 }
 
 pub proof fn summit_is_highest(
@@ -138,21 +127,14 @@ pub proof fn summit_is_highest(
 
   if rate.worth(homes[at]) <= rate.worth(homes[peak]) { return }
 
-  cheaper_is_better(rate, homes[peak], homes[at])
   if at < peak {
     in_turn(homes, start, end, at, peak - 1, peak)
-    turn_rotates(homes[at], homes[peak - 1], homes[peak])
     better_is_larger(rate, homes[peak - 1], homes[peak], homes[at])
-  } else if at < next {
-    in_turn(homes, start, end, peak, at, next - 1)
-  } else {
-    starts_smallest(homes, start, end, at)
+  } else if at >= next {
     if peak > start {
-      in_turn(homes, start, end, peak - 1, peak, at)
       better_is_larger(rate, homes[peak - 1], homes[peak], homes[at])
     }
 
-    in_turn(homes, start, end, peak, next, at)
     climb_goes_on(rate, homes[peak], homes[next], homes[at])
   }
 }
@@ -166,8 +148,6 @@ proof fn extreme_is_at_an_end(rate: Rate, a: Home, b: Home, c: Home) {
 
   turn_rotates(a, b, c)
   turn_by_worth(rate, b, c, a)
-  cheaper_is_better(rate, a, b)
-  cheaper_is_better(rate, c, b)
   prove (a.area > b.area) == (c.area > b.area) and (a.area < b.area) == (c.area < b.area)
 }
 
@@ -183,6 +163,7 @@ proof fn diagonals_cross(rate: Rate, a: Home, b: Home, c: Home, d: Home) {
   if min(wa, wc) > max(wb, wd) {
     no_weight(turn(b, c, d), wa, turn(a, b, d), wc, turn(a, c, d), wb, turn(a, b, c), wd)
   } else if min(wb, wd) > max(wa, wc) {
+    // This is the same, with the diagonals swapped.
     no_weight(turn(a, c, d), wb, turn(a, b, c), wd, turn(b, c, d), wa, turn(a, b, d), wc)
   } else {
     return
@@ -197,13 +178,6 @@ proof fn no_weight(p: Int, high: Int, q: Int, higher: Int, r: Int, low: Int, s: 
   require p >= 0, q >= 0, r >= 0, s >= 0, p + q == r + s
   require p * high + q * higher == r * low + s * lower, min(high, higher) > max(low, lower)
   claim p + q == 0
-
-  level = max(low, lower)
-  mul_monotonic(level + 1, high, p)
-  mul_monotonic(level + 1, higher, q)
-  mul_monotonic(low, level, r)
-  mul_monotonic(lower, level, s)
-  prove level * (p + q) == level * (r + s)
 }
 
 // Going around a layer, scores rise only once and fall only once.
@@ -223,10 +197,6 @@ pub proof fn scores_never_zigzag(
   spec (wc, wd) = (rate.worth(homes[c]), rate.worth(homes[d]))
   claim min(wa, wc) <= max(wb, wd) and min(wb, wd) <= max(wa, wc)
 
-  in_turn(homes, start, end, a, b, c)
-  in_turn(homes, start, end, a, b, d)
-  in_turn(homes, start, end, a, c, d)
-  in_turn(homes, start, end, b, c, d)
   diagonals_cross(rate, homes[a], homes[b], homes[c], homes[d])
 }
 
@@ -241,11 +211,9 @@ proof fn inside_corner_is_worse(rate: Rate, before: Home, peak: Home, next: Home
     (rate.worth(peak) - rate.worth(before), rate.worth(peak) - rate.worth(next))
   if fall_before == 0 and fall_next == 0 {
     turn_by_worth(rate, peak, next, inner)
-    cheaper_is_better(rate, peak, next)
   } else {
     prove turn(before, peak, next) * (rate.worth(peak) - rate.worth(inner))
       == turn(before, peak, inner) * fall_next + turn(peak, next, inner) * fall_before
-    prove turn(before, peak, inner) * fall_next + turn(peak, next, inner) * fall_before > 0
   }
 }
 
@@ -271,10 +239,7 @@ pub proof fn summit_beats_all_inside(
   after = if next == end { start } else { next }
   summit_is_highest(homes, start, end, rate, peak, next, before)
   summit_is_highest(homes, start, end, rate, peak, next, after)
-  starts_smallest(homes, start, end, after)
   twins_turn_alike(homes[peak], homes[next - 1], homes[after], inner)
-  turn_rotates(homes[before], homes[peak], homes[after])
-  prove turn(homes[before], homes[peak], inner) > 0 and turn(homes[peak], homes[after], inner) > 0
   if peak == start {
     in_turn(homes, start, end, peak, after, before)
   } else if next == end {

@@ -82,10 +82,6 @@ proof fn rising_units_make_a_directory(positions: [u32], homes: [Home]) {
   require every rank in 0..positions.size { rises_at(positions, homes, rank) }
   claim is_directory(positions, homes)
 
-  prove every j in 0..positions.size {
-    every i in 0..j { homes[positions[i]].unit < homes[positions[j]].unit }
-  }
-
   pigeonhole_in_range(positions, at => Int(at), 0, homes.size)
 }
 

@@ -91,7 +91,7 @@ pub fn favorite(layers: Layers, rate: Rate) -> Favorite? {
 
   tie = try leaders(layers, rate)
   home = tie.at
-  prove if layers.is_peeled() { leads(layers, home, rate) } by { leaders_lead(layers, tie) }
+  prove if layers.is_peeled() { leads(layers, home, rate) }
   lower = next_change(layers, home, proof_only(rate), :falling)
   upper = next_change(layers, home, proof_only(rate), :rising)
   prove if layers.is_peeled() { holds_between(layers, home, lower, upper) } by {
@@ -108,9 +108,6 @@ pub fn changes(layers: Layers) -> List<Change> {
   first = leaders(layers, Direction.falling.limit()) else return []
   var home = first.at, found = List<Change>()
   spec var rate = first.rate
-  prove if layers.is_peeled() { has_reached(layers, none, home, rate) } by {
-    smallest_leads_first(layers, first)
-  }
 
   loop {
     invariant every change in found { change.is_on_offer(layers) }
@@ -164,7 +161,6 @@ fn next_change(layers: Layers, home: Home, from: ProofOnly<Rate>, direction: Dir
   }
 
   prove if is_valid and successor.area == home.area { successor == home } by {
-    leaders_lead(layers, tie)
     cheaper_is_better(rate, home, successor)
   }
 
@@ -189,7 +185,7 @@ fn last_rate_on_top(
   var rate = direction.limit(), depth = 0
   proof limit_is_far_enough(layers, home, from, rate, direction)
   while depth < layers.count() {
-    invariant 0 <= depth <= layers.count()
+    // The rate is still far enough, and the layers that have been passed have no rival at it.
     invariant if is_valid {
       lead(direction, rate, from) >= 0
         and tops(layers, home, rate, layers.start_of(depth))

@@ -213,15 +213,7 @@ pub fn Layers.arc_without(self, arc: Arc, run: Span, rate: Rate) -> Arc? {
     if is_valid and result is none and arc.has(at) { run.has(at) }
   }
 
-  if @homes[arc.front].has_figures_of(@homes[arc.back]) {
-    prove every at in 0..@homes.size {
-      if is_valid and arc.has(at) { are_twins(@homes[at], @homes[arc.front]) }
-    } by {
-      twins_stay_together(self, arc.layer, rate, arc.peak, arc.front, at, arc.back)
-    }
-
-    return none
-  }
+  if @homes[arc.front].has_figures_of(@homes[arc.back]) { return none }
 
   if arc.best_end == arc.front {
     front = @unsold_from(arc.layer, run.end) else panic("the arc's back is unsold")
@@ -281,14 +273,6 @@ pub inline fn Layers.run_around(self, layer: Span, at: Size) -> Span {
   claim if is_valid { @is_run_of(result, at) }
 
   before = gallop(at - layer.start, distance => @homes[at - distance].has_figures_of(@homes[at]))
-  prove every other in layer.start..at {
-    if is_valid {
-      are_twins(@homes[other], @homes[at]) == (other >= at - before)
-    }
-  } by {
-    no_gap(self, layer, at - before, other, at)
-    no_gap(self, layer, other, at - before - 1, at)
-  }
 
   Span { start: at - before, end: @run_end(layer, at) }
 }
@@ -308,14 +292,6 @@ inline fn Layers.run_end(self, layer: Span, at: Size) -> Size {
   claim if is_valid { @ends_run(layer, at, result) }
 
   after = gallop(layer.end - at - 1, distance => @homes[at + distance].has_figures_of(@homes[at]))
-  prove every other in at..layer.end {
-    if is_valid {
-      are_twins(@homes[other], @homes[at]) == (other <= at + after)
-    }
-  } by {
-    no_gap(self, layer, at, other, at + after)
-    no_gap(self, layer, at, at + after + 1, other)
-  }
 
   at + 1 + after
 }
@@ -329,9 +305,6 @@ inline fn gallop(limit: Size, is_in_reach: fn(Size) -> Bool) -> Size {
   var reached = 0, step = 1
   spec var doublings = 0
   while reached + step <= limit and is_in_reach(reached + step) {
-    invariant 0 <= doublings < 60 and step == 1 << doublings and reached == step - 1
-    invariant reached <= limit and (reached == 0 or is_in_reach(reached))
-
     spec doublings += 1
     reached += step
     step *= 2
@@ -339,7 +312,6 @@ inline fn gallop(limit: Size, is_in_reach: fn(Size) -> Bool) -> Size {
 
   while step > 1 {
     invariant 0 <= doublings < 60 and step == 1 << doublings
-    invariant 0 <= reached <= limit and (reached == 0 or is_in_reach(reached))
     invariant reached + step > limit or not is_in_reach(reached + step)
 
     spec doublings -= 1

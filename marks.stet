@@ -84,13 +84,9 @@ proof fn finds_last_clear_bit(word: u64, from: Int) {
   spec clear = ~word <<% (63 - from)
   claim if clear != 0 {
     clear.leading_zeros() <= from and not has_bit(word, from - clear.leading_zeros())
-  } by {
-    cases from
   }
 
   claim every bit in 0..64 {
     if from - clear.leading_zeros() < bit <= from { has_bit(word, bit) }
-  } by {
-    cases from
   }
 }

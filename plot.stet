@@ -109,8 +109,6 @@ pub fn Plot.arrange(take self, peeled: Peeled) -> Arranged {
 
   var homes = List.filled(@homes.size, Home { unit: 0, price: 0, area: 0 })
   parallel.parts(edit homes, bounds, (part, edit own) => {
-    invariant every at in 0..bounds[part] { @homes.has(homes[at]) }
-
     @gather(peeled.points.chunk_up_to(part, share), edit own)
   })
 

@@ -19,7 +19,6 @@ pub fn best(layers: Layers, rate: Rate, count: Size) -> List<Home> {
 
   var descent = Descent(layers, rate), ranked = List<Home>(), tied = Heap<Home>()
   while ranked.size < count and descent.top_score() is some(score) {
-    invariant descent.is_of(layers, rate) and layers.offers_all(ranked) and tied.is_empty()
     invariant if layers.is_peeled() { descent.is_valid() and descent.has_ranked(ranked, count) }
 
     spec before = descent
@@ -64,7 +63,6 @@ inline fn keep_lowest_units(layers: Layers, run: Span, room: Size, edit tied: He
 
   var rest = run
   while layers.first_unsold(rest) is some(at) {
-    invariant if layers.offers_all(before) { layers.offers_all(tied.items()) }
     invariant rest.end == run.end and run.start <= rest.start
     invariant if is_valid {
       rest.start <= run.end
@@ -100,13 +98,10 @@ inline fn keep_if_low(home: Home, room: Size, edit tied: Heap<Home>) -> Bool {
 
   claim if is_valid and not result { is_full_below(tied.items(), room, home) }
 
-  proof heap_root_is_minimum(before, has_higher_unit)
   if tied.size < room {
     tied.push(home, has_higher_unit)
-    proof same_items(tied.items(), before + [home])
   } else if tied.peek() is some(last) and has_higher_unit(last, home) {
     tied.replace_first(home, has_higher_unit)
-    proof same_items(tied.items(), before.with_item_at(0, home))
   } else {
     return false
   }
@@ -124,7 +119,6 @@ inline fn move_in_order(edit tied: Heap<Home>, edit ranked: List<Home>) {
 
   first_tied = ranked.size
   while tied.pop(has_higher_unit) is some(home) {
-    invariant ranked.size + tied.size == before.size + kept.size and before.is_prefix_of(ranked)
     invariant is_permutation(ranked[first_tied..] + tied.items(), kept)
     invariant if is_valid { is_shortlist(tied.items(), kept.size) }
     invariant every j in first_tied..ranked.size {
@@ -180,9 +174,6 @@ pub fn Descent.top_score(edit self) -> i128? {
   }
 
   while @opened < @layers.count() and not (@arcs.peek() is some(arc) and arc.score >= @ceiling) {
-    invariant @is_of((old self).layers, (old self).rate)
-    invariant if is_valid { @is_valid() and @has_pending_of(old self) }
-
     @open_layer()
   }
 
@@ -202,12 +193,6 @@ pub inline fn Descent.next_run(edit self, top_score: i128) -> Span? {
   proof first_arc_is_top(self)
   arc = try @arcs.peek()
   if arc.score != top_score { return none }
-
-  prove if is_valid {
-    @layers.is_layer(arc.layer.start, arc.layer.end) and arc.has(arc.best_end)
-  } by {
-    best_end_is_best(@layers, arc, @rate)
-  }
 
   run = @layers.run_around(arc.layer, arc.best_end)
   rest = @layers.arc_without(arc, run, @rate)

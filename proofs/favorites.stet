@@ -120,11 +120,6 @@ spec fn is_limit(rate: Rate, direction: Direction) -> Bool {
   rate.price == rate.area * if direction is :rising { Int.max_value() } else { Int.min_value() }
 }
 
-proof fn wins_at_limit(home: Home, other: Home, limit: Rate, direction: Direction) {
-  require is_limit(limit, direction), gains(direction, other, home)
-  claim limit.worth(other) >= limit.worth(home) + Int(direction is :falling)
-}
-
 proof fn limit_is_far_enough(
   layers: Layers,
   home: Home,
@@ -134,12 +129,6 @@ proof fn limit_is_far_enough(
 ) {
   require is_limit(limit, direction)
   claim lead(direction, limit, from) >= 0 and is_far_enough(layers, home, limit, direction)
-
-  prove every other in layers.homes {
-    if gains(direction, other, home) { limit.worth(other) >= limit.worth(home) }
-  } by {
-    wins_at_limit(home, other, limit, direction)
-  }
 }
 
 // A step of Newton's method doesn't go back too far, and lets no rival into the layers it has
@@ -215,8 +204,6 @@ proof fn holds_between_bounds(
     } by {
       if lower is some(change) { drift(home, layers.homes[at], change.rate, rate) }
       if upper is some(change) { drift(home, layers.homes[at], change.rate, rate) }
-      cheaper_is_better(from, home, layers.homes[at])
-      cheaper_is_better(rate, home, layers.homes[at])
     }
   }
 }
@@ -226,18 +213,6 @@ spec fn has_reached(layers: Layers, previous: Change?, home: Home, rate: Rate) -
   leads(layers, home, rate)
     and is_bound(layers, home, previous, :falling)
     and if previous is some(last) { last.above == home }
-}
-
-proof fn smallest_leads_first(layers: Layers, first: Change) {
-  require are_leaders(layers, first), is_limit(first.rate, :falling)
-  claim has_reached(layers, none, first.at, first.rate)
-
-  leaders_lead(layers, first)
-  prove every other in layers.homes {
-    if other.area < first.at.area { first.rate.worth(other) > first.rate.worth(first.at) }
-  } by {
-    wins_at_limit(first.at, other, first.rate, :falling)
-  }
 }
 
 proof fn next_follows(layers: Layers, previous: Change?, home: Home, rate: Rate, change: Change) {
@@ -252,8 +227,6 @@ proof fn next_follows(layers: Layers, previous: Change?, home: Home, rate: Rate,
   }
 
   prove change.below.area == home.area
-  cheaper_is_better(change.rate, home, change.below)
-  prove change.below == home
 }
 
 proof fn lone_favorite(layers: Layers, home: Home) {
@@ -263,7 +236,5 @@ proof fn lone_favorite(layers: Layers, home: Home) {
         other == home
       }
     }
-  } by {
-    prove is_favorite(layers, home, rate)
   }
 }

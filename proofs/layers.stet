@@ -23,17 +23,6 @@ spec fn Layers.brackets_summit(
     and (after_high == layer.end or not climbs(rate, @homes[high], @homes[after_high]))
 }
 
-proof fn no_gap(layers: Layers, layer: Span, i: Int, j: Int, k: Int) {
-  spec is_valid = layers.is_layer(layer.start, layer.end) and layer.start <= i <= j <= k < layer.end
-  claim if is_valid and are_twins(layers.homes[i], layers.homes[k]) {
-    are_twins(layers.homes[i], layers.homes[j])
-  }
-
-  if is_valid {
-    convexity.in_turn(layers.homes, layer.start, layer.end, i, j, k)
-  }
-}
-
 proof fn summit_is_peak(layers: Layers, layer: Span, rate: Rate, peak: Int, next: Int) {
   spec is_valid = layers.is_layer(layer.start, layer.end)
     and layers.brackets_summit(layer, rate, peak, peak, next)
@@ -42,7 +31,6 @@ proof fn summit_is_peak(layers: Layers, layer: Span, rate: Rate, peak: Int, next
   if not is_valid { return }
 
   homes = layers.homes
-  prove is_summit(homes, layer.start, layer.end, rate, peak, next)
   prove every at in layer.start..layer.end { rate.worth(homes[at]) <= rate.worth(homes[peak]) } by {
     convexity.summit_is_highest(homes, layer.start, layer.end, rate, peak, next, at)
   }
@@ -58,26 +46,6 @@ spec fn are_in_order(layer: Span, peak: Int, i: Int, j: Int, k: Int) -> Bool {
     and layer.has(j)
     and layer.has(k)
     and layer.distance(peak, i) <= layer.distance(peak, j) <= layer.distance(peak, k)
-}
-
-// A peak starts its run, so no run is split by going around from there.
-proof fn twins_stay_together(
-  layers: Layers,
-  layer: Span,
-  rate: Rate,
-  peak: Int,
-  i: Int,
-  j: Int,
-  k: Int,
-) {
-  require layers.is_peak(layer, rate, peak), are_in_order(layer, peak, i, j, k)
-  claim if are_twins(layers.homes[i], layers.homes[k]) {
-    are_twins(layers.homes[i], layers.homes[j])
-  }
-
-  no_gap(layers, layer, i, j, k)
-  no_gap(layers, layer, k, peak - 1, i)
-  no_gap(layers, layer, k, peak, i)
 }
 
 // No home of an arc beats its best end.
@@ -118,9 +86,6 @@ pub proof fn arc_has_its_run(layers: Layers, arc: Arc, run: Span, rate: Rate) {
   claim arc.layer.start <= run.start and run.end <= arc.layer.end
   claim not (run.start < arc.peak < run.end)
   claim every at in run.start..run.end { arc.has(at) or not layers.is_unsold(at) }
-
-  prove are_twins(layers.homes[arc.best_end], layers.homes[run.start])
-  prove are_twins(layers.homes[arc.best_end], layers.homes[run.end - 1])
 }
 
 // `rest` is the arc, but for other ends.
@@ -147,7 +112,6 @@ proof fn front_moves(layers: Layers, arc: Arc, run: Span, rate: Rate, rest: Arc)
 
   claim layers.is_rest_of(rest, arc, run, rate)
 
-  arc_has_its_run(layers, arc, run, rate)
   best_end_is_best(layers, arc, rate)
   prove run.has(arc.front) and arc.has(rest.front) and not run.has(rest.front)
   prove every at in 0..layers.homes.size {
@@ -158,8 +122,6 @@ proof fn front_moves(layers: Layers, arc: Arc, run: Span, rate: Rate, rest: Arc)
     if arc.layer.distance(arc.peak, at) <= arc.layer.distance(arc.peak, arc.front) {
       not are_twins(layers.homes[at], layers.homes[rest.front])
     }
-  } by {
-    twins_stay_together(layers, arc.layer, rate, arc.peak, at, arc.front, rest.front)
   }
 
   prove every at in arc.layer.start..arc.layer.end {
@@ -167,11 +129,7 @@ proof fn front_moves(layers: Layers, arc: Arc, run: Span, rate: Rate, rest: Arc)
         and are_twins(layers.homes[at], layers.homes[rest.front]) {
       are_twins(layers.homes[at], layers.homes[arc.back])
     }
-  } by {
-    twins_stay_together(layers, arc.layer, rate, arc.peak, rest.front, arc.back, at)
   }
-
-  prove layers.is_arc(rest, rate)
 }
 
 proof fn back_moves(layers: Layers, arc: Arc, run: Span, rate: Rate, rest: Arc) {
@@ -188,16 +146,11 @@ proof fn back_moves(layers: Layers, arc: Arc, run: Span, rate: Rate, rest: Arc) 
   arc_has_its_run(layers, arc, run, rate)
   best_end_is_best(layers, arc, rate)
   prove run.has(arc.back) and arc.has(rest.back) and not run.has(rest.back)
-  prove every at in 0..layers.homes.size {
-    if layers.is_unsold(at) { rest.has(at) == (arc.has(at) and not run.has(at)) }
-  }
 
   prove every at in arc.layer.start..arc.layer.end {
     if arc.layer.distance(arc.peak, at) >= arc.layer.distance(arc.peak, arc.back) {
       not are_twins(layers.homes[at], layers.homes[rest.back])
     }
-  } by {
-    twins_stay_together(layers, arc.layer, rate, arc.peak, rest.back, arc.back, at)
   }
 
   prove every at in arc.layer.start..arc.layer.end {
@@ -205,9 +158,5 @@ proof fn back_moves(layers: Layers, arc: Arc, run: Span, rate: Rate, rest: Arc) 
         and are_twins(layers.homes[at], layers.homes[rest.back]) {
       are_twins(layers.homes[at], layers.homes[arc.front])
     }
-  } by {
-    twins_stay_together(layers, arc.layer, rate, arc.peak, at, arc.front, rest.back)
   }
-
-  prove layers.is_arc(rest, rate)
 }

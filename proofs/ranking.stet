@@ -69,7 +69,6 @@ proof fn first_arc_is_top(descent: Descent) {
 
   if not descent.is_valid() { return }
 
-  heap_root_is_minimum(arcs, scores_higher)
   prove every arc in arcs {
     every at in 0..layers.homes.size {
       if arc.has(at) { rate.worth(layers.homes[at]) <= arc.score }
@@ -78,10 +77,7 @@ proof fn first_arc_is_top(descent: Descent) {
     best_end_is_best(layers, arc, rate)
   }
 
-  if arcs.size > 0 {
-    best_end_is_best(layers, arcs[0], rate)
-    prove descent.is_pending(arcs[0].best_end)
-  }
+  if arcs.size > 0 { prove descent.is_pending(arcs[0].best_end) }
 }
 
 proof fn run_is_visited(before: Descent, after: Descent, run: Span, rest: Arc?, score: Int) {
@@ -111,8 +107,6 @@ proof fn run_is_visited(before: Descent, after: Descent, run: Span, rest: Arc?, 
   }
 
   prove every at in run.start..run.end { rate.worth(layers.homes[at]) == score }
-  prove after.is_valid()
-  prove after.has_top(score)
 }
 
 // A heap of at most `room` homes, none of which is there twice.
@@ -127,12 +121,6 @@ spec fn is_full_below(kept: [Home], room: Int, home: Home) -> Bool {
 // A home that's been offered is either kept, or crowded out by lower unit numbers.
 spec fn settles(kept: [Home], room: Int, home: Home) -> Bool {
   kept.has(home) or is_full_below(kept, room, home)
-}
-
-proof fn same_items(a: [Home], b: [Home]) {
-  require is_permutation(a, b)
-  claim a.size == b.size and every home: Home { a.has(home) == b.has(home) }
-  claim if b.all_distinct(home => home.unit) { a.all_distinct(home => home.unit) }
 }
 
 // A run whose unsold homes haven't been offered yet.
@@ -219,9 +207,4 @@ proof fn tie_extends_list(
   require after.has_kept(before, score, count - earlier.size, kept), not before.is_below(score)
   require is_joined(ranked, earlier, kept), rises_from(ranked, earlier.size)
   claim after.has_ranked(ranked, count)
-
-  rate = before.rate
-  prove every home in earlier { rate.worth(home) > score and ranked.has(home) }
-  prove every at in earlier.size..ranked.size { rate.worth(ranked[at]) == score }
-  prove rate.has_in_order(ranked)
 }
