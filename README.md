@@ -46,7 +46,15 @@ A change has its `rate`, and the favorites just `below` it, exactly `at` it and 
 ## Size and speed
 The index is the records themselves, in the order of their layers. Beside them it keeps 4 bytes for each layer's boundary, a bit for each home to mark it sold, and 4 bytes for each home to find it by unit number.
 
-Buyers take the best homes first, so sales soon eat through hundreds of layers. The index therefore also keeps a *front*: the cheap side of the ten outer layers of the homes that are still for sale. A search starts there, and each sale mends it. It takes 4 bytes for each distinct pair of price and area, 24 for each distinct area, and from 20 KB for a development to about 200 KB for a city.
+Buyers take the best homes first, so sales soon eat through hundreds of layers. The index therefore also keeps a *front*: the cheap side of the ten outer layers of the homes that are still for sale. A search starts there, and each sale mends it. It takes 4 bytes for each distinct pair of price and area, 24 for each distinct area, and from 20 KB for the smallest index to about 200 KB for a city. Homes along one curve can take it to 450 KB. So a small index is mostly front:
+
+| Homes | Their records | The whole index |
+|-:|-:|-:|
+| 10 | 0.24 KB | 21 KB |
+| 200 | 4.8 KB | 37 KB |
+| 2,000 | 48 KB | 95 KB |
+| 100,000 | 2.4 MB | 3.1 MB |
+| 1,000,000 | 24 MB | 30 MB |
 
 Building takes O(n log n) time, and uses every core from about 30,000 homes up. It needs about 35 bytes a home while it runs if the homes come in few sizes, and about 100 otherwise. A million homes in 1,600 sizes build in 35 ms on four cores.
 
@@ -73,11 +81,34 @@ A search then takes a microsecond or two in a new index. Two things slow it, and
 - **Long ties.** If many homes of different sizes tie exactly, at the buyer's rate or at a change, it compares all their unit numbers. Identical homes don't have this cost.
 
 ## What's proved
-- `rate.score`, and the rate at which two homes break even, are exact for all figures, and reducing a rate doesn't change its value. None of those can overflow, and nor can the general test for a convex corner. The front and the build for few sizes have arithmetic of their own, which is only tested.
-- A sale changes `is_for_sale` for no other unit, and a refused sale changes nothing.
-- `sell` succeeds just when `is_for_sale` says that it can, and then makes that false, provided that the two find the same home. Finding a home by its unit number is only tested.
+The claims are in besthomes.stet and scoring.stet, and `stet prove --list-claims` lists them. They're about calls that return: only the arithmetic named below is proved never to panic, and no search is proved to finish.
+
+**For every index,** given the checks in the next section:
+- A new index offers exactly the homes that it was given, identical ones included, and their unit numbers all differ.
+- `for_sale` lists each unsold home once, in order of unit number, and `is_for_sale` agrees with it.
+- `sell` succeeds just when `is_for_sale` says that it can. It takes away that home and no other, and a refused sale changes nothing.
+- `best`, `favorite` and `changes` only ever name unsold homes of the index.
+- `best` gives as many homes as were asked for, or as are left. `favorite` is none only when none is left.
+- `rate.score`, `rate.is_below` and the rate at which two homes break even are exact for all figures, and reducing a rate doesn't change its value. None of those can overflow, and nor can the general test for a convex corner.
+
+**For an index that has no front, and for any list of more than 64 homes,** provided that the layers are convex and nested:
+- The list is exactly what scoring every unsold home would give, with ties going to the lower unit number, and no home twice.
+
+**For an index that has no front,** on the same condition:
+- The favorite is the first of that list. It's the favorite at every rate between its two changes and at none beyond them, and at a change itself, the favorite is its `at`.
+- `changes` has every change, in order, and nothing else.
+
+That condition is only tested of a new index, though a sale is proved to keep it. **Most indexes have a front, and that its answers are the best ones, in order and with the right changes, is only tested.**
+
+## What's checked at run time
+These parts aren't proved, so the proofs above rest on checks, which panic if the package has a bug. Together they cost about 7% of the season's time.
+- Each build checks that it has copied as many homes as it was given, and that its list by unit number is in strictly rising order.
+- Each search checks that every home that the front picks is unsold, that a list has the right length, and that there's a favorite if a home is left.
+- List indexes and sums that aren't proved to be in range are checked too.
 
 ## What's only tested
-The sorting, the layers, the front, the ranking, the skipping of sold homes and the changes of favorite are tested, and not proved. The front works in floats, but only on whole numbers that they hold exactly, and wherever it rounds, it settles a close call with exact arithmetic.
-
-The answers are compared with a plain version that scores every home (tests/plain.tests), as homes are sold down to the last, both with and without a front. The inputs include identical homes, homes in a line, rates that cause ties, scores that round to the same float and figures up to the largest Int. test/large.stet checks the rankings of 100,000 homes, and test/season.stet checks that the season's answers are the ones that the layers alone gave. List indexes that aren't proved to be in range are checked at run time.
+- **The front's answers.** They're compared with a plain version that scores every home (tests/plain.tests) and with the proved search, as homes are sold down to the last. besthomes.tests also compares all ten of its layers with a fresh peeling as sales mend them. The inputs include identical homes, homes in a line, wide layers, rates that cause or just miss a tie, and figures up to the largest Int.
+- **Sorting and peeling,** including that the layers are convex and nested in the sense that the proofs need, and that a build is refused only for a repeated unit number. That a rate is in lowest terms is only tested too.
+- **Floats,** in the front and in the build for few sizes. It's proved that figures and rates that pass the limits keep the products and the scores within 2^53. That the code applies those limits, that its floats are then exact, and that every close call goes to exact arithmetic are tested, on both sides of each limit and on points that miss a line by the least amount.
+- **Work and size.** ranking.tests checks that a search opens no more of the index's layers than it needs, besthomes.tests that the front is kept and used, and test/size.stet the memory of up to 100,000 homes. No test times anything.
+- **Large inputs.** test/large.stet checks the rankings and changes of 100,000 homes, and test/season.stet checks that the season's answers are the ones that the layers alone gave.
