@@ -4,7 +4,7 @@ import besthomes { Amount, Change, Favorite, Home, Index, PositiveAmount, Rate }
 import random { Rng }
 
 // The last four are worst cases: the most layers, one huge layer, and huge ties.
-type Market = realistic | uniform | nested | parabola | one_line | identical
+pub type Market = realistic | uniform | nested | parabola | one_line | identical
 
 const queries = 200
 const list_size = 10
@@ -44,7 +44,7 @@ fn measure(market: Market, count: Size) {
 }
 
 // Areas are in hundredths of a square meter.
-fn figures(edit rng: Rng, market: Market, count: Size) -> (Amount, Amount) {
+pub fn figures(edit rng: Rng, market: Market, count: Size) -> (Amount, Amount) {
   step = rng.below(count)
   match market {
     :realistic => {
@@ -93,7 +93,7 @@ fn check_favorite(for_sale: [Home], found: Favorite) {
 }
 
 // Each change has to start where the last one ended, and none may come before or after them all.
-fn check_changes(for_sale: [Home], changes: [Change]) {
+pub fn check_changes(for_sale: [Home], changes: [Change]) {
   var home = for_sale.min_by(each => (each.area, each.price, each.unit)) else return
   stride = max(changes.size.ceil_div(changes_checked), 1)
   for at, change in changes {

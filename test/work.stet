@@ -1,12 +1,53 @@
 // Checks that no call's time grows much faster than the number of homes.
 
-import besthomes { Home, Index }
+import besthomes { Home, Index, Rate }
+import random
 import tasks
+import ../bench/markets { Market }
 
 // Each call here needs a small part of this. One whose work is quadratic needs several times more.
 const cpu_limit = 3s
 
-fn main() { check_curve_behind_sold_layers() }
+const market_size = 50_000
+
+fn main() {
+  for sold in Market.all {
+    for left in Market.all { check_markets(sold, left) }
+  }
+
+  check_curve_behind_sold_layers()
+}
+
+// Tries each call on one market that's behind another, which is cheaper and sells out.
+fn check_markets(sold: Market, left: Market) {
+  var rng = random.new(1), homes = List<Home>()
+  for (market, premium) in [(left, market_size * market_size), (sold, 0)] {
+    for _ in 0..market_size {
+      (area, price) = markets.figures(edit rng, market, market_size)
+      homes.push(Home { unit: homes.size, area, price: price + premium })
+    }
+  }
+
+  Log.line("{left.name} behind {sold.name}")
+  built = in_time(() => Index(homes))
+  index = in_time(() => {
+    var selling = built
+    for home in homes[market_size..] { selling.sell(home.unit) }
+    selling
+  })
+
+  for rate in [Rate(0), Rate(50), Rate(market_size)] {
+    _ = in_time(() => (index.best(rate, 10), index.best(rate, market_size), index.favorite(rate)))
+  }
+
+  markets.check_changes(homes[..market_size], in_time(() => index.changes()))
+}
+
+// The limit is on CPU time, which other work on the machine doesn't use up.
+fn in_time<R: Copy + Owned, E: Copy>(call: concurrent fn() -> R fails E) -> R
+    fails E | tasks.StopReport {
+  tasks.isolated(limits: tasks.Limits { cpu: :total(cpu_limit) }, () => call())
+}
 
 // Each of the curve's 50,000 changes is behind 17,000 triangles that have sold out.
 fn check_curve_behind_sold_layers() {
@@ -24,7 +65,5 @@ fn check_curve_behind_sold_layers() {
   var index = Index(homes)
   for home in homes[curve..] { index.sell(home.unit) }
 
-  count =
-    tasks.isolated(limits: tasks.Limits { cpu: :total(cpu_limit) }, () => index.changes().size)
-  if count != curve - 1 { panic("a change is missing") }
+  if in_time(() => index.changes()).size != curve - 1 { panic("a change is missing") }
 }
