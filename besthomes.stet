@@ -149,7 +149,7 @@ pub fn Index.changes(self) -> List<Change> {
   claim if @is_peeled() and not @has_front() { favorites.are_all_changes(@layers, result) }
 
   if @front is some(front) { return front.edges.changes(@layers) }
-  favorites.changes(@layers)
+  favorites.changes(@layers, @layers.homes.size - @unsold_count)
 }
 
 // Leaves a home out of every later answer.

@@ -146,7 +146,7 @@ fn sell_and_inspect(edit rng: Rng, homes: [Home], count: Size, inspect_every: Si
     changes = index.changes()
     if turn % inspect_every == 0 {
       expect_freshly_peeled(index)
-      expect changes == favorites.changes(index.layers)
+      expect changes == favorites.changes(index.layers, sold_count: turn)
     }
 
     edge = rng.choice(changes)?.rate else Rate(0)

@@ -3,6 +3,7 @@
 part proofs/favorites
 
 import ./convexity { cheaper_is_better }
+import ./directory { has_distinct_units }
 import ./layers { Layers, best_end_is_best }
 import ./ranking { Descent }
 import ./scoring { Home, Rate, break_even }
@@ -101,7 +102,11 @@ pub fn favorite(layers: Layers, rate: Rate) -> Favorite? {
   Favorite { home, lower, upper }
 }
 
-pub fn changes(layers: Layers) -> List<Change> {
+// Stepping from one change to the next is quickest, but each step may have to pass every sold home
+// again. Once that could have cost as much as this many scans of the homes, scanning takes over.
+const max_scans = 8
+
+pub fn changes(layers: Layers, sold_count: Size) -> List<Change> {
   claim every change in result { change.is_on_offer(layers) }
   claim if layers.is_peeled() { are_all_changes(layers, result) }
 
@@ -115,6 +120,8 @@ pub fn changes(layers: Layers) -> List<Change> {
     invariant every at in 0..found.size {
       if layers.is_peeled() { follows(layers, found.get(at - 1), found[at]) }
     }
+
+    if found.size * sold_count > max_scans * layers.homes.size { return scan_changes(layers) }
 
     next = next_change(layers, home, proof_only(rate), :rising)
     prove if layers.is_peeled() { holds_between(layers, home, found.last(), next) } by {
@@ -136,6 +143,83 @@ pub fn changes(layers: Layers) -> List<Change> {
 
   proof lone_favorite(layers, home)
   found
+}
+
+// The same changes, in a time that doesn't depend on what has been sold.
+fn scan_changes(layers: Layers) -> List<Change> {
+  claim every change in result { change.is_on_offer(layers) }
+  claim if layers.is_peeled() { are_all_changes(layers, result) }
+
+  first = leaders(layers, Direction.falling.limit()) else return []
+  last = leaders(layers, Direction.rising.limit()) else panic("a home is unsold")
+  var unsold = List<u32>(), found = List<Change>()
+  for at in 0..layers.homes.size {
+    invariant every each in unsold { layers.is_unsold(each) }
+    invariant every each in 0..at {
+      if layers.is_unsold(each) { lists(unsold, each) }
+    }
+
+    if not layers.is_sold(at) { unsold.push(u32(at)) }
+  }
+
+  proof if layers.is_peeled() { starts_at_limit(layers, first) }
+  add_changes(layers, unsold, first, last, edit found)
+  proof if layers.is_peeled() { ends_at_limit(layers, found, last) }
+  found
+}
+
+// Adds the changes after the rate of the leaders `from`, up to and including that of `to`, by
+// quickhull. `rivals` has the positions of the unsold homes that could lead in between.
+// allow(may-not-terminate): each level leaves at most a quarter as much of the plot to search, and
+// figures are whole numbers, so it goes only about 64 levels deep.
+fn add_changes(layers: Layers, rivals: [u32], from: Change, to: Change, edit found: List<Change>) {
+  proved require from.is_on_offer(layers) and to.is_on_offer(layers)
+  proved require every at in rivals { layers.is_unsold(at) }
+  proved require every change in found { change.is_on_offer(layers) }
+
+  spec is_valid = is_stretch(layers, rivals, from, to) and has_listed(layers, old found, from)
+  claim every change in found { change.is_on_offer(layers) }
+  claim if is_valid { has_listed(layers, found, to) }
+
+  (small, large) = (from.above, to.below)
+  if small.area == large.area {
+    proof if is_valid { closes_stretch(layers, rivals, found, from, to) }
+    if to.below.area < to.above.area { found.push(to) }
+    return
+  }
+
+  rate = break_even(small, large)
+  to_match = rate.score(small)
+  matching = rivals.filter(at => rate.score(layers.homes[at]) >= to_match)
+  middle = leaders_among(layers, matching, small, rate)
+  proof if is_valid { splits_stretch(layers, rivals, matching, from, middle, to) }
+  add_changes(layers, matching, from, middle, edit found)
+  add_changes(layers, matching, middle, to, edit found)
+}
+
+// The leaders of `first` and the homes at these positions.
+fn leaders_among(layers: Layers, positions: [u32], first: Home, rate: Rate) -> Change {
+  proved require layers.offers(first) and every at in positions { layers.is_unsold(at) }
+  claim result.rate == rate and result.is_on_offer(layers) and covers(result, first)
+  claim every at in positions { covers(result, layers.homes[at]) }
+
+  var tie = Change { rate, below: first, at: first, above: first }, top = rate.score(first)
+  for done, at in positions {
+    invariant tie.rate == rate and tie.is_on_offer(layers) and all_score(tie, top)
+    invariant covers(tie, first) and every i in 0..done { covers(tie, layers.homes[positions[i]]) }
+
+    home = layers.homes[at]
+    score = rate.score(home)
+    if score > top {
+      (tie, top) = (Change { rate, below: home, at: home, above: home }, score)
+    } else if score == top {
+      if (home.area, home.unit) < (tie.below.area, tie.below.unit) { tie.below = home }
+      if home.unit < tie.at.unit { tie.at = home }
+      if (-home.area, home.unit) < (-tie.above.area, tie.above.unit) { tie.above = home }
+    }
+  }
+
+  tie
 }
 
 // Which way the rate moves.

@@ -64,7 +64,8 @@ test "until there's a sale, the favorites come from the outer layer" (seed: u64,
   var rng = random.new(seed)
   layers = peeled(generate(edit rng, shape, 150))
   rate = any_rate(edit rng, layers.homes)
-  expect favorites.changes(with_trap(layers, 1)) == favorites.changes(layers)
+  changes = favorites.changes(layers, sold_count: 0)
+  expect favorites.changes(with_trap(layers, 1), sold_count: 0) == changes
   expect favorites.favorite(with_trap(layers, 1), rate) == favorites.favorite(layers, rate)
 }
 

@@ -238,3 +238,163 @@ proof fn lone_favorite(layers: Layers, home: Home) {
     }
   }
 }
+
+// The homes of the tie all score the same, and are rightly chosen as far as this other home goes.
+spec fn covers(tie: Change, other: Home) -> Bool {
+  score = tie.rate.worth(tie.at)
+  all_score(tie, score)
+    and tie.rate.worth(other) <= score
+    and if tie.rate.worth(other) == score { spans(tie, other) }
+}
+
+spec fn lists(positions: [u32], at: Int) -> Bool {
+  any each in positions { each == at }
+}
+
+// Whether `positions` has every unsold home that scores at least as much as this one.
+spec fn has_matches(layers: Layers, positions: [u32], home: Home, rate: Rate) -> Bool {
+  every at in 0..layers.homes.size {
+    if layers.is_unsold(at) and rate.worth(layers.homes[at]) >= rate.worth(home) {
+      lists(positions, at)
+    }
+  }
+}
+
+// `from` and `to` are the leaders at two rates, and `rivals` has every unsold home that's on or
+// under the line between them.
+spec fn is_stretch(layers: Layers, rivals: [u32], from: Change, to: Change) -> Bool {
+  has_distinct_units(layers.homes)
+    and are_leaders(layers, from)
+    and are_leaders(layers, to)
+    and to.rate.lead_over(from.rate) > 0
+    and every rate: Rate {
+      if from.above.area != to.below.area and rate.worth(from.above) == rate.worth(to.below) {
+        has_matches(layers, rivals, from.above, rate)
+      }
+    }
+}
+
+// Whether `found` has all the changes up to and including the rate of these leaders.
+spec fn has_listed(layers: Layers, found: [Change], tie: Change) -> Bool {
+  has_reached(layers, found.last(), tie.above, tie.rate)
+    and every at in 0..found.size { follows(layers, found.get(at - 1), found[at]) }
+}
+
+proof fn starts_at_limit(layers: Layers, first: Change) {
+  require are_leaders(layers, first), is_limit(first.rate, :falling)
+  claim has_listed(layers, [], first)
+}
+
+proof fn ends_at_limit(layers: Layers, found: [Change], last: Change) {
+  require are_leaders(layers, last), is_limit(last.rate, :rising), has_listed(layers, found, last)
+  claim are_all_changes(layers, found)
+
+  prove is_last(layers, last.above, :rising)
+
+  holds_between_bounds(layers, last.above, last.rate, found.last(), none)
+  lone_favorite(layers, last.above)
+}
+
+// If one home leads at both ends of a stretch, there's no change inside it.
+proof fn closes_stretch(layers: Layers, rivals: [u32], found: [Change], from: Change, to: Change) {
+  require is_stretch(layers, rivals, from, to), has_listed(layers, found, from)
+  require from.above.area == to.below.area
+  claim has_listed(layers, if to.below.area < to.above.area { found + [to] } else { found }, to)
+
+  leaders_lead(layers, from)
+  leaders_lead(layers, to)
+  cheaper_is_better(from.rate, from.above, to.below)
+  cheaper_is_better(to.rate, from.above, to.below)
+  cheaper_is_better(to.rate, to.above, to.below)
+  prove from.above == to.below
+  if to.below.area < to.above.area {
+    holds_between_bounds(layers, from.above, from.rate, found.last(), to)
+    next_follows(layers, found.last(), from.above, from.rate, to)
+  } else {
+    prove to.above == to.below
+  }
+}
+
+// The rate at which a stretch's two ends break even is strictly inside it.
+proof fn breaks_even_inside(layers: Layers, from: Change, to: Change, rate: Rate) {
+  require are_leaders(layers, from), are_leaders(layers, to), to.rate.lead_over(from.rate) > 0
+  require from.above.area != to.below.area, rate.worth(from.above) == rate.worth(to.below)
+  claim rate.lead_over(from.rate) > 0 and to.rate.lead_over(rate) > 0
+
+  prove covers(from, to.below) and covers(to, from.above)
+
+  drift(from.above, to.below, from.rate, to.rate)
+  drift(from.above, to.below, from.rate, rate)
+  drift(from.above, to.below, rate, from.rate)
+  drift(from.above, to.below, rate, to.rate)
+  drift(from.above, to.below, to.rate, rate)
+}
+
+// A home that matches a leader at some rate still does further from where that one leads.
+proof fn matches_spread(
+  layers: Layers,
+  positions: [u32],
+  home: Home,
+  top: Rate,
+  near: Rate,
+  far: Rate,
+) {
+  require tops(layers, home, top, layers.homes.size), has_matches(layers, positions, home, far)
+  require (near.lead_over(top) > 0 and far.lead_over(near) > 0)
+    or (top.lead_over(near) > 0 and near.lead_over(far) > 0)
+  claim has_matches(layers, positions, home, near)
+
+  prove every at in 0..layers.homes.size {
+    if layers.is_unsold(at) and near.worth(layers.homes[at]) >= near.worth(home) {
+      far.worth(layers.homes[at]) >= far.worth(home)
+    }
+  } by {
+    drift(home, layers.homes[at], near, top)
+    drift(home, layers.homes[at], top, near)
+    drift(home, layers.homes[at], near, far)
+    drift(home, layers.homes[at], far, near)
+  }
+}
+
+proof fn splits_stretch(
+  layers: Layers,
+  rivals: [u32],
+  matching: [u32],
+  from: Change,
+  middle: Change,
+  to: Change,
+) {
+  require is_stretch(layers, rivals, from, to), from.above.area != to.below.area
+  require middle.rate.worth(from.above) == middle.rate.worth(to.below)
+  require has_matches(layers, matching, from.above, middle.rate)
+  require middle.is_on_offer(layers), covers(middle, from.above)
+  require every at in matching { at < layers.homes.size and covers(middle, layers.homes[at]) }
+  claim is_stretch(layers, matching, from, middle) and is_stretch(layers, matching, middle, to)
+
+  prove every at in 0..layers.homes.size {
+    if layers.is_unsold(at) { covers(middle, layers.homes[at]) }
+  }
+
+  prove are_leaders(layers, middle)
+
+  breaks_even_inside(layers, from, to, middle.rate)
+  leaders_lead(layers, from)
+  leaders_lead(layers, to)
+  prove every rate: Rate {
+    if from.above.area != middle.below.area and rate.worth(from.above) == rate.worth(middle.below) {
+      has_matches(layers, matching, from.above, rate)
+    }
+  } by {
+    breaks_even_inside(layers, from, middle, rate)
+    matches_spread(layers, matching, from.above, from.rate, rate, middle.rate)
+  }
+
+  prove every rate: Rate {
+    if middle.above.area != to.below.area and rate.worth(middle.above) == rate.worth(to.below) {
+      has_matches(layers, matching, middle.above, rate)
+    }
+  } by {
+    breaks_even_inside(layers, middle, to, rate)
+    matches_spread(layers, matching, to.below, to.rate, rate, middle.rate)
+  }
+}
