@@ -1,19 +1,28 @@
 // Checks that an index takes no more memory than README.md says.
 
-import besthomes { Home, Index }
-import random
+import besthomes { Home, Index, Rate }
+import random { Rng }
 import runtime
 import tasks
+import ../bench/markets { Market }
 import ../bench/seasons { buildings }
 
+const record_size = 24
+
 // Each home takes its record, 4 bytes to find it by, and a bit.
-const bytes_per_home = 24 + 4
+const bytes_per_home = record_size + 4
 
 // The heap grows in blocks, so a size is the mean of this many indexes.
 const copies = 8
 
 fn main() {
   var rng = random.new(1)
+  for market in Market.all {
+    for count in [1, 10, 100, 300, 700, 800, 1000, 1500, 3000, 10_000] {
+      check_proportion(edit rng, market, count)
+    }
+  }
+
   check("10 homes", buildings(edit rng, 1)[..10], 2_000)
   check("a building", buildings(edit rng, 1), 2_000)
   check("a development", buildings(edit rng, 10), 40_000)
@@ -25,6 +34,23 @@ fn main() {
 
   huge = buildings(edit rng, 100).map(home => Home { ..home, price: home.price << 30 })
   check("no front", huge, 8_000)
+}
+
+// Whatever the homes are like, and whether or not sales have changed its front, an index is never
+// much more than four times its records.
+fn check_proportion(edit rng: Rng, market: Market, count: Size) {
+  homes = List.filled_by(count, unit => {
+    (area, price) = markets.figures(edit rng, market, count)
+    Home { unit, area, price }
+  })
+
+  for sales in [0, count / 2] {
+    taken = bytes_taken(homes, sales)
+    if taken > 4 * record_size * count + 2_000 {
+      Log.line("{market.name}: {count} homes take {taken} bytes after {sales} sales")
+      panic("the index is out of proportion to its records")
+    }
+  }
 }
 
 // Tracing the cheap side goes all along the curve, until it meets the bargains and drops it.
@@ -45,19 +71,19 @@ fn hidden_curve(count: Size) -> List<Home> {
 
 // `allowance` is for all that the index keeps beyond `bytes_per_home`.
 fn check(name: Str, homes: [Home], allowance: Int) {
-  extra = bytes_taken(homes) - bytes_per_home * homes.size
+  extra = bytes_taken(homes, sales: 0) - bytes_per_home * homes.size
   Console.print("{name}: {homes.size} homes, and {extra} bytes more")
   if extra < 0 { panic("the index wasn't measured") }
   if extra > allowance { panic("the index has grown") }
 }
 
 // A task with a memory limit has a heap of its own, whose use the runtime counts.
-fn bytes_taken(homes: [Home]) -> Int {
+fn bytes_taken(homes: [Home], sales: Size) -> Int {
   (taken, layers) = tasks.isolated(limits: tasks.Limits { memory: 1 << 28 }, () => {
     // The first index leaves the heap with the spare blocks that building needs.
-    var indexes: List<Index> = [Index(homes)]
+    var indexes: List<Index> = [after_sales(homes, sales)]
     before = memory_left()
-    for _ in 0..copies { indexes.push(Index(homes)) }
+    for _ in 0..copies { indexes.push(after_sales(homes, sales)) }
 
     // An index is used after they're measured, so that they can't be freed before.
     ((before - memory_left()) / copies, indexes[copies].layer_count())
@@ -65,6 +91,12 @@ fn bytes_taken(homes: [Home]) -> Int {
 
   if layers != Index(homes).layer_count() { panic("one core and several found different layers") }
   taken
+}
+
+fn after_sales(homes: [Home], sales: Size) -> Index {
+  var index = Index(homes)
+  for home in index.best(Rate(50), sales) { index.sell(home.unit) }
+  index
 }
 
 fn memory_left() -> Int {
