@@ -46,13 +46,13 @@ A change has its `rate`, and the favorites just `below` it, exactly `at` it and 
 ## Size and speed
 The index is the records themselves, in the order of their layers. Beside them it keeps 4 bytes for each layer's boundary, a bit for each home to mark it sold, and 4 bytes for each home to find it by unit number.
 
-Buyers take the best homes first, so sales soon eat through hundreds of layers. The index therefore also keeps a *front*: the cheap side of the ten outer layers of the homes that are still for sale. A search starts there, and each sale mends it. It takes 4 bytes for each distinct pair of price and area, 24 for each distinct area, and from 20 KB for the smallest index to about 200 KB for a city. Homes along one curve can take it to 450 KB. So a small index is mostly front:
+Buyers take the best homes first, so sales soon eat through hundreds of layers. The index therefore also keeps a *front*: the cheap side of the ten outer layers of the homes that are still for sale. A search starts there, and each sale mends it. It takes 4 bytes for each distinct pair of price and area, 24 for each distinct area, up to 64 KB to find its homes by unit number, and from 18 KB to 375 KB for the rows that hold its layers. Those rows may never take more than the records do, so a small index has no front, and none is much more than four times its records.
 
 | Homes | Their records | The whole index |
 |-:|-:|-:|
-| 10 | 0.24 KB | 21 KB |
-| 200 | 4.8 KB | 37 KB |
-| 2,000 | 48 KB | 95 KB |
+| 10 | 0.24 KB | under 2 KB |
+| 200 | 4.8 KB | 7 KB |
+| 2,000 | 48 KB | 91 KB |
 | 100,000 | 2.4 MB | 3.1 MB |
 | 1,000,000 | 24 MB | 30 MB |
 
@@ -72,13 +72,16 @@ At its worst a sale scans one home of every size, which takes tens of microsecon
 
 ### Without the front
 The answers are the same, but come from the index's own layers, if:
+- there are fewer than 744 homes
 - the homes come in more than 32,768 sizes, or the largest area times the largest price is about 2^52 or more
-- a layer of the front has ever had 1,024 points or more, as when the homes lie along one curve
+- a layer of the front has ever been too long for its rows, as when the homes lie along one curve. The limit is 31 points at 744 homes and 63 at 1,224, and rises to 1,023 from 15,624 homes up
 - a list goes deeper than the front, which can happen above 10 homes and always does above 64
 
 A search then takes a microsecond or two in a new index. Two things slow it, and at their worst make it several times slower than scoring every home.
 - **Sales.** It looks into each layer that has a better home that's sold, which takes 500 µs for the best 10 of a million with the best tenth sold. `Index(index.for_sale())` brings back the full speed.
 - **Long ties.** If many homes of different sizes tie exactly, at the buyer's rate or at a change, it compares all their unit numbers. Identical homes don't have this cost.
+
+`changes` takes a search for each change. If sales make that too slow, it scans the homes instead, which takes 0.2 s for half a million changes among a million homes.
 
 ## What's proved
 The claims are in besthomes.stet and scoring.stet, and `stet prove --list-claims` lists them. They're about calls that return: only the arithmetic named below is proved never to panic, and no search is proved to finish.
@@ -98,7 +101,7 @@ The claims are in besthomes.stet and scoring.stet, and `stet prove --list-claims
 - The favorite is the first of that list. It's the favorite at every rate between its two changes and at none beyond them, and at a change itself, the favorite is its `at`.
 - `changes` has every change, in order, and nothing else.
 
-That condition is only tested of a new index, though a sale is proved to keep it. **Most indexes have a front, and that its answers are the best ones, in order and with the right changes, is only tested.**
+That condition is only tested of a new index, though a sale is proved to keep it. **Most indexes of 744 homes or more have a front, and that its answers are the best ones, in order and with the right changes, is only tested.**
 
 ## What's checked at run time
 These parts aren't proved, so the proofs above rest on checks, which panic if the package has a bug. Together they cost about 7% of the season's time.
@@ -110,5 +113,5 @@ These parts aren't proved, so the proofs above rest on checks, which panic if th
 - **The front's answers.** They're compared with a plain version that scores every home (tests/plain.tests) and with the proved search, as homes are sold down to the last. besthomes.tests also compares all ten of its layers with a fresh peeling as sales mend them. The inputs include identical homes, homes in a line, wide layers, rates that cause or just miss a tie, and figures up to the largest Int.
 - **Sorting and peeling,** including that the layers are convex and nested in the sense that the proofs need, and that a build is refused only for a repeated unit number. That a rate is in lowest terms is only tested too.
 - **Floats,** in the front and in the build for few sizes. It's proved that figures and rates that pass the limits keep the products and the scores within 2^53. That the code applies those limits, that its floats are then exact, and that every close call goes to exact arithmetic are tested, on both sides of each limit and on points that miss a line by the least amount.
-- **Work and size.** ranking.tests checks that a search opens no more of the index's layers than it needs, besthomes.tests that the front is kept and used, and test/size.stet the memory of up to 100,000 homes. No test times anything.
+- **Work and size.** ranking.tests checks that a search opens no more of the index's layers than it needs, besthomes.tests that the front is kept and used, test/size.stet the memory of 1 to 100,000 homes, and test/work.stet that no call's CPU time is quadratic on 100,000 homes of awkward shapes.
 - **Large inputs.** test/large.stet checks the rankings and changes of 100,000 homes, and test/season.stet checks that the season's answers are the ones that the layers alone gave.

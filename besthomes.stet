@@ -72,6 +72,8 @@ pub spec fn Index.may_list_from_front(self, count: Size) -> Bool {
   @has_front() and count <= front_ranking.max_count
 }
 
+const home_bytes = 24
+
 // Takes O(n log n) time, however many layers there are.
 pub fn Index.new(homes: [Home]) -> Index fails BuildError {
   // No home is lost, changed or made up, and no unit number is taken twice.
@@ -90,7 +92,9 @@ pub fn Index.new(homes: [Home]) -> Index fails BuildError {
   by_unit = directory.of(arranged.homes, ranges) catch e { fail :repeated_unit(e.unit) }
   proof directory.none_is_lost(arranged.homes, homes)
   layers = Layers(take arranged.homes, take arranged.layer_ends)
-  front = Front.of(layers, take arranged.runs, arranged.column_ends)
+
+  // The index has to stay in proportion to its records, so a front's rows may not outgrow them.
+  front = Front.of(layers, take arranged.runs, arranged.column_ends, room: home_bytes * homes.size)
   Index { layers, by_unit, unsold_count: homes.size, front }
 }
 

@@ -4,6 +4,7 @@ import random { Rng }
 import ./bench/seasons { buildings }
 import ./rows { Spot, depth_count }
 import ./stock { Bounds, dot_of }
+import ./tests/plain
 import ./tests/samples { Shape, any_rate, beside, bowls, generate, numbered }
 import ./windows
 
@@ -23,9 +24,9 @@ test "a new index's layers are convex and nested, as the proofs need" (seed: u64
 test "there's a front up to the limit on figures, and none beyond it" {
   area_bits = each(0, 1, 24, 26, 51, 52)
   (area, price) = ((1 << area_bits) - 1, (1 << (52 - area_bits)) - 1)
-  expect Index(numbered([(0, 0), (area, price)])).front is not none
-  expect Index(numbered([(0, 0), (area + 1, price)])).front is none
-  expect Index(numbered([(0, 0), (area, price + 1)])).front is none
+  expect with_front(numbered([(0, 0), (area, price)])).front is not none
+  expect with_front(numbered([(0, 0), (area + 1, price)])).front is none
+  expect with_front(numbered([(0, 0), (area, price + 1)])).front is none
 }
 
 // The proof that scores fit in floats takes these bounds on trust.
@@ -35,9 +36,9 @@ test "a front's bounds are just above every home's figures" (seed: u64, shape: S
   area = homes.map(home => home.area).max() else panic("there are homes")
   price = homes.map(home => home.price).max() else panic("there are homes")
   if (i128(area) + 1) * (i128(price) + 1) <= 1 << 52 {
-    expect Index(homes).front?.stock.bounds == Bounds { area: area + 1, price: price + 1 }
+    expect with_front(homes).front?.stock.bounds == Bounds { area: area + 1, price: price + 1 }
   } else {
-    expect Index(homes).front is none
+    expect with_front(homes).front is none
   }
 }
 
@@ -56,10 +57,34 @@ test "the front lasts until a sale gives one of its layers 1,024 points" {
   var figures = List<(Amount, Amount)>()
   for price in 0..depth_count { figures.extend([(0, price), (width + 1, price)]) }
 
-  var index = Index(numbered(figures + curve))
+  var index = with_front(numbered(figures + curve))
   expect index.front is not none
   for unit in 1..=figures.size { index.sell(unit) }
   expect (index.front is not none) == (width < 1024)
+}
+
+test "there's a front just when its rows take no more room than the records" {
+  (count, sizes) = each((744, 31), (1224, 63), (2184, 127))
+  curve: List<(Amount, Amount)> = List.filled_by(count, at => (at % sizes, (at % sizes).pow(2)))
+  expect Index(numbered(curve)).front is not none
+  expect Index(numbered(curve[1..])).front is none
+}
+
+test "an index goes on without its front when a sale would make that outgrow the records" {
+  set_time_limit(120s)
+
+  // Ten pairs of cheap homes hide a curve that's too long for the narrowest rows.
+  var figures: List<(Amount, Amount)> =
+    List.filled_by(800, at => (at % 40 + 1, 100 + (at % 40).pow(2)))
+  for price in 0..depth_count { figures.extend([(0, price), (41, price)]) }
+
+  homes = numbered(figures)
+  var index = Index(homes)
+  expect index.front is not none
+  for home in homes[800..] { index.sell(home.unit) }
+  expect index.front is none
+  expect index.changes() == plain.changes_in_turn(homes[..800])
+  expect index.best(Rate(41), 30) == plain.best(homes[..800], Rate(41), 30)
 }
 
 // A front that gave up would still give the right answers, only 100 times more slowly.
@@ -85,7 +110,7 @@ test "the front answers a season's buyers, nearly always from its windows" {
 
 // With no boundaries between its layers, the index's own search would find nothing.
 test "an index that has a front takes its answers from it" {
-  var index = Index(numbered([(40, 200), (70, 320), (100, 530), (70, 340)]))
+  var index = with_front(numbered([(40, 200), (70, 320), (100, 530), (70, 340)]))
   (best, favorite, changes) = (index.best(Rate(5), 3), index.favorite(Rate(5)), index.changes())
   index.layers = Layers(copy index.layers.homes, [])
   expect index.best(Rate(5), 3) == best and best.size == 3
@@ -141,7 +166,7 @@ fn expect_freshly_peeled(index: Index) {
 
 // Sells homes, mostly from among the best. The layers' own search, which is proved, is the judge.
 fn sell_and_inspect(edit rng: Rng, homes: [Home], count: Size, inspect_every: Size) {
-  var index = Index(homes)
+  var index = with_front(homes)
   for turn in 0..min(count, homes.size) {
     changes = index.changes()
     if turn % inspect_every == 0 {
@@ -173,7 +198,7 @@ test "after each sale, the front is what peeling the unsold homes would give" (
 ) {
   var rng = random.new(seed)
   homes = generate(edit rng, shape, 120)
-  if Index(homes).front is not none { sell_and_inspect(edit rng, homes, 120, 1) }
+  if with_front(homes).front is not none { sell_and_inspect(edit rng, homes, 120, 1) }
 }
 
 test "a wide front is mended rightly too" (seed: u64) {

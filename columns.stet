@@ -71,6 +71,9 @@ pub inline fn Heads.trace_from(edit self, start: Link) {
   @chain.push(start)
 }
 
+// Frees the room that was taken by links that have since been dropped.
+pub fn Heads.trim_chain(edit self) { @chain.shrink_to_fit() }
+
 // Extends the chain to `end` by way of the heads in between, keeping only its cheap side. This is
 // Andrew's monotone chain, and it keeps the points in the middle of an edge. Heads above the
 // straight line to `end` are passed over a block at a time, so it's quickest near the hull.

@@ -18,13 +18,16 @@ pub type Front {
   pub readonly edges: Edges,
   pub readonly stock: Stock,
   pub readonly hints: Hints,
+  // How many bytes the rows may take.
+  room: Size,
 }
 
 // The front of an index that's just been built. It's none if the homes don't suit a stock, or a
-// layer is too long.
-pub fn Front.of(layers: Layers, take runs: List<u32>, column_ends: [u32]) -> Front? {
+// layer is too long, or its rows would take more than `room` bytes.
+pub fn Front.of(layers: Layers, take runs: List<u32>, column_ends: [u32], room: Size) -> Front? {
+  rows = try Rows.within(room)
   stock = try Stock.of(layers, runs, column_ends)
-  var front = Front { rows: Rows(), edges: Edges(), stock, hints: Hints(layers.homes.size) }
+  var front = Front { rows, edges: Edges(), stock, hints: Hints(layers.homes.size), room }
   for depth in 0..depth_count {
     start = front.rows.start(depth)
     if not front.refill(layers, Gap { depth, start, end: start }) { return none }
@@ -150,7 +153,7 @@ inline fn Front.join(edit self, layers: Layers, gap: Gap, count: Int) {
 // Widens the rows if it can, and says where this gap is now.
 fn Front.widen(edit self, gap: Gap) -> Gap? {
   before = @rows.start(gap.depth)
-  @rows = try @rows.widened()
+  @rows = try @rows.widened(@room)
   moved = @rows.start(gap.depth) - before
   Gap { ..gap, start: gap.start + moved, end: gap.end + moved }
 }

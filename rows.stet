@@ -80,8 +80,14 @@ pub type Rows {
   sizes: [Length; depth_count],
 }
 
-pub fn Rows.new(width: Width = min_width) -> Rows {
+// A place has two F64s, an F32 and a Spot.
+const place_bytes = 36
+
+// Empty rows, unless they'd take more than `room` bytes.
+pub fn Rows.within(room: Size, width: Width = min_width) -> Rows? {
   places = margin + depth_count * (width + margin)
+  if places * place_bytes > room { return none }
+
   Rows {
     areas: List.filled(places, stop_area),
     prices: List.filled(places, F64.infinity()),
@@ -155,10 +161,10 @@ pub inline fn Rows.find(self, depth: Depth, dot: Dot) -> Place? {
 pub inline fn Rows.has_room(self, depth: Depth, more: Int) -> Bool { @sizes[depth] + more < @width }
 
 // The same layers in rows of twice the width, if that's allowed. All places change.
-pub fn Rows.widened(self) -> Rows? {
+pub fn Rows.widened(self, room: Size) -> Rows? {
   if @width == max_width { return none }
 
-  var wide = Rows(2 * @width)
+  var wide = try Rows.within(room, 2 * @width)
   wide.sizes = @sizes
   for depth in 0..depth_count {
     (from, to) = (@start(depth), wide.start(depth))

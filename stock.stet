@@ -7,6 +7,9 @@ import ./scoring { Home }
 // With more columns than this, they'd take much room, and a sale could take long to scan them.
 const max_columns = 1 << 15
 
+// A trace may need a link for each column that it crosses. Room for this many is worth keeping.
+const max_spare_links = 64
+
 pub type Stock {
   // Where each run starts in the layers, in order of area and then of price.
   runs: List<u32>,
@@ -58,6 +61,7 @@ pub inline fn Stock.trace(edit self, left: Link?, right: Link?) -> Span {
   last = right else @heads.link(end - 1)
   @heads.trace_from(first)
   if last.column != first.column { @heads.trace_to(last) }
+  if end - start > max_spare_links { @heads.trim_chain() }
   Span { start: Int(left is not none), end: @heads.chain.size - Int(right is not none) }
 }
 

@@ -1,4 +1,4 @@
-import besthomes { Change, Favorite, Index, Rate }
+import besthomes { Change, Favorite, Rate, either_index }
 import random
 import ./plain
 import ./samples { Shape, any_rate, generate, numbered }
@@ -7,7 +7,7 @@ test "a favorite comes with the rates that would replace it" {
   homes = numbered([(40, 200_000), (70, 320_000), (100, 530_000), (70, 340_000)])
   lower = Change { rate: Rate(4000), below: homes[0], at: homes[0], above: homes[1] }
   upper = Change { rate: Rate(7000), below: homes[1], at: homes[1], above: homes[2] }
-  index = Index(homes)
+  index = either_index(homes)
   expect index.changes() == [lower, upper]
   expect index.favorite(Rate(5000)) == Favorite { home: homes[1], lower, upper }
   expect index.favorite(Rate(4000)) == Favorite { home: homes[0], lower: none, upper: lower }
@@ -15,7 +15,7 @@ test "a favorite comes with the rates that would replace it" {
 }
 
 test "a sale moves the changes to the home that was behind it" {
-  var index = Index(numbered([(40, 200_000), (70, 320_000), (100, 530_000), (70, 340_000)]))
+  var index = either_index(numbered([(40, 200_000), (70, 320_000), (100, 530_000), (70, 340_000)]))
   index.sell(2)
   expect index.changes().map(change => change.rate) == [Rate(14_000, 3), Rate(19_000, 3)]
 }
@@ -23,18 +23,19 @@ test "a sale moves the changes to the home that was behind it" {
 test "a home in the middle of an edge can be the favorite at just one rate" {
   homes = numbered([(60, 300), (40, 200), (80, 400)])
   change = Change { rate: Rate(5), below: homes[1], at: homes[0], above: homes[2] }
-  expect Index(homes).favorite(Rate(5)) == Favorite { home: homes[0], lower: change, upper: change }
+  expect either_index(homes).favorite(Rate(5))
+    == Favorite { home: homes[0], lower: change, upper: change }
 }
 
 test "the steepest changes that the figures allow are found" {
   most = Int.max_value()
-  index = Index(numbered([(0, most), (1, 0), (2, most)]))
+  index = either_index(numbered([(0, most), (1, 0), (2, most)]))
   expect index.changes().map(change => change.rate) == [Rate(-most), Rate(most)]
 }
 
 test "homes of one size have a favorite that never changes, until none is left" {
   homes = numbered([(70, 400), (70, 300)])
-  var index = Index(homes)
+  var index = either_index(homes)
   expect index.favorite(Rate(5)) == Favorite { home: homes[1], lower: none, upper: none }
   for unit in 1..=2 { index.sell(unit) }
   expect index.favorite(Rate(5)) is none and index.changes() == []
@@ -43,7 +44,7 @@ test "homes of one size have a favorite that never changes, until none is left" 
 test "the changes match trying every pair of unsold homes" (seed: u64, shape: Shape) {
   var rng = random.new(seed)
   count = rng.below(40)
-  var for_sale = generate(edit rng, shape, count), index = Index(for_sale)
+  var for_sale = generate(edit rng, shape, count), index = either_index(for_sale)
   while rng.choice(for_sale) is some(anyone) {
     changes = index.changes()
     expect changes == plain.changes(for_sale)
@@ -64,7 +65,7 @@ test "the changes match trying every pair of unsold homes" (seed: u64, shape: Sh
 test "a buyer's favorite holds inside its rates, and not outside them" (seed: u64, shape: Shape) {
   var rng = random.new(seed)
   homes = generate(edit rng, shape, 60)
-  favorite = Index(homes).favorite(any_rate(edit rng, homes)) else panic("there are homes")
+  favorite = either_index(homes).favorite(any_rate(edit rng, homes)) else panic("there are homes")
   for _ in 0..40 {
     rate = any_rate(edit rng, homes)
     winner = plain.best(homes, rate, 1)[0]

@@ -1,13 +1,13 @@
 // Inputs that are large enough to fill the front, widen it and outgrow it.
 
-import besthomes { Amount, Home, Index, Rate }
+import besthomes { Amount, Home, Rate, with_front }
 import random { Rng }
 import ./plain
 import ./samples { any_rate, bowls, numbered }
 
 // Sells `count` homes, mostly from among the best, and checks every answer on the way.
 fn sell_and_compare(edit rng: Rng, homes: [Home], count: Size) {
-  var index = Index(homes), for_sale = copy homes
+  var index = with_front(homes), for_sale = copy homes
   for _ in 0..count {
     rate = any_rate(edit rng, for_sale)
     best = plain.best(for_sale, rate, 1 + rng.below(14))
@@ -48,7 +48,7 @@ test "a sale may uncover a layer that's too long for the front" {
   for price in 0..each(0, 1, 10) { figures.extend([(0, price), (width + 1, price)]) }
 
   homes = numbered(figures)
-  var index = Index(homes)
+  var index = with_front(homes)
   for home in homes[width..] { index.sell(home.unit) }
   expect index.changes().map(change => change.rate)
     == List.filled_by(width - 1, at => Rate(2 * at + 1))
@@ -57,7 +57,7 @@ test "a sale may uncover a layer that's too long for the front" {
 
 test "rates that round to the same slope as an edge fall on the right side of it" {
   homes = numbered([(0, 0), (1, 1 << 30), (2, (1 << 31) + 1), (3, (3 << 30) + 3)])
-  index = Index(homes)
+  index = with_front(homes)
   rate = Rate((1 << 32) + each(-1..10), 4)
   expect index.favorite(rate) == plain.favorite(homes, rate)
   expect index.best(rate, 2) == plain.best(homes, rate, 2)
@@ -68,7 +68,7 @@ test "figures and rates on either side of the front's limits give the same answe
   area = (1 << 24) - each(0, 1)
   price = (1 << each(28, 38)) - each(0, 1)
   homes = numbered([(0, 0), (0, price), (1, 1), (area - 1, 5), (area, price), (area, price - 1)])
-  index = Index(homes)
+  index = with_front(homes)
   expect index.changes() == plain.changes(homes)
 
   // The windows take rates up to 2^52 divided by the figures, and the edges up to 2^52.
@@ -89,7 +89,7 @@ test "a huge rate that's a hair from an edge falls on the right side of it" (see
   var rng = random.new(seed)
   (rise, run) = ((1 << 24) + 2 * rng.below(1000) + 1, 1 << 24)
   homes = numbered([(0, 0), (run, rise)])
-  index = Index(homes)
+  index = with_front(homes)
   for bits in 26..38 {
     scale = rng.between(1 << bits, 2 << bits)
     rate = Rate(scale * rise + rng.between(-9, 9), scale * run + rng.between(-9, 9))
@@ -103,14 +103,14 @@ test "scores that round to the same float are still told apart" {
   var figures: List<(Amount, Amount)> = [(9, 0)]
   for at in 0..each(2, 9, 30) { figures.push(((7 * at) % 19, 1_000_000_000 - at)) }
   homes = numbered(figures)
-  expect Index(homes).best(Rate(0), 10) == plain.best(homes, Rate(0), 10)
+  expect with_front(homes).best(Rate(0), 10) == plain.best(homes, Rate(0), 10)
 }
 
 test "a list may come from far along one layer, on either side of its peak" {
   homes = numbered(List.filled_by(40, at => (at, 7 * at * at + at % 2)))
   rate = Rate(each(-5, 30, 277, 530, 600))
   count = each(4, 5, 9, 10, 15, 16, 41, 65)
-  expect Index(homes).best(rate, count) == plain.best(homes, rate, count)
+  expect with_front(homes).best(rate, count) == plain.best(homes, rate, count)
 }
 
 test "a long run of identical homes can be sold in any order" (seed: u64) {

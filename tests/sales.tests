@@ -1,17 +1,17 @@
-import besthomes { BuildError, Index, Rate, SaleError }
+import besthomes { BuildError, Rate, SaleError, either_index }
 import random
 import ./plain
 import ./samples { Shape, any_rate, generate, numbered, units }
 
 test "a sold corner doesn't hide the home behind it" {
-  var index = Index(numbered([(5, 1), (1, 9), (9, 9), (5, 2)]))
+  var index = either_index(numbered([(5, 1), (1, 9), (9, 9), (5, 2)]))
   expect index.layer_count() == 2
   index.sell(1)
   expect units(index.best(Rate(0), 1)) == [4]
 }
 
 test "the search goes on through a layer that's sold out" {
-  var index = Index(numbered([(5, 1), (1, 9), (9, 9), (5, 2)]))
+  var index = either_index(numbered([(5, 1), (1, 9), (9, 9), (5, 2)]))
   for unit in 1..=3 { index.sell(unit) }
   expect units(index.best(Rate(3), 9)) == [4]
   index.sell(4)
@@ -19,7 +19,7 @@ test "the search goes on through a layer that's sold out" {
 }
 
 test "selling some identical homes leaves the others" {
-  var index = Index(numbered(List.filled(200, (70, 300))))
+  var index = either_index(numbered(List.filled(200, (70, 300))))
   for unit in 1..=199 {
     if unit != 70 { index.sell(unit) }
   }
@@ -28,7 +28,7 @@ test "selling some identical homes leaves the others" {
 }
 
 test "a sale is refused if the home is unknown or already sold" {
-  var index = Index(numbered([(40, 200), (70, 300)]))
+  var index = either_index(numbered([(40, 200), (70, 300)]))
   index.sell(2)
   expect index.sell(2) fails :already_sold(2)
   expect index.sell(0) fails :unknown_unit(0)
@@ -40,7 +40,7 @@ test "the ranking matches scoring every unsold home, down to the last" (seed: u6
   var rng = random.new(seed)
   count = rng.below(150)
   homes = generate(edit rng, shape, count)
-  var index = Index(homes), for_sale = homes.sorted_by(home => home.unit)
+  var index = either_index(homes), for_sale = homes.sorted_by(home => home.unit)
   while rng.choice(for_sale) is some(anyone) {
     rate = any_rate(edit rng, homes)
     wanted = [1, 1 + rng.below(12), count][rng.below(3)]
@@ -67,7 +67,7 @@ test "a sale works just when the home is for sale, and takes only it away" (
 ) {
   var rng = random.new(seed)
   count = rng.below(50)
-  var index = Index(generate(edit rng, shape, count))
+  var index = either_index(generate(edit rng, shape, count))
   tried = List.filled_by(3 * count + 3, at => at - 21)
   for _ in 0..2 * count {
     unit = if rng.chance(0.3) {
