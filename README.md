@@ -88,6 +88,7 @@ The claims are in besthomes.stet and scoring.stet, and `stet prove --list-claims
 
 **For every index,** given the checks in the next section:
 - A new index offers exactly the homes that it was given, identical ones included, and their unit numbers all differ.
+- A build is refused just when it has too many homes or a unit number is repeated, and the refusal gives the true reason.
 - `for_sale` lists each unsold home once, in order of unit number, and `is_for_sale` agrees with it.
 - `sell` succeeds just when `is_for_sale` says that it can. It takes away that home and no other, and a refused sale changes nothing.
 - `best`, `favorite` and `changes` only ever name unsold homes of the index.
@@ -105,13 +106,13 @@ That condition is only tested of a new index, though a sale is proved to keep it
 
 ## What's checked at run time
 These parts aren't proved, so the proofs above rest on checks, which panic if the package has a bug. Together they cost about 7% of the season's time.
-- Each build checks that it has copied as many homes as it was given, and that its list by unit number is in strictly rising order.
+- Each build checks that it has copied as many homes as it was given, and that its list by unit number is in strictly rising order. Before it refuses a repeated unit number, it checks that the caller's list really has it twice.
 - Each search checks that every home that the front picks is unsold, that a list has the right length, and that there's a favorite if a home is left.
 - List indexes and sums that aren't proved to be in range are checked too.
 
 ## What's only tested
 - **The front's answers.** They're compared with a plain version that scores every home (tests/plain.tests) and with the proved search, as homes are sold down to the last. besthomes.tests also compares all ten of its layers with a fresh peeling as sales mend them. The inputs include identical homes, homes in a line, wide layers, rates that cause or just miss a tie, and figures up to the largest Int.
-- **Sorting and peeling,** including that the layers are convex and nested in the sense that the proofs need, and that a build is refused only for a repeated unit number. That a rate is in lowest terms is only tested too.
+- **Sorting and peeling,** including that the layers are convex and nested in the sense that the proofs need. That a rate is in lowest terms is only tested too.
 - **Floats,** in the front and in the build for few sizes. It's proved that figures and rates that pass the limits keep the products and the scores within 2^53. That the code applies those limits, that its floats are then exact, and that every close call goes to exact arithmetic are tested, on both sides of each limit and on points that miss a line by the least amount.
 - **Work and size.** ranking.tests checks that a search opens no more of the index's layers than it needs, besthomes.tests that the front is kept and used, test/size.stet the memory of 1 to 100,000 homes, and test/work.stet that no call's CPU time is quadratic on 100,000 homes of awkward shapes.
 - **Large inputs.** test/large.stet checks the rankings and changes of 100,000 homes, and test/season.stet checks that the season's answers are the ones that the layers alone gave.

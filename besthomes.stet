@@ -81,7 +81,11 @@ pub fn Index.new(homes: [Home]) -> Index fails BuildError {
     every home: Home { result.offers(home) == homes.has(home) }
   }
 
-  claim if succeeds { has_distinct_units(homes) }
+  claim succeeds == (homes.size < 1 << 32 and has_distinct_units(homes))
+
+  // A refusal gives the true reason.
+  claim (fails :too_many_homes) == (homes.size >= 1 << 32)
+  claim if fails :repeated_unit(unit) { directory.repeats(homes, unit) }
 
   if homes.size > u32.max_value() { fail :too_many_homes }
 
@@ -89,7 +93,12 @@ pub fn Index.new(homes: [Home]) -> Index fails BuildError {
   plot = Plot(homes, ranges)
   peeled = peeling.peel(plot)
   arranged = plot.arrange(peeled)
-  by_unit = directory.of(arranged.homes, ranges) catch e { fail :repeated_unit(e.unit) }
+  by_unit = directory.of(arranged.homes, ranges) catch e {
+    // Sorting and peeling aren't proved, and a slip of theirs mustn't be blamed on the caller.
+    if not directory.repeats(homes, e.unit) { panic("the layers have a home twice") }
+    fail :repeated_unit(e.unit)
+  }
+
   proof directory.none_is_lost(arranged.homes, homes)
   layers = Layers(take arranged.homes, take arranged.layer_ends)
 

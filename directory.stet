@@ -24,6 +24,16 @@ pub spec fn has_distinct_units(homes: [Home]) -> Bool {
   }
 }
 
+// Whether more than one home has this unit number.
+pub fn repeats(homes: [Home], unit: Int) -> Bool {
+  claim result == any j in 0..homes.size {
+    any i in 0..j { homes[i].unit == unit and homes[j].unit == unit }
+  }
+
+  first = homes.find_where(home => home.unit == unit) else return false
+  homes[first + 1..].any(home => home.unit == unit)
+}
+
 // The sort isn't proved, so its answer is checked.
 pub fn of(homes: [Home], ranges: Ranges) -> List<u32> fails Repeated {
   claim if succeeds { is_directory(result, homes) }
