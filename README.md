@@ -90,7 +90,7 @@ The claims are in besthomes.stet and scoring.stet, and `stet prove --list-claims
 - A new index offers exactly the homes that it was given, identical ones included, and their unit numbers all differ.
 - A build is refused just when it has too many homes or a unit number is repeated, and the refusal gives the true reason.
 - `for_sale` lists each unsold home once, in order of unit number, and `is_for_sale` agrees with it.
-- `sell` succeeds just when `is_for_sale` says that it can. It takes away that home and no other, and a refused sale changes nothing.
+- `sell` succeeds just when `is_for_sale` says that it can. It takes away that home and no other, and a refused sale changes nothing and gives the true reason.
 - `best`, `favorite` and `changes` only ever name unsold homes of the index.
 - `best` gives as many homes as were asked for, or as are left. `favorite` is none only when none is left.
 - `rate.score`, `rate.is_below` and the rate at which two homes break even are exact for all figures, and reducing a rate doesn't change its value. None of those can overflow, and nor can the general test for a convex corner.

@@ -60,6 +60,11 @@ pub spec fn Index.offers_homes_of(self, change: Change) -> Bool {
   @offers(change.below) and @offers(change.at) and @offers(change.above)
 }
 
+// Whether a home in the index has this unit number, sold or not.
+pub spec fn Index.knows(self, unit: Int) -> Bool {
+  any home in @layers.homes { home.unit == unit }
+}
+
 pub spec fn Index.offer_count(self) -> Int { @by_unit.count(at => @layers.is_unsold(at)) }
 
 // Whether the layers are convex and nested. That a new index's are is only tested.
@@ -79,6 +84,12 @@ pub fn Index.new(homes: [Home]) -> Index fails BuildError {
   // No home is lost, changed or made up, and no unit number is taken twice.
   claim if succeeds {
     every home: Home { result.offers(home) == homes.has(home) }
+  }
+
+  claim if succeeds {
+    every unit: Int {
+      result.knows(unit) == any home in homes { home.unit == unit }
+    }
   }
 
   claim succeeds == (homes.size < 1 << 32 and has_distinct_units(homes))
@@ -180,6 +191,11 @@ pub fn Index.sell(edit self, unit: Int) fails SaleError {
 
   claim @is_peeled() == (old self).is_peeled()
   claim if fails { identical(self, old self) }
+
+  // A refusal gives the true reason, and a home that's sold is still known.
+  claim if fails :unknown_unit(named) { named == unit and not @knows(unit) }
+  claim if fails :already_sold(named) { named == unit and @knows(unit) }
+  claim every other: Int { @knows(other) == (old self).knows(other) }
 
   at = @quick_position_of(unit) else fail :unknown_unit(unit)
   if @layers.is_sold(at) { fail :already_sold(unit) }
