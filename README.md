@@ -99,7 +99,7 @@ The claims are in besthomes.stet and scoring.stet, and `stet prove --list-claims
 - The list is exactly what scoring every unsold home would give, with ties going to the lower unit number, and no home twice.
 
 **For an index that has no front,** on the same condition:
-- The favorite is the first of that list. It's the favorite at every rate between its two changes and at none beyond them, and at a change itself, the favorite is its `at`.
+- The favorite is the first of that list. It's the favorite at every rate between its two changes and at none beyond them, and at a change itself, the favorite is its `at`. A change's `below` and `above` are the smallest and the largest of the homes that tie there, with the lowest unit numbers, so they're the ones that take over.
 - `changes` has every change, in order, and nothing else.
 
 That condition is only tested of a new index, though a sale is proved to keep it. **Most indexes of 744 homes or more have a front, and that its answers are the best ones, in order and with the right changes, is only tested.**

@@ -47,12 +47,27 @@ pub spec fn holds_between(layers: Layers, home: Home, lower: Change?, upper: Cha
   }
 }
 
-// Whether the favorite really changes there, and is `at` at that very rate.
+// Whether the favorite really changes there, and is `at` at that very rate. Of the homes that tie
+// there, the slightest fall in the rate favors the smallest, and the slightest rise the largest.
 pub spec fn is_change(layers: Layers, change: Change) -> Bool {
   is_favorite(layers, change.at, change.rate)
     and change.below.area < change.above.area
     and change.rate.worth(change.below) == change.rate.worth(change.at)
     and change.rate.worth(change.above) == change.rate.worth(change.at)
+    and every at in 0..layers.homes.size {
+      other = layers.homes[at]
+      if layers.is_unsold(at) and change.rate.worth(other) == change.rate.worth(change.at) {
+        spans(change, other)
+      }
+    }
+}
+
+// The three homes of a tie are rightly chosen, as far as this other tied home goes.
+pub spec fn spans(tie: Change, other: Home) -> Bool {
+  tie.at.unit <= other.unit
+    and tie.below.area <= other.area <= tie.above.area
+    and (tie.below.area < other.area or tie.below.unit <= other.unit)
+    and (other.area < tie.above.area or tie.above.unit <= other.unit)
 }
 
 pub spec fn is_right(layers: Layers, found: Favorite, rate: Rate) -> Bool {

@@ -51,14 +51,6 @@ spec fn leads(layers: Layers, home: Home, rate: Rate) -> Bool {
     }
 }
 
-// The three homes of a tie are rightly chosen, as far as this other tied home goes.
-spec fn spans(tie: Change, other: Home) -> Bool {
-  tie.at.unit <= other.unit
-    and tie.below.area <= other.area <= tie.above.area
-    and (tie.below.area < other.area or tie.below.unit <= other.unit)
-    and (other.area < tie.above.area or tie.above.unit <= other.unit)
-}
-
 spec fn all_score(tie: Change, score: Int) -> Bool {
   tie.rate.worth(tie.below) == score
     and tie.rate.worth(tie.at) == score
