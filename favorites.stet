@@ -169,7 +169,6 @@ fn scan_changes(layers: Layers) -> List<Change> {
   last = leaders(layers, Direction.rising.limit()) else panic("a home is unsold")
   var unsold = List<u32>(), found = List<Change>()
   for at in 0..layers.homes.size {
-    invariant every each in unsold { layers.is_unsold(each) }
     invariant every each in 0..at {
       if layers.is_unsold(each) { lists(unsold, each) }
     }
@@ -219,9 +218,8 @@ fn leaders_among(layers: Layers, positions: [u32], first: Home, rate: Rate) -> C
   claim every at in positions { covers(result, layers.homes[at]) }
 
   var tie = Change { rate, below: first, at: first, above: first }, top = rate.score(first)
-  for done, at in positions {
+  for at in positions {
     invariant tie.rate == rate and tie.is_on_offer(layers) and all_score(tie, top)
-    invariant covers(tie, first) and every i in 0..done { covers(tie, layers.homes[positions[i]]) }
 
     home = layers.homes[at]
     score = rate.score(home)

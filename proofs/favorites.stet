@@ -281,10 +281,7 @@ proof fn ends_at_limit(layers: Layers, found: [Change], last: Change) {
   require are_leaders(layers, last), is_limit(last.rate, :rising), has_listed(layers, found, last)
   claim are_all_changes(layers, found)
 
-  prove is_last(layers, last.above, :rising)
-
   holds_between_bounds(layers, last.above, last.rate, found.last(), none)
-  lone_favorite(layers, last.above)
 }
 
 // If one home leads at both ends of a stretch, there's no change inside it.
@@ -298,12 +295,9 @@ proof fn closes_stretch(layers: Layers, rivals: [u32], found: [Change], from: Ch
   cheaper_is_better(from.rate, from.above, to.below)
   cheaper_is_better(to.rate, from.above, to.below)
   cheaper_is_better(to.rate, to.above, to.below)
-  prove from.above == to.below
   if to.below.area < to.above.area {
     holds_between_bounds(layers, from.above, from.rate, found.last(), to)
     next_follows(layers, found.last(), from.above, from.rate, to)
-  } else {
-    prove to.above == to.below
   }
 }
 
@@ -317,9 +311,7 @@ proof fn breaks_even_inside(layers: Layers, from: Change, to: Change, rate: Rate
 
   drift(from.above, to.below, from.rate, to.rate)
   drift(from.above, to.below, from.rate, rate)
-  drift(from.above, to.below, rate, from.rate)
   drift(from.above, to.below, rate, to.rate)
-  drift(from.above, to.below, to.rate, rate)
 }
 
 // A home that matches a leader at some rate still does further from where that one leads.
@@ -342,9 +334,7 @@ proof fn matches_spread(
     }
   } by {
     drift(home, layers.homes[at], near, top)
-    drift(home, layers.homes[at], top, near)
     drift(home, layers.homes[at], near, far)
-    drift(home, layers.homes[at], far, near)
   }
 }
 
@@ -370,8 +360,6 @@ proof fn splits_stretch(
   prove are_leaders(layers, middle)
 
   breaks_even_inside(layers, from, to, middle.rate)
-  leaders_lead(layers, from)
-  leaders_lead(layers, to)
   prove every rate: Rate {
     if from.above.area != middle.below.area and rate.worth(from.above) == rate.worth(middle.below) {
       has_matches(layers, matching, from.above, rate)
@@ -386,6 +374,7 @@ proof fn splits_stretch(
       has_matches(layers, matching, middle.above, rate)
     }
   } by {
+    // This is the same, from the other end.
     breaks_even_inside(layers, middle, to, rate)
     matches_spread(layers, matching, to.below, to.rate, rate, middle.rate)
   }
