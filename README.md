@@ -84,7 +84,7 @@ A search then takes a microsecond or two in a new index. Two things slow it, and
 `changes` takes a search for each change. If sales make that too slow, it scans the homes instead, which takes 0.2 s for half a million changes among a million homes.
 
 ## What's proved
-The claims are in besthomes.stet and scoring.stet, and `stet prove --list-claims` lists them. They're about calls that return: only the arithmetic named below is proved never to panic, and no search is proved to finish.
+The claims are in besthomes.stet and scoring.stet, with the terms for changes in favorites.stet, and `stet prove --list-claims` lists them. They're about calls that return: only the arithmetic named below is proved never to panic, and no search is proved to finish.
 
 **For every index,** given the checks in the next section:
 - A new index offers exactly the homes that it was given, identical ones included, and their unit numbers all differ.
@@ -111,8 +111,8 @@ These parts aren't proved, so the proofs above rest on checks, which panic if th
 - List indexes and sums that aren't proved to be in range are checked too.
 
 ## What's only tested
-- **The front's answers.** They're compared with a plain version that scores every home (tests/plain.tests) and with the proved search, as homes are sold down to the last. besthomes.tests also compares all ten of its layers with a fresh peeling as sales mend them. The inputs include identical homes, homes in a line, wide layers, rates that cause or just miss a tie, and figures up to the largest Int.
+- **The front's answers.** They're compared with a plain version that scores every home (tests/plain.tests) and with the proved search, as homes are sold down to the last. besthomes.tests also compares all ten of its layers with a fresh peeling as sales mend them. Small test inputs are given a front by besthomes.fakes. The inputs include identical homes, homes in a line, wide layers, rates that cause or just miss a tie, and figures up to the largest Int.
 - **Sorting and peeling,** including that the layers are convex and nested in the sense that the proofs need. That a rate is in lowest terms is only tested too.
 - **Floats,** in the front and in the build for few sizes. It's proved that figures and rates that pass the limits keep the products and the scores within 2^53. That the code applies those limits, that its floats are then exact, and that every close call goes to exact arithmetic are tested, on both sides of each limit and on points that miss a line by the least amount.
-- **Work and size.** ranking.tests checks that a search opens no more of the index's layers than it needs, besthomes.tests that the front is kept and used, test/size.stet the memory of 1 to 100,000 homes, and test/work.stet that no call's CPU time is quadratic on 100,000 homes of awkward shapes.
+- **Work and size.** ranking.tests checks that a search opens no more of the index's layers than it needs, besthomes.tests that the front is kept and used, test/size.stet the memory of 1 to 100,000 homes, and test/work.stet that building, selling and each search stay within a limit on CPU time, for 100,000 homes of awkward shapes.
 - **Large inputs.** test/large.stet checks the rankings and changes of 100,000 homes, and test/season.stet checks that the season's answers are the ones that the layers alone gave.
