@@ -46,7 +46,7 @@ A change has its `rate`, and the favorites just `below` it, exactly `at` it and 
 ## Size and speed
 The index is the records themselves, in the order of their layers. Beside them it keeps 4 bytes for each layer's boundary, a bit for each home to mark it sold, and 4 bytes for each home to find it by unit number.
 
-Buyers take the best homes first, so sales soon eat through hundreds of layers. The index therefore also keeps a *front*: the cheap side of the ten outer layers of the homes that are still for sale. A search starts there, and each sale mends it. It takes 4 bytes for each distinct pair of price and area, 24 for each distinct area, up to 64 KB to find its homes by unit number, and from 18 KB to 375 KB for the rows that hold its layers. Those rows may never take more than the records do, so a small index has no front, and none is much more than four times its records.
+Buyers take the best homes first, so sales soon eat through hundreds of layers. The index therefore also keeps a *front*: the cheap side of the ten outer layers of the homes that are still for sale. A search starts there, and each sale mends it. It takes 4 bytes for each distinct pair of price and area, 24 for each distinct area, up to 64 KB to find its homes by unit number, and from 18 KB to 375 KB for the rows that hold its layers. Those rows may never take more than the records do, so a small index has no front, and none takes much more than 2 KB plus four times its records.
 
 | Homes | Their records | The whole index |
 |-:|-:|-:|
