@@ -1,10 +1,7 @@
 # Notes
 
 ## Open questions
-- **May a rate be negative?** The spec says "any tradeoff", so it may: a buyer can prefer less space. The rates at which the favorite changes then include negative ones, which a caller may not want to show.
-- **Which unit number wins a tie?** The lower one. Unit numbers are whole numbers, so a label such as "12B" is the caller's to number.
-- **Is the front still "little more than the order of the records"?** It's taken to be, though that's only plain for a large index. It adds about 6% to a city's index and two thirds to one of 2,000 homes, and at its worst makes an index about four times its records. Without it, a season of sales takes some 100 times as long. An index of fewer than 744 homes does without, so a buyer there takes 1 to 3 µs and not 0.2.
-- **Should a caller be able to do without the front?** None can today. Its answers are only tested to be the best, where the layers' own are proved to be if the layers are right. It's kept for speed. Checking the order of each of its lists would cost 6 to 9% more, and still wouldn't show that no home is missing.
+None.
 
 ## Rules that must always hold
 1. My list is exactly what I'd get by scoring every home that's for sale, with no rounding and no overflow.
@@ -12,6 +9,16 @@
 3. No home is lost or listed twice, even if others have the same price and area.
 4. I'm never offered a sold home, and a sale never hides another home from me.
 5. My favorite changes at the rates that I'm told, and at no others.
+6. Within my limits, my list, my favorite and its changes are exactly what I'd get by scoring every unsold home that fits, and I'm never offered one that doesn't.
+7. If I raise my budget by the stretch, the home that I was told of is my favorite. Any smaller rise leaves my favorite as it is.
+8. One buyer's limits never affect another's answers.
 
 ## Other rules
 - A sale is final. To relist a home, add one or change a price, build a new index.
+- A rate may be negative, so the rates at which the favorite changes can be too.
+- Unit numbers are whole numbers, so a label such as "12B" is the caller's to number.
+- The front's size is acceptable, and a caller can't turn it off.
+- A home fits if it's unsold, costs no more than the budget, and has an area from the least to the most, both included. Each limit is optional. A least area above the most is refused, with a reason that gives both.
+- The stretch keeps the limits on area. A dearer home that only ties with the favorite counts if its unit number is lower. If nothing fits, it's the least rise at which something does. There's none without a budget, or if no rise would change the favorite.
+- In the city of a million homes, the best ten, the favorite and the stretch within limits each average under a twentieth of the time of scoring every home, also once the best tenth has sold. On any market, no call with limits takes much longer than sorting all the homes.
+- What's kept for searches within limits adds at most a tenth to any index.
