@@ -10,10 +10,12 @@ import ./favorites
 import ./front { Front }
 import ./front_ranking
 import ./layers { Layers }
+import ./limits as buyer
 import ./peeling
 import ./plot { Plot }
 import ./ranking
 import ./scoring
+import ./selection { Selection }
 import ./sorting { Ranges }
 
 pub type Amount = scoring.Amount
@@ -22,6 +24,8 @@ pub type Home = scoring.Home
 pub type Rate = scoring.Rate
 pub type Change = favorites.Change
 pub type Favorite = favorites.Favorite
+pub type Limits = buyer.Limits
+pub type ReversedAreas = buyer.ReversedAreas
 
 // Positions are kept in 32 bits, so an index holds fewer than 2^32 homes.
 pub type BuildError = repeated_unit(Int) | too_many_homes
@@ -175,6 +179,11 @@ pub fn Index.changes(self) -> List<Change> {
   if @front is some(front) { return front.edges.changes(@layers) }
   favorites.changes(@layers, @layers.homes.size - @unsold_count)
 }
+
+// How many unsold homes are within a buyer's limits.
+pub fn Index.count_within(self, limits: Limits) -> Size { @within(limits).positions().size }
+
+fn Index.within(self, limits: Limits) -> Selection { Selection { layers: @layers, limits } }
 
 // Leaves a home out of every later answer.
 pub fn Index.sell(edit self, unit: Int) fails SaleError {

@@ -1,6 +1,6 @@
 // The spec's own words as slow code: score every home. It shares no logic with the package.
 
-import besthomes { Change, Favorite, Home, Rate }
+import besthomes { Amount, Change, Favorite, Home, Rate }
 
 fn score(home: Home, rate: Rate) -> i128 {
   i128(rate.price) * home.area - i128(rate.area) * home.price
@@ -78,3 +78,15 @@ pub fn favorite_among(for_sale: [Home], all: [Change], rate: Rate) -> Favorite? 
 }
 
 fn is_less(a: Rate, b: Rate) -> Bool { i128(a.price) * b.area < i128(b.price) * a.area }
+
+// Limits as a buyer gives them.
+pub data Wishes { budget: Amount? = none, least_area: Amount? = none, most_area: Amount? = none }
+
+pub fn fitting(for_sale: [Home], wishes: Wishes) -> List<Home> {
+  for_sale.filter(home => {
+    is_too_dear = wishes.budget is some(budget) and home.price > budget
+    is_too_small = wishes.least_area is some(least) and home.area < least
+    is_too_large = wishes.most_area is some(most) and home.area > most
+    not (is_too_dear or is_too_small or is_too_large)
+  })
+}

@@ -2,6 +2,7 @@
 
 import besthomes { Amount, Home, Rate }
 import random { Rng }
+import ./plain { Wishes }
 
 pub type Shape =
   | scattered
@@ -125,4 +126,23 @@ pub fn beside(edit rng: Rng, rate: Rate) -> Rate {
   scale = 1 << rng.below(56)
   price = rate.price.checked_mul(scale)?.checked_add(2 * rng.below(2) - 1) else return rate
   Rate(price, rate.area.checked_mul(scale) else return rate)
+}
+
+// Each limit is left out, or is at or just beside one of the homes' own figures.
+pub fn any_wishes(edit rng: Rng, homes: [Home]) -> Wishes {
+  budget = any_limit(edit rng, homes.map(home => home.price))
+  areas = homes.map(home => home.area)
+  (one, other) = (any_limit(edit rng, areas), any_limit(edit rng, areas))
+  if one is some(high) and other is some(low) and low < high {
+    return Wishes { budget, least_area: low, most_area: high }
+  }
+
+  Wishes { budget, least_area: one, most_area: other }
+}
+
+fn any_limit(edit rng: Rng, figures: [Amount]) -> Amount? {
+  if rng.chance(0.3) { return none }
+
+  figure = rng.choice(figures) else 0
+  Amount.of(try figure.checked_add(rng.between(-1, 1)))
 }
