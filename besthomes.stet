@@ -180,6 +180,11 @@ pub fn Index.changes(self) -> List<Change> {
   favorites.changes(@layers, @layers.homes.size - @unsold_count)
 }
 
+// What `best` would give in a new index of just the unsold homes that are within a buyer's limits.
+pub fn Index.best_within(self, limits: Limits, rate: Rate, count: Size) -> List<Home> {
+  @within(limits).best(rate, count)
+}
+
 // How many unsold homes are within a buyer's limits.
 pub fn Index.count_within(self, limits: Limits) -> Size { @within(limits).positions().size }
 

@@ -97,6 +97,12 @@ pub fn Rate.score(self, home: Home) -> i128 {
   i128(home.area) * @price - i128(home.price) * @area
 }
 
+// Whether `a` comes before `b` in a buyer's list.
+internal inline fn Rate.ranks_above(self, a: Home, b: Home) -> Bool {
+  (a_score, b_score) = (@score(a), @score(b))
+  a_score > b_score or (a_score == b_score and a.unit < b.unit)
+}
+
 // The one rate at which two homes of different sizes have the same score.
 pub fn break_even(a: Home, b: Home) -> Rate {
   require a.area != b.area

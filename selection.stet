@@ -2,6 +2,8 @@
 
 import ./layers { Layers }
 import ./limits { Limits }
+import ./scoring { Home, Rate }
+import ./shortlist { Shortlist }
 
 pub data Selection { layers: read Layers, limits: Limits }
 
@@ -13,4 +15,13 @@ pub fn Selection.positions(self) -> List<u32> {
   }
 
   found
+}
+
+// The `count` best homes that fit, by score and then by unit number.
+pub fn Selection.best(self, rate: Rate, count: Size) -> List<Home> {
+  if count == 0 { return [] }
+
+  var list = Shortlist(rate, count)
+  for at in @positions() { _ = list.offer(@layers.homes[at]) }
+  list.finish()
 }

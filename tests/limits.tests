@@ -1,7 +1,7 @@
-import besthomes { Home, Index, Limits, ReversedAreas, either_index }
+import besthomes { Home, Index, Limits, Rate, ReversedAreas, either_index }
 import random
 import ./plain { Wishes }
-import ./samples { Shape, any_rate, any_wishes, generate }
+import ./samples { Shape, any_rate, any_wishes, generate, units }
 
 const tower = [
   Home { unit: 101, price: 200_000, area: 40 },
@@ -10,6 +10,14 @@ const tower = [
   Home { unit: 203, price: 300_000, area: 55 },
   Home { unit: 204, price: 420_000, area: 80 },
   Home { unit: 301, price: 530_000, area: 100 },
+]
+
+const most = Int.max_value()
+
+const extremes = [
+  Home { unit: 1, price: most, area: most },
+  Home { unit: 2, price: most - 1, area: most - 1 },
+  Home { unit: 3, price: 0, area: 0 },
 ]
 
 test "a home fits if it's unsold and within every limit, ends included" {
@@ -29,6 +37,27 @@ test "a least area above the most is refused, with both" {
   expect "{refusal}" == "the least area, 71, is above the most, 70"
 }
 
+fn best_ten(index: Index, limits: Limits, rate: Int) -> List<Int> {
+  units(index.best_within(limits, Rate(rate), 10))
+}
+
+test "a list has only the homes that fit" {
+  index = either_index(tower)
+  expect best_ten(index, Limits(budget: 340_000, least_area: 55), 5500) == [102, 202, 203]
+  expect best_ten(index, Limits(budget: 339_999, least_area: 55), 5500) == [102, 203]
+  expect best_ten(index, Limits(), 5500) == [102, 202, 101, 204, 301, 203]
+  expect best_ten(index, Limits(budget: 450_000), 8000) == [102, 202, 204, 203, 101]
+  expect best_ten(index, Limits(least_area: 70, most_area: 70), 0) == [102, 202]
+  expect best_ten(index, Limits(budget: 250_000, least_area: 70), 5500) == []
+  expect best_ten(either_index(extremes), Limits(budget: most - 1), 2) == [2, 3]
+}
+
+test "a list can be asked for no homes, or for more than there could be" {
+  index = either_index(tower)
+  expect index.best_within(Limits(), Rate(0), 0) == []
+  expect index.best_within(Limits(), Rate(0), Size.max_items()).size == 6
+}
+
 fn limits_of(wishes: Wishes) -> Limits {
   Limits(wishes.budget, wishes.least_area, wishes.most_area)
 }
@@ -45,6 +74,9 @@ test "answers within limits match scoring every home that fits, down to the last
     (wishes, rate) = (any_wishes(edit rng, homes), any_rate(edit rng, homes))
     (limits, fitting) = (limits_of(wishes), plain.fitting(for_sale, wishes))
     expect index.count_within(limits) == fitting.size
+
+    wanted = [1, rng.below(12), count][rng.below(3)]
+    expect index.best_within(limits, rate, wanted) == plain.best(fitting, rate, wanted)
 
     anyone = rng.choice(for_sale) else break
     sold = if rng.chance(0.7) { plain.best(fitting, rate, 1).first() else anyone } else { anyone }
