@@ -185,6 +185,16 @@ pub fn Index.best_within(self, limits: Limits, rate: Rate, count: Size) -> List<
   @within(limits).best(rate, count)
 }
 
+// The same for `favorite`. It's none if no home fits.
+pub fn Index.favorite_within(self, limits: Limits, rate: Rate) -> Favorite? {
+  favorites.favorite_among(@layers, @within(limits).positions(), rate)
+}
+
+// The same for `changes`.
+pub fn Index.changes_within(self, limits: Limits) -> List<Change> {
+  favorites.changes_among(@layers, @within(limits).positions())
+}
+
 // How many unsold homes are within a buyer's limits.
 pub fn Index.count_within(self, limits: Limits) -> Size { @within(limits).positions().size }
 

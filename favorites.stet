@@ -182,6 +182,45 @@ fn scan_changes(layers: Layers) -> List<Change> {
   found
 }
 
+// The favorite of just the unsold homes at these positions, in a few passes over them.
+pub fn favorite_among(layers: Layers, rivals: [u32], rate: Rate) -> Favorite? {
+  home = leaders_among(layers, rivals, layers.homes[try rivals.first()], rate).at
+  lower = next_change_among(layers, rivals, home, :falling)
+  upper = next_change_among(layers, rivals, home, :rising)
+  Favorite { home, lower, upper }
+}
+
+// Where `home`, which has to lead the rivals at some rate, stops being their favorite.
+fn next_change_among(layers: Layers, rivals: [u32], home: Home, direction: Direction) -> Change? {
+  var nearest: Home? = none
+  for at in rivals {
+    other = layers.homes[at]
+    if direction.favors(other, home)
+        and (nearest is not some(rival) or catches_up_sooner(home, other, rival)) {
+      nearest = other
+    }
+  }
+
+  leaders_among(layers, rivals, home, break_even(home, try nearest))
+}
+
+// Of two homes that are both larger than `home` or both smaller, whether `a` draws level with it
+// first. Working out the two rates would take far longer, since each has to be reduced.
+inline fn catches_up_sooner(home: Home, a: Home, b: Home) -> Bool {
+  i128(a.price - home.price) * (b.area - home.area).abs()
+    < i128(b.price - home.price) * (a.area - home.area).abs()
+}
+
+// The changes of favorite among just the unsold homes at these positions.
+pub fn changes_among(layers: Layers, rivals: [u32]) -> List<Change> {
+  home = layers.homes[rivals.first() else return []]
+  first = leaders_among(layers, rivals, home, Direction.falling.limit())
+  last = leaders_among(layers, rivals, home, Direction.rising.limit())
+  var found = List<Change>()
+  add_changes(layers, rivals, first, last, edit found)
+  found
+}
+
 // Adds the changes after the rate of the leaders `from`, up to and including that of `to`, by
 // quickhull. `rivals` has the positions of the unsold homes that could lead in between.
 // allow(may-not-terminate): each level leaves at most a quarter as much of the plot to search, and
@@ -242,6 +281,14 @@ type Direction = falling | rising
 table Direction.limit(self) -> Rate {
   :falling => Rate(Int.min_value())
   :rising  => Rate(Int.max_value())
+}
+
+// Whether `other` gains on `home` as the rate moves this way.
+inline fn Direction.favors(self, other: Home, home: Home) -> Bool {
+  match self {
+    :falling => other.area < home.area
+    :rising => other.area > home.area
+  }
 }
 
 // Where `home`, which has to lead at the rate `from`, stops being the favorite.

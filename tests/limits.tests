@@ -1,4 +1,4 @@
-import besthomes { Home, Index, Limits, Rate, ReversedAreas, either_index }
+import besthomes { Change, Favorite, Home, Index, Limits, Rate, ReversedAreas, either_index }
 import random
 import ./plain { Wishes }
 import ./samples { Shape, any_rate, any_wishes, generate, units }
@@ -58,6 +58,44 @@ test "a list can be asked for no homes, or for more than there could be" {
   expect index.best_within(Limits(), Rate(0), Size.max_items()).size == 6
 }
 
+// A change's rate, and the unit numbers below, at and above it.
+fn brief(change: Change) -> (Rate, Int, Int, Int) {
+  (change.rate, change.below.unit, change.at.unit, change.above.unit)
+}
+
+test "a favorite's changes name only homes that fit" {
+  index = either_index(tower)
+  favorite = index.favorite_within(Limits(budget: 450_000), Rate(8000)) else panic("five fit")
+  expect favorite.home.unit == 102
+  expect favorite.lower.map(brief) == (Rate(4000), 101, 101, 102)
+  expect favorite.upper.map(brief) == (Rate(10_000), 102, 102, 204)
+}
+
+test "a sale moves the changes within limits" {
+  var index = either_index(tower)
+  index.sell(102)
+  expect index.changes_within(Limits(budget: 450_000)).map(brief)
+    == [(Rate(14_000, 3), 101, 101, 202), (Rate(8000), 202, 202, 204)]
+}
+
+test "a home that's never anyone else's favorite can be one at every rate" {
+  (index, limits) = (either_index(tower), Limits(least_area: 50, most_area: 60))
+  expect index.favorite_within(limits, Rate(each(-1000, 0, 9000)))
+    == Favorite { home: tower[3], lower: none, upper: none }
+  expect index.changes_within(limits) == []
+}
+
+test "if nothing fits, there's no favorite and no change" {
+  (index, limits) = (either_index(tower), Limits(budget: 250_000, least_area: 70))
+  expect index.favorite_within(limits, Rate(5500)) is none and index.changes_within(limits) == []
+}
+
+test "the changes within limits are exact for the largest figures" {
+  index = either_index(extremes)
+  expect index.changes_within(Limits(budget: most - 1)).map(brief) == [(Rate(1), 3, 2, 2)]
+  expect index.changes_within(Limits(budget: most)).map(brief) == [(Rate(1), 3, 1, 1)]
+}
+
 fn limits_of(wishes: Wishes) -> Limits {
   Limits(wishes.budget, wishes.least_area, wishes.most_area)
 }
@@ -78,9 +116,29 @@ test "answers within limits match scoring every home that fits, down to the last
     wanted = [1, rng.below(12), count][rng.below(3)]
     expect index.best_within(limits, rate, wanted) == plain.best(fitting, rate, wanted)
 
+    changes = plain.changes_in_turn(fitting)
+    expect index.changes_within(limits) == changes
+    for tried in [rate, rng.choice(changes)?.rate else Rate(0)] {
+      expect index.favorite_within(limits, tried) == plain.favorite_among(fitting, changes, tried)
+    }
+
     anyone = rng.choice(for_sale) else break
     sold = if rng.chance(0.7) { plain.best(fitting, rate, 1).first() else anyone } else { anyone }
     index.sell(sold.unit)
     for_sale.retain(home => home != sold)
   }
+}
+
+test "answers within limits are those of a new index of the homes that fit" (
+  seed: u64,
+  shape: Shape,
+) {
+  var rng = random.new(seed)
+  homes = generate(edit rng, shape, 150)
+  (wishes, rate) = (any_wishes(edit rng, homes), any_rate(edit rng, homes))
+  (index, limits) = (either_index(homes), limits_of(wishes))
+  fresh = Index(plain.fitting(homes, wishes))
+  expect index.best_within(limits, rate, 10) == fresh.best(rate, 10)
+  expect index.favorite_within(limits, rate) == fresh.favorite(rate)
+  expect index.changes_within(limits) == fresh.changes()
 }
