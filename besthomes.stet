@@ -17,6 +17,7 @@ import ./ranking
 import ./scoring
 import ./selection { Selection }
 import ./sorting { Ranges }
+import ./stretching
 
 pub type Amount = scoring.Amount
 pub type PositiveAmount = scoring.PositiveAmount
@@ -26,6 +27,7 @@ pub type Change = favorites.Change
 pub type Favorite = favorites.Favorite
 pub type Limits = buyer.Limits
 pub type ReversedAreas = buyer.ReversedAreas
+pub type Stretch = stretching.Stretch
 
 // Positions are kept in 32 bits, so an index holds fewer than 2^32 homes.
 pub type BuildError = repeated_unit(Int) | too_many_homes
@@ -197,6 +199,13 @@ pub fn Index.changes_within(self, limits: Limits) -> List<Change> {
 
 // How many unsold homes are within a buyer's limits.
 pub fn Index.count_within(self, limits: Limits) -> Size { @within(limits).positions().size }
+
+// The least rise in the budget that would change the favorite within these limits, and the home
+// that would then be the favorite. It's none if no rise would, as when there's no budget.
+pub fn Index.stretch(self, limits: Limits, rate: Rate) -> Stretch? {
+  rivals = @within(limits.with_budget(Int.max_value())).positions()
+  stretching.stretch(@layers, rivals, limits.budget, rate)
+}
 
 fn Index.within(self, limits: Limits) -> Selection { Selection { layers: @layers, limits } }
 

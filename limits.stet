@@ -35,3 +35,6 @@ pub fn Limits.new(
 pub fn Limits.admit(self, home: Home) -> Bool {
   home.price <= @budget and @least_area <= home.area <= @most_area
 }
+
+// The same limits on area, with another budget.
+pub fn Limits.with_budget(self, budget: Amount) -> Limits { Limits { ..self, budget } }

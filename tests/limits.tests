@@ -1,4 +1,7 @@
-import besthomes { Change, Favorite, Home, Index, Limits, Rate, ReversedAreas, either_index }
+import besthomes {
+  Change, Favorite, Home, Index, Limits, Rate, ReversedAreas, Stretch, either_index,
+}
+import parallel
 import random
 import ./plain { Wishes }
 import ./samples { Shape, any_rate, any_wishes, generate, units }
@@ -96,6 +99,59 @@ test "the changes within limits are exact for the largest figures" {
   expect index.changes_within(Limits(budget: most)).map(brief) == [(Rate(1), 3, 1, 1)]
 }
 
+// The rise, and the unit number that it would get.
+fn stretch(index: Index, limits: Limits, rate: Int) -> (Int, Int)? {
+  found = try index.stretch(limits, Rate(rate))
+  (found.rise, found.home.unit)
+}
+
+test "the stretch is to the cheapest home that would be the favorite" {
+  index = either_index(tower)
+  expect stretch(index, Limits(budget: 450_000), 8000) == (80_000, 301)
+
+  // Unit 203 is cheaper, but scores below 101.
+  expect index.favorite_within(Limits(budget: 250_000), Rate(5500))?.home.unit == 101
+  expect stretch(index, Limits(budget: 250_000), 5500) == (70_000, 102)
+}
+
+test "there's no stretch without a budget, or if no rise would help" {
+  index = either_index(tower)
+  expect stretch(index, Limits(), 5500) is none
+  expect stretch(index, Limits(budget: 250_000, most_area: 69), 5500) is none
+  expect stretch(index, Limits(budget: 250_000, least_area: 101), 5500) is none
+}
+
+test "if nothing fits, the stretch is to the first home that would" {
+  var index = either_index(tower)
+  limits = Limits(budget: 250_000, least_area: 70)
+  expect stretch(index, limits, 5500) == (70_000, 102)
+  index.sell(102)
+  expect stretch(index, limits, 5500) == (90_000, 202)
+}
+
+test "a dearer home that only ties is a stretch if its unit number is lower" {
+  expect stretch(either_index(tower), Limits(budget: 450_000), 7000) is none
+
+  var index = either_index([
+    Home { unit: 5, price: 100, area: 10 },
+    Home { unit: 3, price: 200, area: 20 },
+    Home { unit: 4, price: 200, area: 20 },
+  ])
+  limits = Limits(budget: 150)
+  expect index.favorite_within(limits, Rate(10))?.home.unit == 5
+  expect stretch(index, limits, 10) == (50, 3) and stretch(index, limits, 9) is none
+  index.sell(3)
+  expect stretch(index, limits, 10) == (50, 4) and stretch(index, limits, 9) is none
+}
+
+test "the stretch is exact for the largest figures" {
+  index = either_index(extremes)
+  expect stretch(index, Limits(budget: most - 1), 2) == (1, 1)
+  expect index.favorite_within(Limits(budget: 0), Rate(2))?.home.unit == 3
+  expect stretch(index, Limits(budget: 0), 2) == (most - 1, 2)
+  expect stretch(index, Limits(budget: most), 2) is none
+}
+
 fn limits_of(wishes: Wishes) -> Limits {
   Limits(wishes.budget, wishes.least_area, wishes.most_area)
 }
@@ -120,6 +176,7 @@ test "answers within limits match scoring every home that fits, down to the last
     expect index.changes_within(limits) == changes
     for tried in [rate, rng.choice(changes)?.rate else Rate(0)] {
       expect index.favorite_within(limits, tried) == plain.favorite_among(fitting, changes, tried)
+      expect index.stretch(limits, tried) == plain.stretch(for_sale, wishes, tried)
     }
 
     anyone = rng.choice(for_sale) else break
@@ -141,4 +198,46 @@ test "answers within limits are those of a new index of the homes that fit" (
   expect index.best_within(limits, rate, 10) == fresh.best(rate, 10)
   expect index.favorite_within(limits, rate) == fresh.favorite(rate)
   expect index.changes_within(limits) == fresh.changes()
+}
+
+// This doesn't ask how a stretch is found, only that a buyer who acts on one isn't misled.
+test "the stretch buys the home that it names, and any less buys nothing new" (
+  seed: u64,
+  shape: Shape,
+) {
+  var rng = random.new(seed)
+  homes = generate(edit rng, shape, 60)
+  (index, rate) = (either_index(homes), any_rate(edit rng, homes))
+  var limits = limits_of(any_wishes(edit rng, homes)).with_budget(0)
+  while index.stretch(limits, rate) is some(found) {
+    raised = limits.with_budget(limits.budget + found.rise)
+    just_short = limits.with_budget(raised.budget - 1)
+    before = index.favorite_within(limits, rate)?.home
+    expect index.favorite_within(just_short, rate)?.home == before
+    expect index.favorite_within(raised, rate)?.home == found.home and found.home != before
+    limits = raised
+  }
+
+  expect index.best_within(limits, rate, 1) == index.best_within(limits.with_budget(most), rate, 1)
+}
+
+type Advice { best: List<Home>, favorite: Favorite?, changes: List<Change>, stretch: Stretch? }
+
+fn advise(index: Index, limits: Limits, rate: Rate) -> Advice {
+  Advice {
+    best: index.best_within(limits, rate, 10),
+    favorite: index.favorite_within(limits, rate),
+    changes: index.changes_within(limits),
+    stretch: index.stretch(limits, rate),
+  }
+}
+
+test "buyers who search at once each get what they would alone" (seed: u64, shape: Shape) {
+  var rng = random.new(seed)
+  homes = generate(edit rng, shape, 60)
+  (index, rate) = (either_index(homes), any_rate(edit rng, homes))
+  buyers = List.filled_by(8, _ => limits_of(any_wishes(edit rng, homes)))
+  expect parallel.map(buyers, limits => advise(index, limits, rate))
+    == buyers.map(limits => advise(Index(homes), limits, rate))
+  expect index.best(rate, homes.size) == plain.best(homes, rate, homes.size)
 }

@@ -1,6 +1,6 @@
 // The spec's own words as slow code: score every home. It shares no logic with the package.
 
-import besthomes { Amount, Change, Favorite, Home, Rate }
+import besthomes { Amount, Change, Favorite, Home, Rate, Stretch }
 
 fn score(home: Home, rate: Rate) -> i128 {
   i128(rate.price) * home.area - i128(rate.area) * home.price
@@ -89,4 +89,16 @@ pub fn fitting(for_sale: [Home], wishes: Wishes) -> List<Home> {
     is_too_large = wishes.most_area is some(most) and home.area > most
     not (is_too_dear or is_too_small or is_too_large)
   })
+}
+
+// Only a budget that reaches another home can change anything, so this tries each price in turn.
+pub fn stretch(for_sale: [Home], wishes: Wishes, rate: Rate) -> Stretch? {
+  budget = try wishes.budget
+  favorite = best(fitting(for_sale, wishes), rate, 1)
+  for price in for_sale.map(home => home.price).filter(each => each > budget).sorted() {
+    richer = best(fitting(for_sale, Wishes { ..wishes, budget: price }), rate, 1)
+    if richer != favorite { return Stretch { rise: price - budget, home: richer[0] } }
+  }
+
+  none
 }
