@@ -184,17 +184,21 @@ pub fn Index.changes(self) -> List<Change> {
 
 // What `best` would give in a new index of just the unsold homes that are within a buyer's limits.
 pub fn Index.best_within(self, limits: Limits, rate: Rate, count: Size) -> List<Home> {
+  if @front is some(front) {
+    return front.stock.catalog.best(@within(limits), rate, count)
+  }
+
   @within(limits).best(rate, count)
 }
 
 // The same for `favorite`. It's none if no home fits.
 pub fn Index.favorite_within(self, limits: Limits, rate: Rate) -> Favorite? {
-  favorites.favorite_among(@layers, @within(limits).positions(), rate)
+  favorites.favorite_among(@layers, @rivals(limits), rate)
 }
 
 // The same for `changes`.
 pub fn Index.changes_within(self, limits: Limits) -> List<Change> {
-  favorites.changes_among(@layers, @within(limits).positions())
+  favorites.changes_among(@layers, @rivals(limits))
 }
 
 // How many unsold homes are within a buyer's limits.
@@ -203,11 +207,16 @@ pub fn Index.count_within(self, limits: Limits) -> Size { @within(limits).positi
 // The least rise in the budget that would change the favorite within these limits, and the home
 // that would then be the favorite. It's none if no rise would, as when there's no budget.
 pub fn Index.stretch(self, limits: Limits, rate: Rate) -> Stretch? {
-  rivals = @within(limits.with_budget(Int.max_value())).positions()
-  stretching.stretch(@layers, rivals, limits.budget, rate)
+  stretching.stretch(@layers, @rivals(limits.with_budget(Int.max_value())), limits.budget, rate)
 }
 
 fn Index.within(self, limits: Limits) -> Selection { Selection { layers: @layers, limits } }
+
+// The positions of homes that fit, including all that could be the favorite at any rate.
+fn Index.rivals(self, limits: Limits) -> List<u32> {
+  if @front is some(front) { return front.stock.catalog.rivals(@within(limits)) }
+  @within(limits).positions()
+}
 
 // Leaves a home out of every later answer.
 pub fn Index.sell(edit self, unit: Int) fails SaleError {

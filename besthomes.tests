@@ -164,6 +164,15 @@ fn expect_freshly_peeled(index: Index) {
   }
 }
 
+// A catalog that kept its sold-out runs would give the same answers, ever more slowly.
+fn expect_trimmed(index: Index) {
+  catalog = index.front?.stock.catalog else panic("these homes suit a front")
+  for column in catalog.columns {
+    expect column.start == column.end
+      or index.layers.unsold_twin(catalog.runs[column.start]) is not none
+  }
+}
+
 // Sells homes, mostly from among the best. The layers' own search, which is proved, is the judge.
 fn sell_and_inspect(edit rng: Rng, homes: [Home], count: Size, inspect_every: Size) {
   var index = with_front(homes)
@@ -171,6 +180,7 @@ fn sell_and_inspect(edit rng: Rng, homes: [Home], count: Size, inspect_every: Si
     changes = index.changes()
     if turn % inspect_every == 0 {
       expect_freshly_peeled(index)
+      expect_trimmed(index)
       expect changes == favorites.changes(index.layers, sold_count: turn)
     }
 
@@ -186,6 +196,12 @@ fn sell_and_inspect(edit rng: Rng, homes: [Home], count: Size, inspect_every: Si
       expect index.best(rate, wanted) == ranking.best(index.layers, rate, wanted)
       expect index.favorite(rate) == favorites.favorite(index.layers, rate)
     }
+
+    limits = Limits(homes[rng.below(homes.size)].price, homes[rng.below(homes.size)].area / 2)
+    scanned = index.within(limits)
+    expect index.best_within(limits, edge, 10) == scanned.best(edge, 10)
+    expect index.changes_within(limits)
+      == favorites.changes_among(index.layers, scanned.positions())
 
     choices = if rng.chance(0.8) { index.best(rates[rng.below(4)], 12) } else { index.for_sale() }
     index.sell(choices[rng.below(choices.size)].unit)

@@ -46,7 +46,10 @@ pub simd fn Front.note_sale(edit self, layers: Layers, position: Size) -> Bool {
   for depth in 0..depth_count {
     at = @rows.find(depth, dot_of(home)) else continue
     spot = @rows.spots[at]
-    if spot.count == 1 { return @close(layers, Gap { depth, start: at, end: at + 1 }) }
+    if spot.count == 1 {
+      @stock.note_sold_out(layers, spot.column)
+      return @close(layers, Gap { depth, start: at, end: at + 1 })
+    }
 
     rest = spot.without(layers, u32(position))
     @rows.spots[at] = rest

@@ -16,9 +16,14 @@ pub fn Shortlist.new(rate: Rate, count: PositiveAmount) -> Shortlist {
   Shortlist { rate, count, homes: [], bar: none }
 }
 
-// It's false if the home is sure not to be among the best.
+// Whether a home is sure not to be among the best.
+pub inline fn Shortlist.rules_out(self, home: Home) -> Bool {
+  @bar is some(bar) and @rate.ranks_above(bar, home)
+}
+
+// It's false if the home is ruled out. No home may be offered twice.
 pub inline fn Shortlist.offer(edit self, home: Home) -> Bool {
-  if @bar is some(bar) and not @rate.ranks_above(home, bar) { return false }
+  if @rules_out(home) { return false }
 
   @homes.push(home)
   if @homes.size / 2 >= @count { @cut() }
@@ -31,7 +36,8 @@ pub fn Shortlist.finish(take self) -> List<Home> {
   take @homes
 }
 
-fn Shortlist.cut(edit self) {
+// Drops all but the best homes so far, and raises the bar to the last of them.
+pub fn Shortlist.cut(edit self) {
   rate = @rate
   @homes.sort_with((a, b) => rate.ranks_above(a, b))
   if @homes.size >= @count {

@@ -1,5 +1,6 @@
 // The unsold homes that are behind the front, in columns from which it's refilled.
 
+import ./catalog { Catalog }
 import ./columns { Dot, Heads, Link, can_be_dots, exact_limit }
 import ./layers { Layers, Span }
 import ./scoring { Home }
@@ -11,10 +12,11 @@ const max_columns = 1 << 15
 const max_spare_links = 64
 
 pub type Stock {
-  // Where each run starts in the layers, in order of area and then of price.
-  runs: List<u32>,
-  // The runs that are left in each column. The first of them always has an unsold home.
-  rests: List<Rest>,
+  // Every run, including those that have moved to the front.
+  pub readonly catalog: Catalog,
+  // The first of each column's runs that's left. Unless it's the column's end, it has an unsold
+  // home.
+  starts: List<u32>,
   heads: Heads,
   pub readonly bounds: Bounds,
 }
@@ -25,25 +27,23 @@ pub type Bound = Int where 1 <= it <= exact_limit
 
 pub spec fn Bounds.has(self, home: Home) -> Bool { home.area < @area and home.price < @price }
 
-type Rest { start: u32, end: u32 }
-
 // The stock of all the homes, none of which may be sold yet. It's none if they don't suit columns.
 pub fn Stock.of(layers: Layers, take runs: List<u32>, column_ends: [u32]) -> Stock? {
   if column_ends.size > max_columns { return none }
 
-  var rests = List<Rest>(), max_area = 0, max_price = 0
-  rests.reserve_exact(column_ends.size)
+  var max_area = 0, max_price = 0
   for end in column_ends {
     dearest = layers.homes[runs[end - 1]]
     max_area = dearest.area
     max_price = max(max_price, dearest.price)
-    rests.push(Rest { start: rests.last()?.end else 0, end })
   }
 
   if not can_be_dots(max_area, max_price) { return none }
 
-  heads = Heads(rests.size, column => dot_of(layers.homes[runs[rests[column].start]]))
-  Stock { runs, rests, heads, bounds: Bounds { area: max_area + 1, price: max_price + 1 } }
+  catalog = Catalog(runs, column_ends)
+  starts = catalog.columns.map(column => column.start)
+  heads = Heads(starts.size, column => dot_of(layers.homes[catalog.runs[starts[column]]]))
+  Stock { catalog, starts, heads, bounds: Bounds { area: max_area + 1, price: max_price + 1 } }
 }
 
 pub inline fn dot_of(home: Home) -> Dot { Dot { area: F64(home.area), price: F64(home.price) } }
@@ -68,22 +68,31 @@ pub inline fn Stock.trace(edit self, left: Link?, right: Link?) -> Span {
 // Takes out a head that `trace` found, and returns it with the position of its run.
 pub inline fn Stock.take_traced(edit self, layers: Layers, number: Size) -> (Link, Size) {
   link = @heads.chain[number]
-  position = @runs[@rests[link.column].start]
-  @rests[link.column].start += 1
+  position = @catalog.runs[@starts[link.column]]
+  @starts[link.column] += 1
   @find_head(layers, link.column)
   (link, position)
 }
 
 // Call this once a home in the stock has been marked as sold.
 pub fn Stock.note_sale(edit self, layers: Layers, home: Home) {
-  @find_head(layers, @heads.areas[..@heads.size].partition_point(area => area < F64(home.area)))
+  column = @heads.areas[..@heads.size].partition_point(area => area < F64(home.area))
+  is_all_in_stock = @starts[column] == @catalog.columns[column].start
+  @find_head(layers, column)
+  if is_all_in_stock { @catalog.trim(layers, column) }
+}
+
+// Call this once a point that has moved to the front has sold out.
+pub inline fn Stock.note_sold_out(edit self, layers: Layers, column: Size) {
+  @catalog.trim(layers, column)
 }
 
 inline fn Stock.find_head(edit self, layers: Layers, column: Size) {
-  edit rest = @rests[column]
-  while rest.start < rest.end and layers.unsold_twin(@runs[rest.start]) is none { rest.start += 1 }
-  if rest.start < rest.end {
-    @heads.set_price(column, F64(layers.homes[@runs[rest.start]].price))
+  (runs, end) = (@catalog.runs[..], @catalog.columns[column].end)
+  edit start = @starts[column]
+  while start < end and layers.unsold_twin(runs[start]) is none { start += 1 }
+  if start < end {
+    @heads.set_price(column, F64(layers.homes[runs[start]].price))
   } else {
     @heads.set_price(column, F64.infinity())
   }
