@@ -5,6 +5,7 @@ part proofs/favorites
 import ./convexity { cheaper_is_better }
 import ./directory { has_distinct_units }
 import ./layers { Layers, best_end_is_best }
+import ./outline
 import ./ranking { Descent }
 import ./scoring { Home, Rate, break_even }
 
@@ -211,14 +212,14 @@ inline fn catches_up_sooner(home: Home, a: Home, b: Home) -> Bool {
     < i128(b.price - home.price) * (a.area - home.area).abs()
 }
 
-// The changes of favorite among just the unsold homes at these positions.
+// The changes of favorite among just the unsold homes at these positions. `add_changes` is often
+// quicker, but on some markets takes ten times as long as the sort that this needs.
 pub fn changes_among(layers: Layers, rivals: [u32]) -> List<Change> {
-  home = layers.homes[rivals.first() else return []]
-  first = leaders_among(layers, rivals, home, Direction.falling.limit())
-  last = leaders_among(layers, rivals, home, Direction.rising.limit())
-  var found = List<Change>()
-  add_changes(layers, rivals, first, last, edit found)
-  found
+  homes = outline.cheapest_of_each_size(rivals.map(at => layers.homes[at]))
+  outline.edges_of(homes).map(edge => {
+    (below, above) = (homes[edge.below], homes[edge.above])
+    Change { rate: break_even(below, above), below, at: homes[edge.at], above }
+  })
 }
 
 // Adds the changes after the rate of the leaders `from`, up to and including that of `to`, by
