@@ -85,7 +85,7 @@ fn time_queries(label: Str, index: Index, rates: [Rate]) {
   check_changes(for_sale, changes)
 }
 
-fn check_favorite(for_sale: [Home], found: Favorite) {
+pub fn check_favorite(for_sale: [Home], found: Favorite) {
   if found.lower != scan_for_change(for_sale, found.home, -1)
       or found.upper != scan_for_change(for_sale, found.home, 1) {
     panic("a favorite's changes disagree with scanning every home")
@@ -134,7 +134,7 @@ fn timed<Answer: Owned>(rates: [Rate], ask: fn(Rate) -> Answer) -> (List<Answer>
 }
 
 // One pass that keeps the best few so far. The homes are in order of unit number.
-fn scan(homes: [Home], rate: Rate) -> List<Home> {
+pub fn scan(homes: [Home], rate: Rate) -> List<Home> {
   var best = List<Home>(), cutoff = i128.min_value()
   for home in homes {
     score = rate.score(home)

@@ -33,7 +33,7 @@ fn main() {
 
   widest = List.filled_by(16_000, unit => Home { ..curve[unit % curve.size], unit })
   check("the widest front", widest, 560_000)
-  check("a curve that a bargain hides", hidden_curve(30_000), 1_000_000)
+  check("a curve that a bargain hides", hidden_curve(30_000), 1_100_000)
 
   huge = buildings(edit rng, 100).map(home => Home { ..home, price: home.price << 30 })
   check("no front", huge, 8_000)

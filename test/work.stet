@@ -1,6 +1,6 @@
 // Checks that no call's time grows much faster than the number of homes.
 
-import besthomes { Home, Index, Rate }
+import besthomes { Home, Index, Limits, Rate }
 import random
 import tasks
 import ../bench/markets { Market }
@@ -36,9 +36,20 @@ fn check_markets(sold: Market, left: Market) {
     selling
   })
 
+  limits = Limits(budget: homes[0].price, least_area: 1)
   for rate in [Rate(0), Rate(50), Rate(market_size)] {
     _ = in_time(() => (index.best(rate, 10), index.best(rate, market_size), index.favorite(rate)))
+    _ = in_time(
+      () => (
+        index.best_within(limits, rate, 10),
+        index.best_within(limits, rate, market_size / 3),
+        index.favorite_within(limits, rate),
+        index.stretch(limits, rate),
+      )
+    )
   }
+
+  _ = in_time(() => (index.changes_within(limits), index.count_within(limits)))
 
   markets.check_changes(homes[..market_size], in_time(() => index.changes()))
 }
