@@ -202,7 +202,11 @@ pub fn Index.changes_within(self, limits: Limits) -> List<Change> {
 }
 
 // How many unsold homes are within a buyer's limits.
-pub fn Index.count_within(self, limits: Limits) -> Size { @within(limits).positions().size }
+pub fn Index.count_within(self, limits: Limits) -> Size {
+  claim result == range_list(0, @layers.homes.size).count(at => @layers.fits(at, limits))
+
+  @within(limits).positions().size
+}
 
 // The least rise in the budget that would change the favorite within these limits, and the home
 // that would then be the favorite. It's none if no rise would, as when there's no budget.

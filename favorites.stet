@@ -185,6 +185,8 @@ fn scan_changes(layers: Layers) -> List<Change> {
 
 // The favorite of just the unsold homes at these positions, in a few passes over them.
 pub fn favorite_among(layers: Layers, rivals: [u32], rate: Rate) -> Favorite? {
+  proved require every at in rivals { layers.is_unsold(at) }
+
   home = leaders_among(layers, rivals, layers.homes[try rivals.first()], rate).at
   lower = next_change_among(layers, rivals, home, :falling)
   upper = next_change_among(layers, rivals, home, :rising)
@@ -193,6 +195,8 @@ pub fn favorite_among(layers: Layers, rivals: [u32], rate: Rate) -> Favorite? {
 
 // Where `home`, which has to lead the rivals at some rate, stops being their favorite.
 fn next_change_among(layers: Layers, rivals: [u32], home: Home, direction: Direction) -> Change? {
+  proved require layers.offers(home) and every at in rivals { layers.is_unsold(at) }
+
   var nearest: Home? = none
   for at in rivals {
     other = layers.homes[at]

@@ -26,6 +26,21 @@ pub fn Limits.new(
   least_area: Amount? = none,
   most_area: Amount? = none,
 ) -> Limits fails ReversedAreas {
+  claim fails == (least_area is some(low) and most_area is some(high) and low > high)
+  claim if fails ReversedAreas(given) {
+    least_area == given.least_area and most_area == given.most_area
+  }
+
+  claim if succeeds { result.budget == (budget else Int.max_value()) }
+  claim if succeeds {
+    every home: Home {
+      result.admit(home)
+        == ((if budget is some(price) { home.price <= price })
+          and (if least_area is some(area) { home.area >= area })
+          and (if most_area is some(area) { home.area <= area }))
+    }
+  }
+
   (least, most) = (least_area else 0, most_area else Int.max_value())
   if least > most { fail ReversedAreas { least_area: least, most_area: most } }
   Limits { budget: budget else Int.max_value(), least_area: least, most_area: most }
@@ -37,4 +52,9 @@ pub fn Limits.admit(self, home: Home) -> Bool {
 }
 
 // The same limits on area, with another budget.
-pub fn Limits.with_budget(self, budget: Amount) -> Limits { Limits { ..self, budget } }
+pub fn Limits.with_budget(self, budget: Amount) -> Limits {
+  claim result.budget == budget
+  claim result.least_area == @least_area and result.most_area == @most_area
+
+  Limits { ..self, budget }
+}

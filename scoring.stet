@@ -99,6 +99,8 @@ pub fn Rate.score(self, home: Home) -> i128 {
 
 // Whether `a` comes before `b` in a buyer's list.
 internal inline fn Rate.ranks_above(self, a: Home, b: Home) -> Bool {
+  claim result == @prefers(a, b)
+
   (a_score, b_score) = (@score(a), @score(b))
   a_score > b_score or (a_score == b_score and a.unit < b.unit)
 }

@@ -1,5 +1,6 @@
 // The homes that fit one buyer: those that are unsold, and within the buyer's limits.
 
+import ./directory { has_distinct_units }
 import ./layers { Layers }
 import ./limits { Limits }
 import ./scoring { Home, Rate }
@@ -7,10 +8,45 @@ import ./shortlist { Shortlist }
 
 pub data Selection { layers: read Layers, limits: Limits }
 
+pub spec fn Selection.has(self, at: Int) -> Bool { @layers.fits(at, @limits) }
+
+pub spec fn Selection.offers_all(self, homes: [Home]) -> Bool {
+  every home in homes { @layers.offers(home) and @limits.admit(home) }
+}
+
+// Whether the list is in order, and any home that fits and is left out is worse than all in it.
+pub spec fn Selection.is_best(self, list: [Home], rate: Rate, count: Int) -> Bool {
+  rate.has_in_order(list) and list.size <= count and every at in 0..@layers.homes.size {
+    if @has(at) { rate.accounts_for(list, count, @layers.homes[at]) }
+  }
+}
+
 // The positions of all the homes that fit, found by looking at every home.
 pub fn Selection.positions(self) -> List<u32> {
+  claim every at in result { @has(at) }
+  claim every at in 0..@layers.homes.size {
+    if @has(at) {
+      any each in result { each == at }
+    }
+  }
+
+  claim every j in 0..result.size {
+    every i in 0..j { result[i] < result[j] }
+  }
+
+  claim result.size == range_list(0, @layers.homes.size).count(at => @has(at))
+
   var found = List<u32>()
   for at, home in @layers.homes {
+    invariant every each in found { each < at and @has(each) }
+    invariant every seen in 0..at {
+      if @has(seen) {
+        any each in found { each == seen }
+      }
+    }
+
+    invariant found.size == range_list(0, at).count(each => @has(each))
+
     if @limits.admit(home) and not @layers.is_sold(at) { found.push(u32(at)) }
   }
 
@@ -19,9 +55,25 @@ pub fn Selection.positions(self) -> List<u32> {
 
 // The `count` best homes that fit, by score and then by unit number.
 pub fn Selection.best(self, rate: Rate, count: Size) -> List<Home> {
+  claim @offers_all(result)
+  claim if has_distinct_units(@layers.homes) { @is_best(result, rate, count) }
+
   if count == 0 { return [] }
 
   var list = Shortlist(rate, count)
-  for at in @positions() { _ = list.offer(@layers.homes[at]) }
+  (homes, positions) = (@layers.homes, @positions())
+  for done, at in positions {
+    invariant list.rate == rate and list.count == count
+    invariant every home in list.homes {
+      any i in 0..done { homes[positions[i]] == home }
+    }
+
+    invariant if has_distinct_units(homes) {
+      list.is_valid() and every i in 0..done { list.settles(homes[positions[i]]) }
+    }
+
+    _ = list.offer(homes[at])
+  }
+
   list.finish()
 }
