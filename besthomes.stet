@@ -5,6 +5,7 @@
 
 pub module
 
+import ./catalog
 import ./directory { has_distinct_units, is_directory }
 import ./favorites
 import ./front { Front }
@@ -75,6 +76,11 @@ pub spec fn Index.offer_count(self) -> Int { @by_unit.count(at => @layers.is_uns
 
 // Whether the layers are convex and nested. That a new index's are is only tested.
 pub spec fn Index.is_peeled(self) -> Bool { @layers.is_peeled() }
+
+// Whether the catalog, if there is one, is in order. For a new index that's only tested.
+pub spec fn Index.is_cataloged(self) -> Bool {
+  if @front is some(front) { front.stock.catalog.is_of(@layers) }
+}
 
 // The front's answers are only proved to be homes that are on offer, and not to be the best.
 pub spec fn Index.has_front(self) -> Bool { @front is not none }
@@ -184,6 +190,13 @@ pub fn Index.changes(self) -> List<Change> {
 
 // What `best` would give in a new index of just the unsold homes that are within a buyer's limits.
 pub fn Index.best_within(self, limits: Limits, rate: Rate, count: Size) -> List<Home> {
+  claim every home in result { @offers(home) and limits.admit(home) }
+  claim if @is_cataloged() {
+    rate.has_in_order(result) and result.size <= count and every home: Home {
+      if @offers(home) and limits.admit(home) { rate.accounts_for(result, count, home) }
+    }
+  }
+
   if @front is some(front) {
     return front.stock.catalog.best(@within(limits), rate, count)
   }
@@ -218,6 +231,9 @@ fn Index.within(self, limits: Limits) -> Selection { Selection { layers: @layers
 
 // The positions of homes that fit, including all that could be the favorite at any rate.
 fn Index.rivals(self, limits: Limits) -> List<u32> {
+  claim every at in result { @layers.fits(at, limits) }
+  claim if @is_cataloged() { @within(limits).is_led_by(result) }
+
   if @front is some(front) { return front.stock.catalog.rivals(@within(limits)) }
   @within(limits).positions()
 }
@@ -236,6 +252,7 @@ pub fn Index.sell(edit self, unit: Int) fails SaleError {
   }
 
   claim @is_peeled() == (old self).is_peeled()
+  claim if (old self).is_cataloged() { @is_cataloged() }
   claim if fails { identical(self, old self) }
 
   // A refusal gives the true reason, and a home that's sold is still known.
@@ -252,6 +269,10 @@ pub fn Index.sell(edit self, unit: Int) fails SaleError {
   prove @by_unit.count(each => @layers.is_unsold(each)) + @by_unit.count(each => each == at)
     == (old self).offer_count()
   @unsold_count -= 1
+  proof if @front is some(front) {
+    catalog.outlasts_sale(front.stock.catalog, (old self).layers, @layers)
+  }
+
   if edit @front is some(front) and not front.note_sale(@layers, at) { @front = none }
 }
 

@@ -15,6 +15,18 @@ fn peeled(homes: [Home]) -> Index {
   Index(homes)
 }
 
+fn cataloged(homes: [Home]) -> Index {
+  tested claim if succeeds { result.is_cataloged() }
+
+  with_front(homes)
+}
+
+test "a new index's catalog is in order, as the proofs need" (seed: u64, shape: Shape) {
+  var rng = random.new(seed)
+  count = rng.below(50)
+  expect cataloged(generate(edit rng, shape, count)).for_sale().size == count
+}
+
 test "a new index's layers are convex and nested, as the proofs need" (seed: u64, shape: Shape) {
   var rng = random.new(seed)
   count = rng.below(50)

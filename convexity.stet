@@ -17,6 +17,11 @@ pub spec fn precedes(a: Home, b: Home) -> Bool {
 
 pub spec fn are_twins(a: Home, b: Home) -> Bool { a.area == b.area and a.price == b.price }
 
+// Whether `a` is as large as `b`, and so good that `b` can't come before it at any rate.
+pub spec fn stands_for(a: Home, b: Home) -> Bool {
+  a.area == b.area and (a.price < b.price or (a.price == b.price and a.unit <= b.unit))
+}
+
 // The homes at start..end go once around a convex outline, counterclockwise: from the smallest out
 // to the largest and back, never turning right.
 pub spec fn is_convex(homes: [Home], start: Int, end: Int) -> Bool {

@@ -42,6 +42,8 @@ type Gap { depth: Depth, start: Place, end: Place }
 // Call this once the home at a position has been marked as sold. It returns false if a layer has
 // grown too long, and then the front mustn't be used again.
 pub simd fn Front.note_sale(edit self, layers: Layers, position: Size) -> Bool {
+  claim if (old self).stock.catalog.is_of(layers) { @stock.catalog.is_of(layers) }
+
   home = layers.homes[position]
   for depth in 0..depth_count {
     at = @rows.find(depth, dot_of(home)) else continue

@@ -68,6 +68,17 @@ pub spec fn Layers.is_layer(self, start: Int, end: Int) -> Bool {
     }
 }
 
+// Whether twins have nothing between them but more twins, and are in order of unit number.
+pub spec fn Layers.is_in_runs(self) -> Bool {
+  every k in 0..@homes.size {
+    every i in 0..k {
+      if are_twins(@homes[i], @homes[k]) {
+        @homes[i].unit < @homes[k].unit and every j in i..k { are_twins(@homes[j], @homes[k]) }
+      }
+    }
+  }
+}
+
 // Whether a run starts at `peak` that nothing in its layer beats, and that beats all further in.
 pub spec fn Layers.is_peak(self, layer: Span, rate: Rate, peak: Int) -> Bool {
   layer.start <= peak < layer.end <= @homes.size
@@ -290,6 +301,17 @@ pub inline fn Layers.run_from(self, at: Size) -> Span {
 
 // The first unsold home in a run, from this position on.
 pub inline fn Layers.unsold_twin(self, at: Size) -> Size? {
+  spec is_valid = @is_in_runs() and at < @homes.size
+  claim if is_valid and result is some(found) {
+    found >= at and @is_unsold(found) and are_twins(@homes[found], @homes[at])
+  }
+
+  claim every twin in at..@homes.size {
+    if is_valid and @is_unsold(twin) and are_twins(@homes[twin], @homes[at]) {
+      result is some(found) and found <= twin
+    }
+  }
+
   if @is_sold(at) { @first_unsold(@run_from(at)) } else { at }
 }
 

@@ -1,5 +1,6 @@
 // The homes that fit one buyer: those that are unsold, and within the buyer's limits.
 
+import ./convexity { stands_for }
 import ./directory { has_distinct_units }
 import ./layers { Layers }
 import ./limits { Limits }
@@ -12,6 +13,16 @@ pub spec fn Selection.has(self, at: Int) -> Bool { @layers.fits(at, @limits) }
 
 pub spec fn Selection.offers_all(self, homes: [Home]) -> Bool {
   every home in homes { @layers.offers(home) and @limits.admit(home) }
+}
+
+// Whether each home that fits is at one of these positions, or is behind one of its size that is.
+pub spec fn Selection.is_led_by(self, rivals: [u32]) -> Bool {
+  homes = @layers.homes
+  every at in 0..homes.size {
+    if @has(at) {
+      any rival in rivals { rival < homes.size and stands_for(homes[rival], homes[at]) }
+    }
+  }
 }
 
 // Whether the list is in order, and any home that fits and is left out is worse than all in it.
