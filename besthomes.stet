@@ -10,15 +10,23 @@ import ./directory { has_distinct_units, is_directory }
 import ./favorites
 import ./front { Front }
 import ./front_ranking
-import ./layers { Layers }
+import ./layers
 import ./limits as buyer
 import ./peeling
 import ./plot { Plot }
 import ./ranking
 import ./scoring
-import ./selection { Selection }
+import ./selection { unsold_in }
 import ./sorting { Ranges }
 import ./stretching
+
+pub type Span = layers.Span
+
+pub type Arc = layers.Arc
+
+pub type Layers = layers.Layers
+
+pub type Selection = selection.Selection
 
 pub type Amount = scoring.Amount
 pub type PositiveAmount = scoring.PositiveAmount
@@ -164,7 +172,7 @@ pub inline fn Index.favorite(self, rate: Rate) -> Favorite? {
   claim if result?.upper is some(change) { @offers_homes_of(change) }
   claim (result is none) == (@offer_count() == 0)
   claim if @is_peeled() and not @has_front() and result is some(found) {
-    favorites.is_right(@layers, found, rate)
+    favorites.is_right(unsold_in(@layers), found, rate)
   }
 
   if @unsold_count == 0 { return none }
@@ -182,7 +190,9 @@ pub inline fn Index.favorite(self, rate: Rate) -> Favorite? {
 // Every rate at which the favorite changes, from the lowest to the highest.
 pub fn Index.changes(self) -> List<Change> {
   claim every change in result { @offers_homes_of(change) }
-  claim if @is_peeled() and not @has_front() { favorites.are_all_changes(@layers, result) }
+  claim if @is_peeled() and not @has_front() {
+    favorites.are_all_changes(unsold_in(@layers), result)
+  }
 
   if @front is some(front) { return front.edges.changes(@layers) }
   favorites.changes(@layers, @layers.homes.size - @unsold_count)
@@ -216,7 +226,7 @@ pub fn Index.changes_within(self, limits: Limits) -> List<Change> {
 
 // How many unsold homes are within a buyer's limits.
 pub fn Index.count_within(self, limits: Limits) -> Size {
-  claim result == range_list(0, @layers.homes.size).count(at => @layers.fits(at, limits))
+  claim result == range_list(0, @layers.homes.size).count(at => @within(limits).has(at))
 
   @within(limits).positions().size
 }
@@ -231,7 +241,7 @@ fn Index.within(self, limits: Limits) -> Selection { Selection { layers: @layers
 
 // The positions of homes that fit, including all that could be the favorite at any rate.
 fn Index.rivals(self, limits: Limits) -> List<u32> {
-  claim every at in result { @layers.fits(at, limits) }
+  claim every at in result { @within(limits).has(at) }
   claim if @is_cataloged() { @within(limits).is_led_by(result) }
 
   if @front is some(front) { return front.stock.catalog.rivals(@within(limits)) }

@@ -8,6 +8,7 @@ import ./layers { Layers, best_end_is_best }
 import ./outline
 import ./ranking { Descent }
 import ./scoring { Home, Rate, break_even }
+import ./selection { Selection, unsold_in }
 
 // A rate at which the favorite changes, with the favorites just below it, exactly at it and just
 // above it. All three score the same at `rate`, so `at` is whichever home in that tie has the
@@ -29,35 +30,47 @@ internal spec fn Favorite.is_on_offer(self, layers: Layers) -> Bool {
     and (if @upper is some(change) { change.is_on_offer(layers) })
 }
 
+// Whether every home that this names fits.
+pub spec fn Change.is_of(self, selection: Selection) -> Bool {
+  selection.offers(@below) and selection.offers(@at) and selection.offers(@above)
+}
+
 // Whether this home would top the list at this rate.
-pub spec fn is_favorite(layers: Layers, home: Home, rate: Rate) -> Bool {
-  layers.offers(home) and every at in 0..layers.homes.size {
-    not layers.is_unsold(at) or layers.homes[at] == home or rate.prefers(home, layers.homes[at])
+pub spec fn is_favorite(selection: Selection, home: Home, rate: Rate) -> Bool {
+  selection.offers(home) and every at in 0..selection.layers.homes.size {
+    not selection.has(at)
+      or selection.layers.homes[at] == home
+      or rate.prefers(home, selection.layers.homes[at])
   }
 }
 
 // Whether `home` is the favorite at every rate between two changes, and at none beyond either.
-pub spec fn holds_between(layers: Layers, home: Home, lower: Change?, upper: Change?) -> Bool {
+pub spec fn holds_between(
+  selection: Selection,
+  home: Home,
+  lower: Change?,
+  upper: Change?,
+) -> Bool {
   opaque
 
   every rate: Rate {
     above_lower = if lower is some(change) { rate.lead_over(change.rate) } else { 1 }
     below_upper = if upper is some(change) { -rate.lead_over(change.rate) } else { 1 }
     margin = min(above_lower, below_upper)
-    margin == 0 or is_favorite(layers, home, rate) == (margin > 0)
+    margin == 0 or is_favorite(selection, home, rate) == (margin > 0)
   }
 }
 
 // Whether the favorite really changes there, and is `at` at that very rate. Of the homes that tie
 // there, the slightest fall in the rate favors the smallest, and the slightest rise the largest.
-pub spec fn is_change(layers: Layers, change: Change) -> Bool {
-  is_favorite(layers, change.at, change.rate)
+pub spec fn is_change(selection: Selection, change: Change) -> Bool {
+  is_favorite(selection, change.at, change.rate)
     and change.below.area < change.above.area
     and change.rate.worth(change.below) == change.rate.worth(change.at)
     and change.rate.worth(change.above) == change.rate.worth(change.at)
-    and every at in 0..layers.homes.size {
-      other = layers.homes[at]
-      if layers.is_unsold(at) and change.rate.worth(other) == change.rate.worth(change.at) {
+    and every at in 0..selection.layers.homes.size {
+      other = selection.layers.homes[at]
+      if selection.has(at) and change.rate.worth(other) == change.rate.worth(change.at) {
         spans(change, other)
       }
     }
@@ -71,31 +84,31 @@ pub spec fn spans(tie: Change, other: Home) -> Bool {
     and (other.area < tie.above.area or tie.above.unit <= other.unit)
 }
 
-pub spec fn is_right(layers: Layers, found: Favorite, rate: Rate) -> Bool {
-  is_favorite(layers, found.home, rate)
-    and holds_between(layers, found.home, found.lower, found.upper)
-    and (if found.lower is some(change) { is_change(layers, change) })
-    and (if found.upper is some(change) { is_change(layers, change) })
+pub spec fn is_right(selection: Selection, found: Favorite, rate: Rate) -> Bool {
+  is_favorite(selection, found.home, rate)
+    and holds_between(selection, found.home, found.lower, found.upper)
+    and (if found.lower is some(change) { is_change(selection, change) })
+    and (if found.upper is some(change) { is_change(selection, change) })
 }
 
 // Whether these changes are in order, and name the favorite at every rate.
-pub spec fn are_all_changes(layers: Layers, list: [Change]) -> Bool {
-  (every at in 0..list.size { follows(layers, list.get(at - 1), list[at]) })
+pub spec fn are_all_changes(selection: Selection, list: [Change]) -> Bool {
+  (every at in 0..list.size { follows(selection, list.get(at - 1), list[at]) })
     and if list.last() is some(last) {
-      holds_between(layers, last.above, last, none)
+      holds_between(selection, last.above, last, none)
     } else {
       every rate: Rate {
         every home: Home {
-          if is_favorite(layers, home, rate) { holds_between(layers, home, none, none) }
+          if is_favorite(selection, home, rate) { holds_between(selection, home, none, none) }
         }
       }
     }
 }
 
 // Whether `change` is the next after `previous`, or else the first of all.
-pub spec fn follows(layers: Layers, previous: Change?, change: Change) -> Bool {
-  is_change(layers, change)
-    and holds_between(layers, change.below, previous, change)
+pub spec fn follows(selection: Selection, previous: Change?, change: Change) -> Bool {
+  is_change(selection, change)
+    and holds_between(selection, change.below, previous, change)
     and if previous is some(last) {
       last.above == change.below and change.rate.lead_over(last.rate) > 0
     }
@@ -103,16 +116,16 @@ pub spec fn follows(layers: Layers, previous: Change?, change: Change) -> Bool {
 
 pub fn favorite(layers: Layers, rate: Rate) -> Favorite? {
   claim if result is some(found) { found.is_on_offer(layers) }
-  claim if layers.is_peeled() and result is some(found) { is_right(layers, found, rate) }
+  claim if layers.is_peeled() and result is some(found) { is_right(unsold_in(layers), found, rate) }
   claim if layers.is_peeled() and result is none { is_sold_out(layers) }
 
   tie = try leaders(layers, rate)
   home = tie.at
-  prove if layers.is_peeled() { leads(layers, home, rate) }
+  prove if layers.is_peeled() { leads(unsold_in(layers), home, rate) }
   lower = next_change(layers, home, proof_only(rate), :falling)
   upper = next_change(layers, home, proof_only(rate), :rising)
-  prove if layers.is_peeled() { holds_between(layers, home, lower, upper) } by {
-    holds_between_bounds(layers, home, rate, lower, upper)
+  prove if layers.is_peeled() { holds_between(unsold_in(layers), home, lower, upper) } by {
+    holds_between_bounds(unsold_in(layers), home, rate, lower, upper)
   }
 
   Favorite { home, lower, upper }
@@ -124,7 +137,7 @@ const max_scans = 8
 
 pub fn changes(layers: Layers, sold_count: Size) -> List<Change> {
   claim every change in result { change.is_on_offer(layers) }
-  claim if layers.is_peeled() { are_all_changes(layers, result) }
+  claim if layers.is_peeled() { are_all_changes(unsold_in(layers), result) }
 
   first = leaders(layers, Direction.falling.limit()) else return []
   var home = first.at, found = List<Change>()
@@ -132,24 +145,24 @@ pub fn changes(layers: Layers, sold_count: Size) -> List<Change> {
 
   loop {
     invariant every change in found { change.is_on_offer(layers) }
-    invariant if layers.is_peeled() { has_reached(layers, found.last(), home, rate) }
+    invariant if layers.is_peeled() { has_reached(unsold_in(layers), found.last(), home, rate) }
     invariant every at in 0..found.size {
-      if layers.is_peeled() { follows(layers, found.get(at - 1), found[at]) }
+      if layers.is_peeled() { follows(unsold_in(layers), found.get(at - 1), found[at]) }
     }
 
     if found.size * sold_count > max_scans * layers.homes.size { return scan_changes(layers) }
 
     next = next_change(layers, home, proof_only(rate), :rising)
-    prove if layers.is_peeled() { holds_between(layers, home, found.last(), next) } by {
-      holds_between_bounds(layers, home, rate, found.last(), next)
+    prove if layers.is_peeled() { holds_between(unsold_in(layers), home, found.last(), next) } by {
+      holds_between_bounds(unsold_in(layers), home, rate, found.last(), next)
     }
 
     change = next else break
     prove if layers.is_peeled() {
-      follows(layers, found.last(), change)
-        and has_reached(layers, change, change.above, change.rate)
+      follows(unsold_in(layers), found.last(), change)
+        and has_reached(unsold_in(layers), change, change.above, change.rate)
     } by {
-      next_follows(layers, found.last(), home, rate, change)
+      next_follows(unsold_in(layers), found.last(), home, rate, change)
     }
 
     found.push(change)
@@ -157,14 +170,14 @@ pub fn changes(layers: Layers, sold_count: Size) -> List<Change> {
     spec rate = change.rate
   }
 
-  proof lone_favorite(layers, home)
+  proof lone_favorite(unsold_in(layers), home)
   found
 }
 
 // The same changes, in a time that doesn't depend on what has been sold.
 fn scan_changes(layers: Layers) -> List<Change> {
   claim every change in result { change.is_on_offer(layers) }
-  claim if layers.is_peeled() { are_all_changes(layers, result) }
+  claim if layers.is_peeled() { are_all_changes(unsold_in(layers), result) }
 
   first = leaders(layers, Direction.falling.limit()) else return []
   last = leaders(layers, Direction.rising.limit()) else panic("a home is unsold")
@@ -298,9 +311,9 @@ inline fn Direction.favors(self, other: Home, home: Home) -> Bool {
 
 // Where `home`, which has to lead at the rate `from`, stops being the favorite.
 fn next_change(layers: Layers, home: Home, from: ProofOnly<Rate>, direction: Direction) -> Change? {
-  spec is_valid = layers.is_peeled() and leads(layers, home, from)
+  spec is_valid = layers.is_peeled() and leads(unsold_in(layers), home, from)
   claim if result is some(change) { change.is_on_offer(layers) }
-  claim if is_valid { is_bound(layers, home, result, direction) }
+  claim if is_valid { is_bound(unsold_in(layers), home, result, direction) }
 
   rate = last_rate_on_top(layers, home, from, direction)
   tie = leaders(layers, rate) else panic("the home is unsold")
@@ -327,8 +340,8 @@ fn last_rate_on_top(
   from: ProofOnly<Rate>,
   direction: Direction,
 ) -> Rate {
-  spec is_valid = layers.is_peeled() and leads(layers, home, from)
-  claim if is_valid { tops(layers, home, result, layers.homes.size) }
+  spec is_valid = layers.is_peeled() and leads(unsold_in(layers), home, from)
+  claim if is_valid { tops(unsold_in(layers), home, result, layers.homes.size) }
   claim if is_valid { is_far_enough(layers, home, result, direction) }
 
   var rate = direction.limit(), depth = 0
@@ -337,7 +350,7 @@ fn last_rate_on_top(
     // The rate is still far enough, and the layers that have been passed have no rival at it.
     invariant if is_valid {
       lead(direction, rate, from) >= 0
-        and tops(layers, home, rate, layers.start_of(depth))
+        and tops(unsold_in(layers), home, rate, layers.start_of(depth))
         and is_far_enough(layers, home, rate, direction)
     }
 
@@ -376,7 +389,7 @@ fn last_rate_on_top(
 // there.
 fn leaders(layers: Layers, rate: Rate) -> Change? {
   claim if result is some(tie) { tie.is_on_offer(layers) and tie.rate == rate }
-  claim if layers.is_peeled() and result is some(tie) { are_leaders(layers, tie) }
+  claim if layers.is_peeled() and result is some(tie) { are_leaders(unsold_in(layers), tie) }
   claim if layers.is_peeled() and result is none { is_sold_out(layers) }
 
   var descent = Descent(layers, rate), found: Change? = none

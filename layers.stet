@@ -4,7 +4,6 @@ part proofs/layers
 
 import ./convexity { are_twins, climbs, is_convex, is_summit, surrounds }
 import ./directory { has_distinct_units }
-import ./limits { Limits }
 import ./marks { Marks }
 import ./scoring { Home, Rate }
 
@@ -24,11 +23,6 @@ pub type Layers { pub readonly homes: List<Home>, ends: List<u32>, sold: Marks }
 // Whether a home is at this position, and hasn't been sold.
 pub spec fn Layers.is_unsold(self, at: Int) -> Bool {
   0 <= at < @homes.size and not @sold.is_marked(at)
-}
-
-// Whether an unsold home is at this position, and is within a buyer's limits.
-pub spec fn Layers.fits(self, at: Int, limits: Limits) -> Bool {
-  @is_unsold(at) and limits.admit(@homes[at])
 }
 
 pub spec fn Layers.offers(self, home: Home) -> Bool {

@@ -13,6 +13,8 @@ pub type Limits {
 
 pub Limits is Equal
 
+pub const no_limits = Limits { budget: Int.max_value(), least_area: 0, most_area: Int.max_value() }
+
 pub data ReversedAreas { least_area: Amount, most_area: Amount }
 
 pub ReversedAreas is Shown {

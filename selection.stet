@@ -3,16 +3,30 @@
 import ./convexity { stands_for }
 import ./directory { has_distinct_units }
 import ./layers { Layers }
-import ./limits { Limits }
+import ./limits { Limits, no_limits }
 import ./scoring { Home, Rate }
 import ./shortlist { Shortlist }
 
 pub data Selection { layers: read Layers, limits: Limits }
 
-pub spec fn Selection.has(self, at: Int) -> Bool { @layers.fits(at, @limits) }
+// What a buyer who has no limits can choose from.
+pub fn unsold_in(layers: Layers) -> Selection {
+  claim identical(result.layers, layers) and every home: Home { result.limits.admit(home) }
+
+  Selection { layers, limits: no_limits }
+}
+
+// Whether the home at this position fits.
+pub spec fn Selection.has(self, at: Int) -> Bool {
+  @layers.is_unsold(at) and @limits.admit(@layers.homes[at])
+}
+
+pub spec fn Selection.offers(self, home: Home) -> Bool {
+  @layers.offers(home) and @limits.admit(home)
+}
 
 pub spec fn Selection.offers_all(self, homes: [Home]) -> Bool {
-  every home in homes { @layers.offers(home) and @limits.admit(home) }
+  every home in homes { @offers(home) }
 }
 
 // Whether each home that fits is at one of these positions, or is behind one of its size that is.

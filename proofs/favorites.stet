@@ -33,19 +33,19 @@ proof fn drift(home: Home, other: Home, from: Rate, to: Rate) {
 }
 
 // No unsold home before the position `end` scores more than this one.
-spec fn tops(layers: Layers, home: Home, rate: Rate, end: Int) -> Bool {
-  every at in 0..layers.homes.size {
-    if at < end and layers.is_unsold(at) { rate.worth(layers.homes[at]) <= rate.worth(home) }
+spec fn tops(selection: Selection, home: Home, rate: Rate, end: Int) -> Bool {
+  every at in 0..selection.layers.homes.size {
+    if at < end and selection.has(at) { rate.worth(selection.layers.homes[at]) <= rate.worth(home) }
   }
 }
 
 // The home has the top score, and the lowest unit number of its unsold twins.
-spec fn leads(layers: Layers, home: Home, rate: Rate) -> Bool {
-  layers.offers(home)
-    and tops(layers, home, rate, layers.homes.size)
-    and every at in 0..layers.homes.size {
-      other = layers.homes[at]
-      if layers.is_unsold(at) and other.area == home.area and other.price == home.price {
+spec fn leads(selection: Selection, home: Home, rate: Rate) -> Bool {
+  selection.offers(home)
+    and tops(selection, home, rate, selection.layers.homes.size)
+    and every at in 0..selection.layers.homes.size {
+      other = selection.layers.homes[at]
+      if selection.has(at) and other.area == home.area and other.price == home.price {
         home.unit <= other.unit
       }
     }
@@ -57,14 +57,14 @@ spec fn all_score(tie: Change, score: Int) -> Bool {
     and tie.rate.worth(tie.above) == score
 }
 
-spec fn are_leaders(layers: Layers, tie: Change) -> Bool {
+spec fn are_leaders(selection: Selection, tie: Change) -> Bool {
   score = tie.rate.worth(tie.at)
-  tie.is_on_offer(layers)
+  tie.is_of(selection)
     and all_score(tie, score)
-    and is_favorite(layers, tie.at, tie.rate)
-    and every at in 0..layers.homes.size {
-      if layers.is_unsold(at) and tie.rate.worth(layers.homes[at]) == score {
-        spans(tie, layers.homes[at])
+    and is_favorite(selection, tie.at, tie.rate)
+    and every at in 0..selection.layers.homes.size {
+      if selection.has(at) and tie.rate.worth(selection.layers.homes[at]) == score {
+        spans(tie, selection.layers.homes[at])
       }
     }
 }
@@ -87,24 +87,24 @@ spec fn has_met(layers: Layers, descent: Descent, score: Int, found: Change?) ->
   }
 }
 
-proof fn leaders_lead(layers: Layers, tie: Change) {
-  require are_leaders(layers, tie)
-  claim leads(layers, tie.below, tie.rate)
-    and leads(layers, tie.at, tie.rate)
-    and leads(layers, tie.above, tie.rate)
+proof fn leaders_lead(selection: Selection, tie: Change) {
+  require are_leaders(selection, tie)
+  claim leads(selection, tie.below, tie.rate)
+    and leads(selection, tie.at, tie.rate)
+    and leads(selection, tie.above, tie.rate)
 }
 
 // If any unsold home gains on this one, then by this rate one of them has caught up.
 spec fn is_far_enough(layers: Layers, home: Home, rate: Rate, direction: Direction) -> Bool {
-  is_last(layers, home, direction) or any at in 0..layers.homes.size {
+  is_last(unsold_in(layers), home, direction) or any at in 0..layers.homes.size {
     other = layers.homes[at]
     layers.is_unsold(at) and gains(direction, other, home) and rate.worth(other) >= rate.worth(home)
   }
 }
 
-spec fn is_last(layers: Layers, home: Home, direction: Direction) -> Bool {
-  every at in 0..layers.homes.size {
-    not (layers.is_unsold(at) and gains(direction, layers.homes[at], home))
+spec fn is_last(selection: Selection, home: Home, direction: Direction) -> Bool {
+  every at in 0..selection.layers.homes.size {
+    not (selection.has(at) and gains(direction, selection.layers.homes[at], home))
   }
 }
 
@@ -135,10 +135,12 @@ proof fn moves_back(
   rival: Int,
   end: Int,
 ) {
-  require leads(layers, home, from), lead(direction, rate, from) >= 0, tops(layers, home, rate, end)
+  require leads(unsold_in(layers), home, from),
+    lead(direction, rate, from) >= 0,
+    tops(unsold_in(layers), home, rate, end)
   require layers.is_unsold(rival), rate.worth(layers.homes[rival]) > rate.worth(home)
   require nearer.worth(layers.homes[rival]) == nearer.worth(home)
-  claim lead(direction, nearer, from) >= 0 and tops(layers, home, nearer, end)
+  claim lead(direction, nearer, from) >= 0 and tops(unsold_in(layers), home, nearer, end)
   claim is_far_enough(layers, home, nearer, direction)
 
   drift(home, layers.homes[rival], from, rate)
@@ -153,32 +155,32 @@ proof fn moves_back(
 }
 
 // At `bound` the home ties for the lead with one that gains on it. If it's none, no home does gain.
-spec fn is_bound(layers: Layers, home: Home, bound: Change?, direction: Direction) -> Bool {
+spec fn is_bound(selection: Selection, home: Home, bound: Change?, direction: Direction) -> Bool {
   if bound is some(tie) {
-    are_leaders(layers, tie)
-      and is_change(layers, tie)
+    are_leaders(selection, tie)
+      and is_change(selection, tie)
       and tie.rate.worth(home) == tie.rate.worth(tie.at)
       and gains(direction, if direction is :rising { tie.above } else { tie.below }, home)
   } else {
-    is_last(layers, home, direction)
+    is_last(selection, home, direction)
   }
 }
 
 proof fn holds_between_bounds(
-  layers: Layers,
+  selection: Selection,
   home: Home,
   from: Rate,
   lower: Change?,
   upper: Change?,
 ) {
-  require leads(layers, home, from)
-  require is_bound(layers, home, lower, :falling), is_bound(layers, home, upper, :rising)
-  claim holds_between(layers, home, lower, upper)
+  require leads(selection, home, from)
+  require is_bound(selection, home, lower, :falling), is_bound(selection, home, upper, :rising)
+  claim holds_between(selection, home, lower, upper)
 
   prove every rate: Rate {
     if (lower is some(change) and rate.lead_over(change.rate) < 0)
         or (upper is some(change) and rate.lead_over(change.rate) > 0) {
-      not is_favorite(layers, home, rate)
+      not is_favorite(selection, home, rate)
     }
   } by {
     if lower is some(change) { drift(home, change.below, change.rate, rate) }
@@ -188,31 +190,40 @@ proof fn holds_between_bounds(
   prove every rate: Rate {
     if (if lower is some(change) { rate.lead_over(change.rate) > 0 })
         and (if upper is some(change) { rate.lead_over(change.rate) < 0 }) {
-      is_favorite(layers, home, rate)
+      is_favorite(selection, home, rate)
     }
   } by {
-    prove every at in 0..layers.homes.size {
-      not layers.is_unsold(at) or layers.homes[at] == home or rate.prefers(home, layers.homes[at])
+    prove every at in 0..selection.layers.homes.size {
+      not selection.has(at)
+        or selection.layers.homes[at] == home
+        or rate.prefers(home, selection.layers.homes[at])
     } by {
-      if lower is some(change) { drift(home, layers.homes[at], change.rate, rate) }
-      if upper is some(change) { drift(home, layers.homes[at], change.rate, rate) }
+      if lower is some(change) { drift(home, selection.layers.homes[at], change.rate, rate) }
+      if upper is some(change) { drift(home, selection.layers.homes[at], change.rate, rate) }
     }
   }
 }
 
 // `home` is the favorite just above the `previous` change, or else at the lowest rates of all.
-spec fn has_reached(layers: Layers, previous: Change?, home: Home, rate: Rate) -> Bool {
-  leads(layers, home, rate)
-    and is_bound(layers, home, previous, :falling)
+spec fn has_reached(selection: Selection, previous: Change?, home: Home, rate: Rate) -> Bool {
+  leads(selection, home, rate)
+    and is_bound(selection, home, previous, :falling)
     and if previous is some(last) { last.above == home }
 }
 
-proof fn next_follows(layers: Layers, previous: Change?, home: Home, rate: Rate, change: Change) {
-  require has_reached(layers, previous, home, rate), is_bound(layers, home, change, :rising)
-  require holds_between(layers, home, previous, change)
-  claim follows(layers, previous, change) and has_reached(layers, change, change.above, change.rate)
+proof fn next_follows(
+  selection: Selection,
+  previous: Change?,
+  home: Home,
+  rate: Rate,
+  change: Change,
+) {
+  require has_reached(selection, previous, home, rate), is_bound(selection, home, change, :rising)
+  require holds_between(selection, home, previous, change)
+  claim follows(selection, previous, change)
+    and has_reached(selection, change, change.above, change.rate)
 
-  leaders_lead(layers, change)
+  leaders_lead(selection, change)
   if previous is some(last) {
     drift(home, change.above, change.rate, last.rate)
     drift(home, change.below, change.rate, last.rate)
@@ -221,10 +232,10 @@ proof fn next_follows(layers: Layers, previous: Change?, home: Home, rate: Rate,
   prove change.below.area == home.area
 }
 
-proof fn lone_favorite(layers: Layers, home: Home) {
+proof fn lone_favorite(selection: Selection, home: Home) {
   claim every rate: Rate {
     every other: Home {
-      if holds_between(layers, home, none, none) and is_favorite(layers, other, rate) {
+      if holds_between(selection, home, none, none) and is_favorite(selection, other, rate) {
         other == home
       }
     }
@@ -256,8 +267,8 @@ spec fn has_matches(layers: Layers, positions: [u32], home: Home, rate: Rate) ->
 // under the line between them.
 spec fn is_stretch(layers: Layers, rivals: [u32], from: Change, to: Change) -> Bool {
   has_distinct_units(layers.homes)
-    and are_leaders(layers, from)
-    and are_leaders(layers, to)
+    and are_leaders(unsold_in(layers), from)
+    and are_leaders(unsold_in(layers), to)
     and to.rate.lead_over(from.rate) > 0
     and every rate: Rate {
       if from.above.area != to.below.area and rate.worth(from.above) == rate.worth(to.below) {
@@ -268,20 +279,22 @@ spec fn is_stretch(layers: Layers, rivals: [u32], from: Change, to: Change) -> B
 
 // Whether `found` has all the changes up to and including the rate of these leaders.
 spec fn has_listed(layers: Layers, found: [Change], tie: Change) -> Bool {
-  has_reached(layers, found.last(), tie.above, tie.rate)
-    and every at in 0..found.size { follows(layers, found.get(at - 1), found[at]) }
+  has_reached(unsold_in(layers), found.last(), tie.above, tie.rate)
+    and every at in 0..found.size { follows(unsold_in(layers), found.get(at - 1), found[at]) }
 }
 
 proof fn starts_at_limit(layers: Layers, first: Change) {
-  require are_leaders(layers, first), is_limit(first.rate, :falling)
+  require are_leaders(unsold_in(layers), first), is_limit(first.rate, :falling)
   claim has_listed(layers, [], first)
 }
 
 proof fn ends_at_limit(layers: Layers, found: [Change], last: Change) {
-  require are_leaders(layers, last), is_limit(last.rate, :rising), has_listed(layers, found, last)
-  claim are_all_changes(layers, found)
+  require are_leaders(unsold_in(layers), last),
+    is_limit(last.rate, :rising),
+    has_listed(layers, found, last)
+  claim are_all_changes(unsold_in(layers), found)
 
-  holds_between_bounds(layers, last.above, last.rate, found.last(), none)
+  holds_between_bounds(unsold_in(layers), last.above, last.rate, found.last(), none)
 }
 
 // If one home leads at both ends of a stretch, there's no change inside it.
@@ -290,20 +303,22 @@ proof fn closes_stretch(layers: Layers, rivals: [u32], found: [Change], from: Ch
   require from.above.area == to.below.area
   claim has_listed(layers, if to.below.area < to.above.area { found + [to] } else { found }, to)
 
-  leaders_lead(layers, from)
-  leaders_lead(layers, to)
+  leaders_lead(unsold_in(layers), from)
+  leaders_lead(unsold_in(layers), to)
   cheaper_is_better(from.rate, from.above, to.below)
   cheaper_is_better(to.rate, from.above, to.below)
   cheaper_is_better(to.rate, to.above, to.below)
   if to.below.area < to.above.area {
-    holds_between_bounds(layers, from.above, from.rate, found.last(), to)
-    next_follows(layers, found.last(), from.above, from.rate, to)
+    holds_between_bounds(unsold_in(layers), from.above, from.rate, found.last(), to)
+    next_follows(unsold_in(layers), found.last(), from.above, from.rate, to)
   }
 }
 
 // The rate at which a stretch's two ends break even is strictly inside it.
 proof fn breaks_even_inside(layers: Layers, from: Change, to: Change, rate: Rate) {
-  require are_leaders(layers, from), are_leaders(layers, to), to.rate.lead_over(from.rate) > 0
+  require are_leaders(unsold_in(layers), from),
+    are_leaders(unsold_in(layers), to),
+    to.rate.lead_over(from.rate) > 0
   require from.above.area != to.below.area, rate.worth(from.above) == rate.worth(to.below)
   claim rate.lead_over(from.rate) > 0 and to.rate.lead_over(rate) > 0
 
@@ -323,7 +338,8 @@ proof fn matches_spread(
   near: Rate,
   far: Rate,
 ) {
-  require tops(layers, home, top, layers.homes.size), has_matches(layers, positions, home, far)
+  require tops(unsold_in(layers), home, top, layers.homes.size),
+    has_matches(layers, positions, home, far)
   require (near.lead_over(top) > 0 and far.lead_over(near) > 0)
     or (top.lead_over(near) > 0 and near.lead_over(far) > 0)
   claim has_matches(layers, positions, home, near)
@@ -357,7 +373,7 @@ proof fn splits_stretch(
     if layers.is_unsold(at) { covers(middle, layers.homes[at]) }
   }
 
-  prove are_leaders(layers, middle)
+  prove are_leaders(unsold_in(layers), middle)
 
   breaks_even_inside(layers, from, to, middle.rate)
   prove every rate: Rate {
