@@ -216,7 +216,16 @@ pub fn Index.best_within(self, limits: Limits, rate: Rate, count: Size) -> List<
 
 // The same for `favorite`. It's none if no home fits.
 pub fn Index.favorite_within(self, limits: Limits, rate: Rate) -> Favorite? {
-  favorites.favorite_among(@layers, @rivals(limits), rate)
+  claim if result is some(found) { found.is_of(@within(limits)) }
+  claim if @is_cataloged() {
+    (result is none) == every home: Home { not @within(limits).offers(home) }
+  }
+
+  claim if @is_cataloged() and result is some(found) {
+    favorites.is_right(@within(limits), found, rate)
+  }
+
+  favorites.favorite_among(@within(limits), @rivals(limits), rate)
 }
 
 // The same for `changes`.
@@ -234,7 +243,14 @@ pub fn Index.count_within(self, limits: Limits) -> Size {
 // The least rise in the budget that would change the favorite within these limits, and the home
 // that would then be the favorite. It's none if no rise would, as when there's no budget.
 pub fn Index.stretch(self, limits: Limits, rate: Rate) -> Stretch? {
-  stretching.stretch(@layers, @rivals(limits.with_budget(Int.max_value())), limits.budget, rate)
+  claim if result is some(found) {
+    found.home.price == limits.budget + found.rise
+      and @within(limits).with_budget(found.home.price).offers(found.home)
+  }
+
+  claim if @is_cataloged() { stretching.is_right(@within(limits), result, rate) }
+
+  stretching.stretch(@within(limits), @rivals(limits.with_budget(Int.max_value())), rate)
 }
 
 fn Index.within(self, limits: Limits) -> Selection { Selection { layers: @layers, limits } }

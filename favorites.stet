@@ -1,8 +1,8 @@
 // Finds the favorite home for a rate, and the rates at which another would take its place.
 
-part proofs/favorites
+part proofs/favorites, proofs/rivals
 
-import ./convexity { cheaper_is_better }
+import ./convexity { cheaper_is_better, stands_for }
 import ./directory { has_distinct_units }
 import ./layers { Layers, best_end_is_best }
 import ./outline
@@ -33,6 +33,12 @@ internal spec fn Favorite.is_on_offer(self, layers: Layers) -> Bool {
 // Whether every home that this names fits.
 pub spec fn Change.is_of(self, selection: Selection) -> Bool {
   selection.offers(@below) and selection.offers(@at) and selection.offers(@above)
+}
+
+pub spec fn Favorite.is_of(self, selection: Selection) -> Bool {
+  selection.offers(@home)
+    and (if @lower is some(change) { change.is_of(selection) })
+    and (if @upper is some(change) { change.is_of(selection) })
 }
 
 // Whether this home would top the list at this rate.
@@ -196,35 +202,72 @@ fn scan_changes(layers: Layers) -> List<Change> {
   found
 }
 
-// The favorite of just the unsold homes at these positions, in a few passes over them.
-pub fn favorite_among(layers: Layers, rivals: [u32], rate: Rate) -> Favorite? {
-  proved require every at in rivals { layers.is_unsold(at) }
+// The favorite of a selection, in a few passes over `rivals`. Those are the positions of homes that
+// fit, and have to include the first of each size.
+pub fn favorite_among(selection: Selection, rivals: [u32], rate: Rate) -> Favorite? {
+  proved require every at in rivals { selection.has(at) }
 
-  home = leaders_among(layers, rivals, layers.homes[try rivals.first()], rate).at
-  lower = next_change_among(layers, rivals, home, :falling)
-  upper = next_change_among(layers, rivals, home, :rising)
+  spec is_valid = are_rivals(selection, rivals)
+  claim if result is some(found) { found.is_of(selection) }
+  claim if is_valid and result is some(found) { is_right(selection, found, rate) }
+  claim (result is none) == rivals.is_empty()
+
+  layers = selection.layers
+  tie = leaders_among(layers, rivals, layers.homes[try rivals.first()], rate)
+  proof if is_valid { rivals_decide(selection, rivals, tie) }
+  home = tie.at
+  lower = next_change_among(selection, rivals, home, proof_only(rate), :falling)
+  upper = next_change_among(selection, rivals, home, proof_only(rate), :rising)
+  proof if is_valid { holds_between_bounds(selection, home, rate, lower, upper) }
   Favorite { home, lower, upper }
 }
 
-// Where `home`, which has to lead the rivals at some rate, stops being their favorite.
-fn next_change_among(layers: Layers, rivals: [u32], home: Home, direction: Direction) -> Change? {
-  proved require layers.offers(home) and every at in rivals { layers.is_unsold(at) }
+// Where `home`, which has to lead the rivals at the rate `from`, stops being their favorite.
+fn next_change_among(
+  selection: Selection,
+  rivals: [u32],
+  home: Home,
+  from: ProofOnly<Rate>,
+  direction: Direction,
+) -> Change? {
+  proved require selection.offers(home) and every at in rivals { selection.has(at) }
 
+  spec is_valid = are_rivals(selection, rivals) and leads(selection, home, from)
+  claim if result is some(change) { change.is_of(selection) }
+  claim if is_valid { is_bound(selection, home, result, direction) }
+
+  homes = selection.layers.homes
   var nearest: Home? = none
-  for at in rivals {
-    other = layers.homes[at]
+  for done, at in rivals {
+    invariant if nearest is some(rival) {
+      selection.offers(rival) and gains(direction, rival, home)
+    }
+
+    invariant every i in 0..done { is_no_sooner(direction, home, homes[rivals[i]], nearest) }
+
+    other = homes[at]
     if direction.favors(other, home)
         and (nearest is not some(rival) or catches_up_sooner(home, other, rival)) {
+      proof sooner_still(direction, home, other, nearest)
       nearest = other
     }
   }
 
-  leaders_among(layers, rivals, home, break_even(home, try nearest))
+  rival = try nearest
+  rate = break_even(home, rival)
+  tie = leaders_among(selection.layers, rivals, home, rate)
+  proof if is_valid {
+    nearest_is_bound(selection, rivals, home, from, direction, rival, tie)
+  }
+
+  tie
 }
 
 // Of two homes that are both larger than `home` or both smaller, whether `a` draws level with it
 // first. Working out the two rates would take far longer, since each has to be reduced.
 inline fn catches_up_sooner(home: Home, a: Home, b: Home) -> Bool {
+  claim result == is_sooner(home, a, b)
+
   i128(a.price - home.price) * (b.area - home.area).abs()
     < i128(b.price - home.price) * (a.area - home.area).abs()
 }
@@ -273,10 +316,12 @@ fn leaders_among(layers: Layers, positions: [u32], first: Home, rate: Rate) -> C
   proved require layers.offers(first) and every at in positions { layers.is_unsold(at) }
   claim result.rate == rate and result.is_on_offer(layers) and covers(result, first)
   claim every at in positions { covers(result, layers.homes[at]) }
+  claim is_drawn_from(result, layers, positions, first)
 
   var tie = Change { rate, below: first, at: first, above: first }, top = rate.score(first)
   for at in positions {
     invariant tie.rate == rate and tie.is_on_offer(layers) and all_score(tie, top)
+    invariant is_drawn_from(tie, layers, positions, first)
 
     home = layers.homes[at]
     score = rate.score(home)

@@ -4,7 +4,7 @@ import ./convexity { stands_for }
 import ./directory { has_distinct_units }
 import ./layers { Layers }
 import ./limits { Limits, no_limits }
-import ./scoring { Home, Rate }
+import ./scoring { Amount, Home, Rate }
 import ./shortlist { Shortlist }
 
 pub data Selection { layers: read Layers, limits: Limits }
@@ -14,6 +14,11 @@ pub fn unsold_in(layers: Layers) -> Selection {
   claim identical(result.layers, layers) and every home: Home { result.limits.admit(home) }
 
   Selection { layers, limits: no_limits }
+}
+
+// The same homes and sizes, with another budget.
+pub fn Selection.with_budget(self, budget: Amount) -> Selection {
+  Selection { layers: @layers, limits: @limits.with_budget(budget) }
 }
 
 // Whether the home at this position fits.
