@@ -230,7 +230,10 @@ pub fn Index.favorite_within(self, limits: Limits, rate: Rate) -> Favorite? {
 
 // The same for `changes`.
 pub fn Index.changes_within(self, limits: Limits) -> List<Change> {
-  favorites.changes_among(@layers, @rivals(limits))
+  claim every change in result { change.is_of(@within(limits)) }
+  claim if @is_cataloged() { favorites.are_all_changes(@within(limits), result) }
+
+  favorites.changes_among(@within(limits), @rivals(limits))
 }
 
 // How many unsold homes are within a buyer's limits.

@@ -212,8 +212,7 @@ fn sell_and_inspect(edit rng: Rng, homes: [Home], count: Size, inspect_every: Si
     limits = Limits(homes[rng.below(homes.size)].price, homes[rng.below(homes.size)].area / 2)
     scanned = index.within(limits)
     expect index.best_within(limits, edge, 10) == scanned.best(edge, 10)
-    expect index.changes_within(limits)
-      == favorites.changes_among(index.layers, scanned.positions())
+    expect index.changes_within(limits) == favorites.changes_among(scanned, scanned.positions())
 
     choices = if rng.chance(0.8) { index.best(rates[rng.below(4)], 12) } else { index.for_sale() }
     index.sell(choices[rng.below(choices.size)].unit)

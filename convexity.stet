@@ -81,7 +81,7 @@ pub proof fn in_turn(homes: [Home], start: Int, end: Int, i: Int, j: Int, k: Int
 }
 
 // A turn can be measured by scores in place of prices.
-proof fn turn_by_worth(rate: Rate, a: Home, b: Home, c: Home) {
+pub proof fn turn_by_worth(rate: Rate, a: Home, b: Home, c: Home) {
   spec by_worth = (c.area - a.area) * (rate.worth(b) - rate.worth(a))
     - (b.area - a.area) * (rate.worth(c) - rate.worth(a))
   claim (by_worth > 0) == (turn(a, b, c) > 0) and (by_worth < 0) == (turn(a, b, c) < 0)

@@ -2,10 +2,10 @@
 
 part proofs/favorites, proofs/rivals
 
-import ./convexity { cheaper_is_better, stands_for }
+import ./convexity { cheaper_is_better, stands_for, turn, turn_by_worth }
 import ./directory { has_distinct_units }
 import ./layers { Layers, best_end_is_best }
-import ./outline
+import ./outline { Edge }
 import ./ranking { Descent }
 import ./scoring { Home, Rate, break_even }
 import ./selection { Selection, unsold_in }
@@ -272,14 +272,27 @@ inline fn catches_up_sooner(home: Home, a: Home, b: Home) -> Bool {
     < i128(b.price - home.price) * (a.area - home.area).abs()
 }
 
-// The changes of favorite among just the unsold homes at these positions. `add_changes` is often
-// quicker, but on some markets takes ten times as long as the sort that this needs.
-pub fn changes_among(layers: Layers, rivals: [u32]) -> List<Change> {
-  homes = outline.cheapest_of_each_size(rivals.map(at => layers.homes[at]))
-  outline.edges_of(homes).map(edge => {
-    (below, above) = (homes[edge.below], homes[edge.above])
-    Change { rate: break_even(below, above), below, at: homes[edge.at], above }
-  })
+// The changes of favorite in a selection, given its rivals as for `favorite_among`. `add_changes`
+// is often quicker, but on some markets takes ten times as long as the sort that this needs.
+pub fn changes_among(selection: Selection, rivals: [u32]) -> List<Change> {
+  proved require every at in rivals { selection.has(at) }
+  claim every change in result { change.is_of(selection) }
+  claim if are_rivals(selection, rivals) { are_all_changes(selection, result) }
+
+  homes = outline.cheapest_of_each_size(rivals.map(at => selection.layers.homes[at]))
+  prove selection.offers_all(homes)
+  prove if are_rivals(selection, rivals) { stand_for_all(homes, selection) }
+  edges = outline.edges_of(homes)
+  found = edges.map(edge => change_along(homes, edge))
+  proof if are_rivals(selection, rivals) { edges_are_changes(selection, homes, edges, found) }
+  found
+}
+
+inline fn change_along(homes: [Home], edge: Edge) -> Change {
+  claim is_along(result, homes, edge)
+
+  (below, above) = (homes[edge.below], homes[edge.above])
+  Change { rate: break_even(below, above), below, at: homes[edge.at], above }
 }
 
 // Adds the changes after the rate of the leaders `from`, up to and including that of `to`, by

@@ -123,3 +123,105 @@ proof fn nearest_is_bound(
   rivals_decide(selection, rivals, tie)
   none_has_passed(home, tie.at, from, direction, rival, tie.rate)
 }
+
+spec fn stand_for_all(firsts: [Home], selection: Selection) -> Bool {
+  every at in 0..selection.layers.homes.size {
+    if selection.has(at) {
+      any first in firsts { stands_for(first, selection.layers.homes[at]) }
+    }
+  }
+}
+
+spec fn is_along(change: Change, homes: [Home], edge: Edge) -> Bool {
+  homes.get(edge.below) == change.below
+    and homes.get(edge.at) == change.at
+    and homes.get(edge.above) == change.above
+    and change.rate.worth(change.below) == change.rate.worth(change.above)
+}
+
+// At an edge's rate, the homes above its line score less than those on it.
+proof fn height_is_shortfall(change: Change, other: Home) {
+  spec height = turn(change.below, change.above, other)
+  spec shortfall = change.rate.worth(change.below) - change.rate.worth(other)
+
+  require change.below.area < change.above.area
+  require change.rate.worth(change.below) == change.rate.worth(change.above)
+
+  claim (height > 0) == (shortfall > 0) and (height == 0) == (shortfall == 0)
+
+  turn_by_worth(change.rate, change.below, change.above, other)
+}
+
+proof fn edge_is_change(selection: Selection, homes: [Home], edge: Edge, change: Change) {
+  spec all = selection.layers.homes
+
+  require has_distinct_units(all), selection.offers_all(homes), stand_for_all(homes, selection)
+  require outline.grows(homes),
+    outline.is_edge(homes, edge, homes.size),
+    is_along(change, homes, edge)
+
+  claim are_leaders(selection, change) and is_change(selection, change)
+
+  height_is_shortfall(change, change.at)
+  prove every i in 0..homes.size {
+    every home: Home {
+      if stands_for(homes[i], home) { covers(change, home) }
+    }
+  } by {
+    height_is_shortfall(change, homes[i])
+    covers_all_behind(change, homes[i])
+  }
+
+  prove every at in 0..all.size {
+    if selection.has(at) { covers(change, all[at]) }
+  }
+}
+
+proof fn edges_are_changes(selection: Selection, homes: [Home], edges: [Edge], found: [Change]) {
+  require has_distinct_units(selection.layers.homes), selection.offers_all(homes)
+  require stand_for_all(homes, selection), outline.grows(homes), outline.is_outline(homes, edges)
+  require found.size == edges.size, every i in 0..edges.size { is_along(found[i], homes, edges[i]) }
+  claim are_all_changes(selection, found)
+
+  prove every i in 0..found.size {
+    are_leaders(selection, found[i]) and is_change(selection, found[i])
+  } by {
+    edge_is_change(selection, homes, edges[i], found[i])
+  }
+
+  prove every i in 0..found.size { follows(selection, found.get(i - 1), found[i]) } by {
+    (previous, change) = (found.get(i - 1), found[i])
+    leaders_lead(selection, change)
+    prove is_bound(selection, change.below, previous, :falling)
+    holds_between_bounds(selection, change.below, change.rate, previous, change)
+    next_follows(selection, previous, change.below, change.rate, change)
+  }
+
+  if found.last() is some(last) {
+    leaders_lead(selection, last)
+    holds_between_bounds(selection, last.above, last.rate, last, none)
+  } else {
+    prove every rate: Rate {
+      every home: Home {
+        if is_favorite(selection, home, rate) { holds_between(selection, home, none, none) }
+      }
+    } by {
+      one_size_never_changes(selection, rate)
+    }
+  }
+}
+
+proof fn one_size_never_changes(selection: Selection, rate: Rate) {
+  require every home: Home {
+    if selection.offers(home) {
+      is_last(selection, home, :rising) and is_last(selection, home, :falling)
+    }
+  }
+
+  claim every home: Home {
+    if is_favorite(selection, home, rate) { holds_between(selection, home, none, none) }
+  } by {
+    prove leads(selection, home, rate)
+    holds_between_bounds(selection, home, rate, none, none)
+  }
+}
