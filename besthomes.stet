@@ -5,7 +5,6 @@
 
 pub module
 
-import ./catalog
 import ./directory { has_distinct_units, is_directory }
 import ./favorites
 import ./front { Front }
@@ -298,10 +297,6 @@ pub fn Index.sell(edit self, unit: Int) fails SaleError {
   prove @by_unit.count(each => @layers.is_unsold(each)) + @by_unit.count(each => each == at)
     == (old self).offer_count()
   @unsold_count -= 1
-  proof if @front is some(front) {
-    catalog.outlasts_sale(front.stock.catalog, (old self).layers, @layers)
-  }
-
   if edit @front is some(front) and not front.note_sale(@layers, at) { @front = none }
 }
 

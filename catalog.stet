@@ -79,7 +79,6 @@ fn Catalog.firsts(self, selection: Selection) -> List<Entry> {
 
   var found = List<Entry>()
   for done, column in @columns {
-    invariant every first in found { selection.has(first.at) }
     invariant if @is_of(selection.layers) { @has_firsts_of(selection, done, found) }
 
     first = @first_unsold(selection.layers, column) else continue
@@ -101,7 +100,6 @@ pub fn Catalog.best(self, selection: Selection, rate: Rate, count: Size) -> List
   (homes, firsts) = (selection.layers.homes, @firsts(selection))
   var list = Shortlist(rate, count)
   for done, first in firsts {
-    invariant list.rate == rate and list.count == count
     invariant every home in list.homes {
       any i in 0..done { homes[firsts[i].at] == home }
     }
@@ -115,7 +113,6 @@ pub fn Catalog.best(self, selection: Selection, rate: Rate, count: Size) -> List
 
   list.cut()
   for done, first in firsts {
-    invariant list.rate == rate and list.count == count and selection.offers_all(list.homes)
     invariant if is_valid {
       list.is_valid()
         and (every each in firsts { list.settles(homes[each.at]) })
@@ -155,7 +152,6 @@ fn Catalog.offer_rest(self, selection: Selection, first: Entry, edit list: Short
 
   var entry = first
   while @next_unsold(selection.layers, entry) is some(next) {
-    invariant list.rate == (old list).rate and list.count == (old list).count
     invariant if selection.offers_all((old list).homes) { selection.offers_all(list.homes) }
     invariant if is_valid {
       @is_entry(layers, entry)

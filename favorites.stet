@@ -281,7 +281,6 @@ pub fn changes_among(selection: Selection, rivals: [u32]) -> List<Change> {
 
   homes = outline.cheapest_of_each_size(rivals.map(at => selection.layers.homes[at]))
   prove selection.offers_all(homes)
-  prove if are_rivals(selection, rivals) { stand_for_all(homes, selection) }
   edges = outline.edges_of(homes)
   found = edges.map(edge => change_along(homes, edge))
   proof if are_rivals(selection, rivals) { edges_are_changes(selection, homes, edges, found) }
@@ -334,7 +333,6 @@ fn leaders_among(layers: Layers, positions: [u32], first: Home, rate: Rate) -> C
   var tie = Change { rate, below: first, at: first, above: first }, top = rate.score(first)
   for at in positions {
     invariant tie.rate == rate and tie.is_on_offer(layers) and all_score(tie, top)
-    invariant is_drawn_from(tie, layers, positions, first)
 
     home = layers.homes[at]
     score = rate.score(home)

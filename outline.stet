@@ -58,12 +58,7 @@ pub fn edges_of(homes: [Home]) -> List<Edge> {
   claim is_outline(homes, result)
 
   var edges = List<Edge>()
-  for next in 1..homes.size {
-    invariant homes.size == 0 or (is_chain(homes, edges, next) and corner_of(edges) == next - 1)
-    invariant homes.size > 0 or edges.is_empty()
-
-    extend(homes, next, edit edges)
-  }
+  for next in 1..homes.size { extend(homes, next, edit edges) }
 
   edges
 }
@@ -75,6 +70,7 @@ inline fn extend(homes: [Home], next: Size, edit edges: List<Edge>) {
   claim is_chain(homes, edges, next + 1) and corner_of(edges) == next
 
   while edges.last() is some(last) and height(homes, last, next) < 0 {
+    // Every home past the last corner is above the line from that corner to the new home.
     invariant is_chain(homes, edges, next) and clears(homes, corner_of(edges), next)
 
     proof drops_edge(homes, last, next)

@@ -69,12 +69,6 @@ pub fn Selection.positions(self) -> List<u32> {
   var found = List<u32>()
   for at, home in @layers.homes {
     invariant every each in found { each < at and @has(each) }
-    invariant every seen in 0..at {
-      if @has(seen) {
-        any each in found { each == seen }
-      }
-    }
-
     invariant found.size == range_list(0, at).count(each => @has(each))
 
     if @limits.admit(home) and not @layers.is_sold(at) { found.push(u32(at)) }
@@ -93,7 +87,6 @@ pub fn Selection.best(self, rate: Rate, count: Size) -> List<Home> {
   var list = Shortlist(rate, count)
   (homes, positions) = (@layers.homes, @positions())
   for done, at in positions {
-    invariant list.rate == rate and list.count == count
     invariant every home in list.homes {
       any i in 0..done { homes[positions[i]] == home }
     }

@@ -44,7 +44,6 @@ pub fn stretch(selection: Selection, rivals: [u32], rate: Rate) -> Stretch? {
   (homes, budget) = (selection.layers.homes, selection.limits.budget)
   var favorite: Home? = none
   for done, at in rivals {
-    invariant if favorite is some(held) { selection.offers(held) }
     invariant every i in 0..done {
       homes[rivals[i]].price > budget or not beats(homes[rivals[i]], favorite, rate)
     }
@@ -56,10 +55,6 @@ pub fn stretch(selection: Selection, rivals: [u32], rate: Rate) -> Stretch? {
   // Of the homes that would replace the favorite, this is the best of the cheapest.
   var next: Home? = none
   for done, at in rivals {
-    invariant if next is some(rival) {
-      widest.offers(rival) and rival.price > budget and beats(rival, favorite, rate)
-    }
-
     invariant every i in 0..done { yields(homes[rivals[i]], favorite, next, rate) }
 
     home = homes[at]

@@ -117,17 +117,5 @@ spec fn has_settled(list: Shortlist, selection: Selection, first: Home) -> Bool 
 proof fn rules_out_all_behind(list: Shortlist, first: Home) {
   claim every home: Home {
     if list.is_above(first) and stands_for(first, home) { list.is_above(home) }
-  } by {
-    cheaper_is_better(list.rate, first, home)
   }
-}
-
-// A sale leaves the catalog in order.
-pub proof fn outlasts_sale(catalog: Catalog, before: Layers, after: Layers) {
-  require after.homes == before.homes
-  require every at in 0..after.homes.size {
-    if after.is_unsold(at) { before.is_unsold(at) }
-  }
-
-  claim if catalog.is_of(before) { catalog.is_of(after) }
 }

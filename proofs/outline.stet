@@ -15,8 +15,6 @@ spec fn clears(homes: [Home], corner: Int, next: Int) -> Bool {
     and every at in corner + 1..next { turn(homes[corner], homes[next], homes[at]) > 0 }
 }
 
-proof fn ends_are_level(a: Home, b: Home) { claim turn(a, b, a) == 0 and turn(a, b, b) == 0 }
-
 // How high `p` is over the line from `a` to `c`, by the heights over the line from `a` to `b`.
 proof fn swing(a: Home, b: Home, c: Home, p: Home) {
   require a.area < b.area, a.area < c.area
@@ -46,7 +44,6 @@ proof fn stays_above(a: Home, b: Home, c: Home, d: Home, next: Home) {
 
   prove turn(b, d, next) * (d.area - c.area)
     == turn(c, d, next) * (d.area - b.area) + turn(c, d, b) * (next.area - d.area)
-  prove turn(b, d, next) >= 0
   prove turn(a, b, next) * (d.area - b.area)
     == turn(b, d, next) * (b.area - a.area) + turn(a, b, d) * (next.area - b.area)
 }
@@ -67,8 +64,6 @@ proof fn keeps_edge(homes: [Home], edge: Edge, last: Edge, next: Int) {
   require grows(homes), is_edge(homes, edge, next), is_edge(homes, last, next), next < homes.size
   require edge.above < last.above, turn(homes[last.below], homes[last.above], homes[next]) >= 0
   claim is_edge(homes, edge, next + 1)
-
-  prove is_over(homes, edge, last.above) and is_over(homes, last, edge.above)
 
   stays_above(
     homes[edge.below],
@@ -98,7 +93,6 @@ proof fn joins(homes: [Home], edges: [Edge], next: Int, edge: Edge) {
 
   claim is_chain(homes, kept + [edge], next + 1)
 
-  ends_are_level(homes[edge.below], homes[next])
   if edges.last() is some(last) {
     (a, b) = (homes[last.below], homes[last.above])
     prove every i in 0..kept.size { is_edge(homes, edges[i], next + 1) } by {
@@ -118,8 +112,6 @@ proof fn joins(homes: [Home], edges: [Edge], next: Int, edge: Edge) {
 
     if is_in_line { swing(a, b, homes[next], homes[last.at]) }
   }
-
-  prove is_edge(homes, edge, next + 1)
 }
 
 proof fn corners_rise(homes: [Home], edges: [Edge], end: Int, i: Int, j: Int) {

@@ -17,15 +17,6 @@ spec fn is_among(home: Home, layers: Layers, positions: [u32], first: Home) -> B
   home == first or any at in positions { at < layers.homes.size and layers.homes[at] == home }
 }
 
-// A tie that covers a home covers all those behind it.
-proof fn covers_all_behind(tie: Change, first: Home) {
-  claim every home: Home {
-    if covers(tie, first) and stands_for(first, home) { covers(tie, home) }
-  } by {
-    cheaper_is_better(tie.rate, first, home)
-  }
-}
-
 // The leaders of the rivals are the leaders of the whole selection.
 proof fn rivals_decide(selection: Selection, rivals: [u32], tie: Change) {
   spec homes = selection.layers.homes
@@ -39,12 +30,6 @@ proof fn rivals_decide(selection: Selection, rivals: [u32], tie: Change) {
     every home: Home {
       if stands_for(homes[rival], home) { covers(tie, home) }
     }
-  } by {
-    covers_all_behind(tie, homes[rival])
-  }
-
-  prove every at in 0..homes.size {
-    if selection.has(at) { covers(tie, homes[at]) }
   }
 }
 
@@ -162,14 +147,12 @@ proof fn edge_is_change(selection: Selection, homes: [Home], edge: Edge, change:
 
   claim are_leaders(selection, change) and is_change(selection, change)
 
-  height_is_shortfall(change, change.at)
   prove every i in 0..homes.size {
     every home: Home {
       if stands_for(homes[i], home) { covers(change, home) }
     }
   } by {
     height_is_shortfall(change, homes[i])
-    covers_all_behind(change, homes[i])
   }
 
   prove every at in 0..all.size {
@@ -192,36 +175,11 @@ proof fn edges_are_changes(selection: Selection, homes: [Home], edges: [Edge], f
   prove every i in 0..found.size { follows(selection, found.get(i - 1), found[i]) } by {
     (previous, change) = (found.get(i - 1), found[i])
     leaders_lead(selection, change)
-    prove is_bound(selection, change.below, previous, :falling)
     holds_between_bounds(selection, change.below, change.rate, previous, change)
     next_follows(selection, previous, change.below, change.rate, change)
   }
 
   if found.last() is some(last) {
-    leaders_lead(selection, last)
     holds_between_bounds(selection, last.above, last.rate, last, none)
-  } else {
-    prove every rate: Rate {
-      every home: Home {
-        if is_favorite(selection, home, rate) { holds_between(selection, home, none, none) }
-      }
-    } by {
-      one_size_never_changes(selection, rate)
-    }
-  }
-}
-
-proof fn one_size_never_changes(selection: Selection, rate: Rate) {
-  require every home: Home {
-    if selection.offers(home) {
-      is_last(selection, home, :rising) and is_last(selection, home, :falling)
-    }
-  }
-
-  claim every home: Home {
-    if is_favorite(selection, home, rate) { holds_between(selection, home, none, none) }
-  } by {
-    prove leads(selection, home, rate)
-    holds_between_bounds(selection, home, rate, none, none)
   }
 }

@@ -45,25 +45,7 @@ proof fn rivals_decide(
   claim every home: Home { is_favorite(selection, home, rate) == (favorite == home) }
   claim if next is some(home) { is_favorite(selection.with_budget(home.price), home, rate) }
 
-  prove every rival in rivals {
-    every home: Home {
-      if stands_for(homes[rival], home) { yields(home, favorite, next, rate) }
-    }
-  } by {
-    yields_all_behind(homes[rival], favorite, next, rate)
-  }
-
   prove every at in 0..homes.size {
     if widest.has(at) { yields(homes[at], favorite, next, rate) }
-  }
-}
-
-proof fn yields_all_behind(first: Home, favorite: Home?, next: Home?, rate: Rate) {
-  claim every home: Home {
-    if yields(first, favorite, next, rate) and stands_for(first, home) {
-      yields(home, favorite, next, rate)
-    }
-  } by {
-    cheaper_is_better(rate, first, home)
   }
 }
