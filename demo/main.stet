@@ -1,6 +1,6 @@
 // A morning in a sales suite. Prices are in dollars, and areas in square meters.
 
-import besthomes { Home, Index, Rate }
+import besthomes { Amount, Home, Index, Limits, Rate }
 
 const tower = [
   Home { unit: 101, price: 210_000, area: 42 },
@@ -22,6 +22,8 @@ fn main() {
   Console.print("Units 102 and 202 are sold.\n")
   advise(index, "Ben", Rate(5000))
 
+  advise_within(index, "Cho", Rate(6000), budget: 450_000, least_area: 50)
+
   Console.print("The favorites of all buyers:")
   for change in index.changes() {
     Console.print(
@@ -32,9 +34,7 @@ fn main() {
 
 fn advise(index: Index, buyer: Str, rate: Rate) {
   Console.print("{buyer} would pay {dollars(rate)} for an extra square meter:")
-  for home in index.best(rate, 3) {
-    Console.print("  unit {home.unit}, {home.area} m² for ${home.price.with_commas()}")
-  }
+  for home in index.best(rate, 3) { show(home) }
 
   favorite = index.favorite(rate) else return Console.print("  Everything is sold.\n")
   if favorite.lower is some(change) {
@@ -46,6 +46,29 @@ fn advise(index: Index, buyer: Str, rate: Rate) {
   }
 
   Console.print("")
+}
+
+fn advise_within(index: Index, buyer: Str, rate: Rate, budget: Amount, least_area: Amount) {
+  limits = Limits(budget, least_area)
+  Console.print(
+    "{buyer} would pay {dollars(rate)} but has ${budget.with_commas()} "
+      + "and needs {least_area} m². That leaves {index.count_within(limits).with_noun("home", "homes")}:"
+  )
+
+  for home in index.best_within(limits, rate, 3) { show(home) }
+  if index.favorite_within(limits, rate)?.lower is some(change) {
+    Console.print("  Below {dollars(change.rate)}, unit {change.below.unit} would come first.")
+  }
+
+  if index.stretch(limits, rate) is some(more) {
+    Console.print("  With ${more.rise.with_commas()} more, unit {more.home.unit} would come first.")
+  }
+
+  Console.print("")
+}
+
+fn show(home: Home) {
+  Console.print("  unit {home.unit}, {home.area} m² for ${home.price.with_commas()}")
 }
 
 // A rate is an exact fraction, and is only rounded here, to be shown.

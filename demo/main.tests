@@ -1,6 +1,6 @@
 import system { FakeLog, FakeStdout }
 
-test "the demo advises one buyer before two sales, and another after them" {
+test "the demo advises one buyer before two sales, and two after them, of whom one has limits" {
   var stdout = FakeStdout.new()
   code = with Console = edit stdout, Log = FakeLog.new() { main() }
   expect code == 0
@@ -20,6 +20,12 @@ test "the demo advises one buyer before two sales, and another after them" {
       unit 103, 91 m² for $455,000
       Below about $4,764, unit 101 would come first.
       Above about $5,533, unit 103 would come first.
+
+    Cho would pay $6,000 but has $450,000 and needs 50 m². That leaves 2 homes:
+      unit 302, 76 m² for $372,000
+      unit 301, 55 m² for $289,000
+      Below about $3,952, unit 301 would come first.
+      With $5,000 more, unit 103 would come first.
 
     The favorites of all buyers:
       101 gives way to 302 at about $4,764
