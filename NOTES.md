@@ -18,7 +18,5 @@ None.
 - A rate may be negative, so the rates at which the favorite changes can be too.
 - Unit numbers are whole numbers, so a label such as "12B" is the caller's to number.
 - The front's size is acceptable, and a caller can't turn it off.
-- A home fits if it's unsold, costs no more than the budget, and has an area from the least to the most, both included. Each limit is optional. A least area above the most is refused, with a reason that gives both.
-- The stretch keeps the limits on area. A dearer home that only ties with the favorite counts if its unit number is lower. If nothing fits, it's the least rise at which something does. There's none without a budget, or if no rise would change the favorite.
 - In the city of a million homes, the best ten, the favorite and the stretch within limits each average under a twentieth of the time of scoring every home, also once the best tenth has sold. On any market, no call with limits takes much longer than sorting all the homes.
 - What's kept for searches within limits adds at most a tenth to any index.

@@ -4,7 +4,7 @@ A Stet package that lists the best apartments for any tradeoff between price and
 Add it to a program with `stet add PATH/TO/THIS/FOLDER suite/besthomes`, and then:
 
 ```stet
-import suite/besthomes { Home, Index, Rate }
+import suite/besthomes { Home, Index, Limits, Rate }
 
 fn main() {
   var index = Index([
@@ -16,6 +16,13 @@ fn main() {
 
   rate = Rate(5500)  // This buyer would pay 5,500 for an extra square meter.
   Console.print("{index.best(rate, 3).map(home => home.unit)}")  // [102, 202, 101]
+
+  // Another has 330,000 to spend, and needs at least 55 square meters.
+  limits = Limits(budget: 330_000, least_area: 55)
+  Console.print("{index.best_within(limits, Rate(8000), 3).map(home => home.unit)}")  // [102]
+  if index.stretch(limits, Rate(8000)) is some(more) {
+    Console.print("{more.rise} more would get {more.home.unit}")  // 200000 more would get 301
+  }
 
   index.sell(102)
   if index.favorite(rate) is some(favorite) and favorite.upper is some(change) {
@@ -43,10 +50,22 @@ A home's score is `rate × area − price`. The highest score wins, and a tie go
 
 A change has its `rate`, and the favorites just `below` it, exactly `at` it and just `above` it. Those all tie at that rate, so `at` can be a third home, whose size is in between.
 
+### Within a buyer's limits
+`Limits(budget, least_area, most_area)` takes any of the three, in the homes' own units. It fails with `ReversedAreas`, which has both areas, if the least is above the most. A home *fits* if it's unsold, costs no more than the budget, and its area is from the least to the most, both included. Limits belong to one search, and change nothing in the index.
+
+| Call | What it does |
+|-|-|
+| `best_within(limits, rate, count)`, `favorite_within(limits, rate)`, `changes_within(limits)` | What `best`, `favorite` and `changes` would give in a new index of just the homes that fit. |
+| `count_within(limits)` | How many homes fit. |
+| `stretch(limits, rate)` | The least `rise` in the budget that would change the favorite, and the `home` that would then be the favorite. |
+| `limits.with_budget(budget)` | The same limits on area, with another budget. |
+
+The stretch keeps the limits on area. A dearer home that only ties with the favorite counts if its unit number is lower. If nothing fits, it's the least rise at which something does. It's none if there's no budget, or if no rise would change the favorite.
+
 ## Size and speed
 The index is the records themselves, in the order of their layers. Beside them it keeps 4 bytes for each layer's boundary, a bit for each home to mark it sold, and 4 bytes for each home to find it by unit number.
 
-Buyers take the best homes first, so sales soon eat through hundreds of layers. The index therefore also keeps a *front*: the cheap side of the ten outer layers of the homes that are still for sale. A search starts there, and each sale mends it. It takes 4 bytes for each distinct pair of price and area, 24 for each distinct area, up to 64 KB to find its homes by unit number, and from 18 KB to 375 KB for the rows that hold its layers. Those rows may never take more than the records do, so a small index has no front, and none takes much more than 2 KB plus four times its records.
+Buyers take the best homes first, so sales soon eat through hundreds of layers. The index therefore also keeps a *front*: the cheap side of the ten outer layers of the homes that are still for sale. A search starts there, and each sale mends it. It takes 4 bytes for each distinct pair of price and area, 28 for each distinct area, up to 64 KB to find its homes by unit number, and from 18 KB to 375 KB for the rows that hold its layers. Those rows may never take more than the records do, so a small index has no front, and none takes much more than 2 KB plus four times its records.
 
 | Homes | Their records | The whole index |
 |-:|-:|-:|
@@ -70,8 +89,22 @@ These rough times are for a realistic spread of homes in up to 16,000 sizes. To 
 
 At its worst a sale scans one home of every size, which takes tens of microseconds or more.
 
+### Searching within limits
+A buyer's favorite may then be in any layer, so these searches don't use the layers. Homes of one size rank in the same order at every rate, and the front keeps a *catalog* of them, from the cheapest up. A search looks at the first unsold home of each size, and a list goes further down only the best few sizes. That takes longer than a search without limits does, even if `Limits()` rules nothing out.
+
+These are the mean times in the city, for buyers with budgets of 250,000 to 700,000 and least areas of 40 to 70 square meters. To repeat them, run `stet build bench/limits.stet -o tmp/limits && tmp/limits`.
+
+| The city | Best 10 | Favorite | Stretch | Changes | Count | Scoring every home |
+|-|-:|-:|-:|-:|-:|-:|
+| None sold | 21 µs | 15 µs | 12 µs | 10 µs | 700 µs | 1,150 µs |
+| The best tenth sold | 18 µs | 13 µs | 10 µs | 9 µs | 700 µs | 1,050 µs |
+
+The count always scans every home, and so do the other calls in an index that has no front. For a million homes that nearly all fit, the best 10, the favorite and the stretch then take 3 to 14 ms, the changes 13 to 45 ms, and a list of all the homes up to 70 ms. Sorting the homes takes about 80 ms. The slowest case found is a million changes among figures near the largest Int, whose rates have to be reduced: that takes 120 ms.
+
+The catalog adds 4 bytes for each size, which is 0.02% of the city's index and at most about 7% of any.
+
 ### Without the front
-The answers are the same, but come from the index's own layers, if:
+The answers to searches without limits are the same, but come from the index's own layers, if:
 - there are fewer than 744 homes
 - the homes come in more than 32,768 sizes, or the largest area times the largest price is about 2^52 or more
 - a layer of the front has ever been too long for its rows, as when the homes lie along one curve. The limit is 31 points at 744 homes and 63 at 1,224, and rises to 1,023 from 15,624 homes up
@@ -84,7 +117,7 @@ A search then takes a microsecond or two in a new index. Two things slow it, and
 `changes` takes a search for each change. If sales make that too slow, it scans the homes instead, which takes 0.2 s for half a million changes among a million homes.
 
 ## What's proved
-The claims are in besthomes.stet and scoring.stet, with the terms for changes in favorites.stet, and `stet prove --list-claims` lists them. They're about calls that return: only the arithmetic named below is proved never to panic, and no search is proved to finish.
+The claims are in besthomes.stet, limits.stet and scoring.stet, with the terms for changes in favorites.stet and for the stretch in stretching.stet, and `stet prove --list-claims` lists them. They're about calls that return: only the arithmetic named below is proved never to panic, and no search is proved to finish.
 
 **For every index,** given the checks in the next section:
 - A new index offers exactly the homes that it was given, identical ones included, and their unit numbers all differ.
@@ -93,6 +126,8 @@ The claims are in besthomes.stet and scoring.stet, with the terms for changes in
 - `sell` succeeds just when `is_for_sale` says that it can. It takes away that home and no other, and a refused sale changes nothing and gives the true reason.
 - `best`, `favorite` and `changes` only ever name unsold homes of the index.
 - `best` gives as many homes as were asked for, or as are left. `favorite` is none only when none is left.
+- `Limits` admits just the homes that are within the limits that it was given. It's refused just when the least area is above the most, and the refusal gives both.
+- `count_within` is the number of homes that fit. `best_within`, `favorite_within` and `changes_within` only ever name homes that fit, and `stretch` one that would fit with its rise.
 - `rate.score`, `rate.is_below` and the rate at which two homes break even are exact for all figures, and reducing a rate doesn't change its value. None of those can overflow, and nor can the general test for a convex corner.
 
 **For an index that has no front, and for any list of more than 64 homes,** provided that the layers are convex and nested:
@@ -104,6 +139,13 @@ The claims are in besthomes.stet and scoring.stet, with the terms for changes in
 
 That condition is only tested of a new index, though a sale is proved to keep it. **Most indexes of 744 homes or more have a front, and that its answers are the best ones, in order and with the right changes, is only tested.**
 
+**Within limits, for every index,** provided that its catalog is in order if it has one:
+- The list is exactly what scoring every home that fits would give, with ties going to the lower unit number, and no home twice.
+- The favorite and the changes are right in all the ways above, among the homes that fit. There's no favorite just when nothing fits.
+- With the budget raised by the stretch, its home is the favorite, and any smaller rise leaves the favorite as it is. If there's no stretch, no rise changes the favorite.
+
+That a new index's catalog is in order is only tested, though a sale is proved to keep it so. One buyer's limits can't affect another's answers, since the compiler doesn't let a search change the index.
+
 ## What's checked at run time
 These parts aren't proved, so the proofs above rest on checks, which panic if the package has a bug. Together they cost about 7% of the season's time.
 - Each build checks that it has copied as many homes as it was given, and that its list by unit number is in strictly rising order. Before it refuses a repeated unit number, it checks that the caller's list really has it twice.
@@ -112,7 +154,7 @@ These parts aren't proved, so the proofs above rest on checks, which panic if th
 
 ## What's only tested
 - **The front's answers.** They're compared with a plain version that scores every home (tests/plain.tests) and with the proved search, as homes are sold down to the last. besthomes.tests also compares all ten of its layers with a fresh peeling as sales mend them. Small test inputs are given a front by besthomes.fakes. The inputs include identical homes, homes in a line, wide layers, rates that cause or just miss a tie, and figures up to the largest Int.
-- **Sorting and peeling,** including that the layers are convex and nested in the sense that the proofs need. That a rate is in lowest terms is only tested too.
+- **Sorting and peeling,** including that the layers are convex and nested, and the catalog in order, in the sense that the proofs need. That a rate is in lowest terms is only tested too.
 - **Floats,** in the front and in the build for few sizes. It's proved that figures and rates that pass the limits keep the products and the scores within 2^53. That the code applies those limits, that its floats are then exact, and that every close call goes to exact arithmetic are tested, on both sides of each limit and on points that miss a line by the least amount.
-- **Work and size.** ranking.tests checks that a search opens no more of the index's layers than it needs, besthomes.tests that the front is kept and used, test/size.stet the memory of 1 to 100,000 homes, and test/work.stet that building, selling and each search stay within a limit on CPU time, for 100,000 homes of awkward shapes.
-- **Large inputs.** test/large.stet checks the rankings and changes of 100,000 homes, and test/season.stet checks that the season's answers are the ones that the layers alone gave.
+- **Work and size.** ranking.tests checks that a search opens no more of the index's layers than it needs, besthomes.tests that the front is kept and used and its catalog trimmed, test/size.stet the memory of 1 to 100,000 homes, and test/work.stet that building, selling and each search stay within a limit on CPU time, for 100,000 homes of awkward shapes. test/limits.stet checks that in the city, the best 10, the favorite and the stretch within limits each take under a twentieth of the time of scoring every home.
+- **Large inputs.** test/large.stet checks the rankings and changes of 100,000 homes, test/limits.stet the answers within limits for those and for the city, and test/season.stet checks that the season's answers are the ones that the layers alone gave.
