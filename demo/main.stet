@@ -50,9 +50,10 @@ fn advise(index: Index, buyer: Str, rate: Rate) {
 
 fn advise_within(index: Index, buyer: Str, rate: Rate, budget: Amount, least_area: Amount) {
   limits = Limits(budget, least_area)
+  fitting = index.count_within(limits).with_noun("home", "homes")
   Console.print(
     "{buyer} would pay {dollars(rate)} but has ${budget.with_commas()} "
-      + "and needs {least_area} m². That leaves {index.count_within(limits).with_noun("home", "homes")}:"
+      + "and needs {least_area} m². That leaves {fitting}:"
   )
 
   for home in index.best_within(limits, rate, 3) { show(home) }
