@@ -255,7 +255,13 @@ pub fn Index.stretch(self, limits: Limits, rate: Rate) -> Stretch? {
   stretching.stretch(@within(limits), @rivals(limits.with_budget(Int.max_value())), rate)
 }
 
-fn Index.within(self, limits: Limits) -> Selection { Selection { layers: @layers, limits } }
+fn Index.within(self, limits: Limits) -> Selection {
+  claim every home: Home {
+    result.offers(home) == (@offers(home) and limits.admit(home))
+  }
+
+  Selection { layers: @layers, limits }
+}
 
 // The positions of homes that fit, including all that could be the favorite at any rate.
 fn Index.rivals(self, limits: Limits) -> List<u32> {

@@ -18,6 +18,8 @@ pub fn unsold_in(layers: Layers) -> Selection {
 
 // The same homes and sizes, with another budget.
 pub fn Selection.with_budget(self, budget: Amount) -> Selection {
+  claim identical(result.layers, @layers) and result.limits == @limits.with_budget(budget)
+
   Selection { layers: @layers, limits: @limits.with_budget(budget) }
 }
 
