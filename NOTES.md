@@ -1,7 +1,7 @@
 # Notes
 
 ## Open questions
-None.
+- What should the next page hold if a home on an earlier page has sold? The paging ticket says places 11 to 20, but the sale has moved the 11th home up to 10th, so the buyer would never see it. Rule 4 forbids that, so a page starts just after the last home that was shown. Without such a sale, the two are the same.
 
 ## Rules that must always hold
 1. My list is exactly what I'd get by scoring every home that's for sale, with no rounding and no overflow.
@@ -11,7 +11,8 @@ None.
 5. My favorite changes at the rates that I'm told, and at no others.
 6. Within my limits, my list, my favorite and its changes are exactly what I'd get by scoring every unsold home that fits, and I'm never offered one that doesn't.
 7. If I raise my budget by the stretch, the home that I was told of is my favorite. Any smaller rise leaves my favorite as it is.
-8. One buyer's limits never affect another's answers.
+8. One buyer's limits or paging never affect another's answers.
+9. My pages are in the order of my list, and every home on them is within my limits.
 
 ## Other rules
 - A sale is final. To relist a home, add one or change a price, build a new index.
@@ -20,3 +21,6 @@ None.
 - The front's size is acceptable, and a caller can't turn it off.
 - In the city of a million homes, the best ten, the favorite and the stretch within limits each average under a twentieth of the time of scoring every home, also once the best tenth has sold. On any market, no call with limits takes much longer than sorting all the homes.
 - What's kept for searches within limits adds at most a tenth to any index.
+- Whether more homes follow a page is as of when it was made. If they all sell before it's handed back, the next page is empty.
+- A page doesn't take much longer than the list down to its end. Homes that have sold since the page before was made still count toward that list's length.
+- Paging adds nothing to an index.
