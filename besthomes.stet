@@ -11,6 +11,7 @@ import ./front { Front }
 import ./front_ranking
 import ./layers
 import ./limits as buyer
+import ./paging
 import ./peeling
 import ./plot { Plot }
 import ./ranking
@@ -36,6 +37,8 @@ pub type Favorite = favorites.Favorite
 pub type Limits = buyer.Limits
 pub type ReversedAreas = buyer.ReversedAreas
 pub type Stretch = stretching.Stretch
+pub type Page = paging.Page
+pub type PageSize = paging.PageSize
 
 // Positions are kept in 32 bits, so an index holds fewer than 2^32 homes.
 pub type BuildError = repeated_unit(Int) | too_many_homes
@@ -270,6 +273,22 @@ fn Index.rivals(self, limits: Limits) -> List<u32> {
 
   if @front is some(front) { return front.stock.catalog.rivals(@within(limits)) }
   @within(limits).positions()
+}
+
+// The first `size` homes that `best` would list. `next_page` gives those that follow.
+pub fn Index.first_page(self, rate: Rate, size: PageSize) -> Page {
+  @next_page(paging.before_first(rate, size))
+}
+
+// The best unsold homes that come after a page, which has to be one that this index gave. It's
+// empty if there are none.
+pub fn Index.next_page(self, page: Page) -> Page {
+  if not page.has_more { return page.emptied() }
+
+  // The count says whether more follow. One more home could be deeper than the front, and take
+  // hundreds of times as long to find.
+  top = @best(page.rate, min(page.reach(), @unsold_count))
+  page.next_from(top, is_whole: top.size == @unsold_count)
 }
 
 // Leaves a home out of every later answer.

@@ -4,16 +4,7 @@ import besthomes {
 import parallel
 import random
 import ./plain { Wishes }
-import ./samples { Shape, any_rate, any_wishes, generate, units }
-
-const tower = [
-  Home { unit: 101, price: 200_000, area: 40 },
-  Home { unit: 102, price: 320_000, area: 70 },
-  Home { unit: 202, price: 340_000, area: 70 },
-  Home { unit: 203, price: 300_000, area: 55 },
-  Home { unit: 204, price: 420_000, area: 80 },
-  Home { unit: 301, price: 530_000, area: 100 },
-]
+import ./samples { Shape, any_rate, any_wishes, generate, tower, units }
 
 const most = Int.max_value()
 

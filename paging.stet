@@ -1,0 +1,51 @@
+// Cuts a buyer's list into pages.
+//
+// A page starts after the last home of the page before, and not at a numbered place. A sale moves
+// every home behind it up the list, so counting places would skip one.
+
+import ./scoring { Home, Rate }
+
+pub type PageSize = Size where it >= 1
+
+// A page holds all that's needed to find the next one, so an index keeps nothing about a buyer.
+pub type Page {
+  pub readonly homes: List<Home>,
+  // Whether any unsold home came after these, when the page was made.
+  pub readonly has_more: Bool,
+  pub readonly rate: Rate,
+  pub readonly full_size: PageSize,
+  // How long the list was, down to the last of these homes. Sales can only make that shorter.
+  end: Size,
+}
+
+// An empty page that the whole list follows.
+internal fn before_first(rate: Rate, size: PageSize) -> Page {
+  Page { homes: [], has_more: true, rate, full_size: size, end: 0 }
+}
+
+// A list of this length is sure to reach the end of the next page.
+internal fn Page.reach(self) -> Int { @end + @full_size }
+
+// Cuts the next page from the top of the buyer's list. `is_whole` says that the list has no more.
+internal fn Page.next_from(self, top: [Home], is_whole: Bool) -> Page {
+  start = top.partition_point(home => @has_passed(home))
+  if start > @end { panic("the page came from another index") }
+
+  end = min(start + @full_size, top.size)
+  Page {
+    homes: copy top[start..end],
+    has_more: end < top.size or not is_whole,
+    rate: @rate,
+    full_size: @full_size,
+    end,
+  }
+}
+
+// The page after the last.
+internal fn Page.emptied(self) -> Page {
+  Page { homes: [], has_more: false, rate: @rate, full_size: @full_size, end: @end }
+}
+
+fn Page.has_passed(self, home: Home) -> Bool {
+  @homes.last() is some(last) and not @rate.ranks_above(last, home)
+}
