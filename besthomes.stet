@@ -277,7 +277,12 @@ fn Index.rivals(self, limits: Limits) -> List<u32> {
 
 // The first `size` homes that `best` would list. `next_page` gives those that follow.
 pub fn Index.first_page(self, rate: Rate, size: PageSize) -> Page {
-  @next_page(paging.before_first(rate, size))
+  @next_page(paging.before_first(none, rate, size))
+}
+
+// The same for `best_within`. The later pages keep these limits.
+pub fn Index.first_page_within(self, limits: Limits, rate: Rate, size: PageSize) -> Page {
+  @next_page(paging.before_first(limits, rate, size))
 }
 
 // The best unsold homes that come after a page, which has to be one that this index gave. It's
@@ -285,8 +290,13 @@ pub fn Index.first_page(self, rate: Rate, size: PageSize) -> Page {
 pub fn Index.next_page(self, page: Page) -> Page {
   if not page.has_more { return page.emptied() }
 
-  // The count says whether more follow. One more home could be deeper than the front, and take
-  // hundreds of times as long to find.
+  // Counting the homes that fit takes a scan, so this asks for one more to see if any follow.
+  if page.limits is some(limits) {
+    top = @best_within(limits, page.rate, min(page.reach(), @unsold_count) + 1)
+    return page.next_from(top, is_whole: top.size <= page.reach())
+  }
+
+  // Here the count is known, and one more home could be deeper than the front, which is far slower.
   top = @best(page.rate, min(page.reach(), @unsold_count))
   page.next_from(top, is_whole: top.size == @unsold_count)
 }

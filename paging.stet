@@ -3,6 +3,7 @@
 // A page starts after the last home of the page before, and not at a numbered place. A sale moves
 // every home behind it up the list, so counting places would skip one.
 
+import ./limits { Limits }
 import ./scoring { Home, Rate }
 
 pub type PageSize = Size where it >= 1
@@ -12,6 +13,7 @@ pub type Page {
   pub readonly homes: List<Home>,
   // Whether any unsold home came after these, when the page was made.
   pub readonly has_more: Bool,
+  pub readonly limits: Limits?,
   pub readonly rate: Rate,
   pub readonly full_size: PageSize,
   // How long the list was, down to the last of these homes. Sales can only make that shorter.
@@ -19,8 +21,8 @@ pub type Page {
 }
 
 // An empty page that the whole list follows.
-internal fn before_first(rate: Rate, size: PageSize) -> Page {
-  Page { homes: [], has_more: true, rate, full_size: size, end: 0 }
+internal fn before_first(limits: Limits?, rate: Rate, size: PageSize) -> Page {
+  Page { homes: [], has_more: true, limits, rate, full_size: size, end: 0 }
 }
 
 // A list of this length is sure to reach the end of the next page.
@@ -32,19 +34,11 @@ internal fn Page.next_from(self, top: [Home], is_whole: Bool) -> Page {
   if start > @end { panic("the page came from another index") }
 
   end = min(start + @full_size, top.size)
-  Page {
-    homes: copy top[start..end],
-    has_more: end < top.size or not is_whole,
-    rate: @rate,
-    full_size: @full_size,
-    end,
-  }
+  Page { ..self, homes: copy top[start..end], has_more: end < top.size or not is_whole, end }
 }
 
 // The page after the last.
-internal fn Page.emptied(self) -> Page {
-  Page { homes: [], has_more: false, rate: @rate, full_size: @full_size, end: @end }
-}
+internal fn Page.emptied(self) -> Page { Page { ..self, homes: [], has_more: false } }
 
 fn Page.has_passed(self, home: Home) -> Bool {
   @homes.last() is some(last) and not @rate.ranks_above(last, home)

@@ -85,7 +85,7 @@ fn measure_market(name: Str, homes: [Home]) {
   for buyer in buyers { check(index, homes, buyer) }
 }
 
-fn order(rate: Rate, home: Home) -> (i128, Int) { (-rate.score(home), home.unit) }
+pub fn order(rate: Rate, home: Home) -> (i128, Int) { (-rate.score(home), home.unit) }
 
 // The homes are in order of unit number.
 fn check(index: Index, for_sale: [Home], buyer: Buyer) {
@@ -114,7 +114,7 @@ fn stretch_of(homes: [Home], favorite: Home?, buyer: Buyer) -> Stretch? {
 
 // The mean time that an answer takes, in microseconds. It's from the quickest of a few rounds, so
 // that other work on the machine counts for little.
-fn micros<Answer: Owned>(buyers: [Buyer], ask: fn(Buyer) -> Answer) -> F64 {
+pub fn micros<Asker, Answer: Owned>(buyers: [Asker], ask: fn(Asker) -> Answer) -> F64 {
   var least = F64.infinity()
   for _ in 0..rounds {
     start = Clock.monotonic()

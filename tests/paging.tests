@@ -1,5 +1,10 @@
-import besthomes { Home, Index, Page, Rate, either_index }
-import ./samples { tower, units }
+import besthomes { Home, Index, Limits, Page, PageSize, Rate, either_index }
+import parallel
+import random { Rng }
+import sim
+import tasks
+import ./plain { Wishes }
+import ./samples { Shape, any_rate, any_wishes, generate, tower, units }
 
 // The unit numbers on each page, down to the first that says that no more follow.
 fn pages_from(index: Index, first: Page) -> List<List<Int>> {
@@ -28,13 +33,25 @@ test "the page after the last is empty, and so is the one after that" {
 
 test "one page can hold the whole list" {
   index = either_index(tower)
-  first = index.first_page(Rate(5500), each(6, Size.max_items(), Size.largest()))
+  (rate, size) = (Rate(5500), each(6, Size.max_items(), Size.largest()))
+  first = each(index.first_page(rate, size), index.first_page_within(Limits(), rate, size))
   expect pages_from(index, first) == [[102, 202, 101, 204, 301, 203]]
   expect is_blank(index.next_page(first))
 }
 
 test "with no homes for sale, the first page is empty" {
   expect is_blank(either_index([]).first_page(Rate(5500), 2))
+}
+
+test "every page keeps the buyer's limits" {
+  index = either_index(tower)
+  first = index.first_page_within(Limits(budget: 450_000), Rate(8000), 2)
+  expect pages_from(index, first) == [[102, 202], [204, 203], [101]]
+}
+
+test "if nothing fits, the first page is empty" {
+  limits = Limits(budget: 250_000, least_area: 70)
+  expect is_blank(either_index(tower).first_page_within(limits, Rate(8000), 2))
 }
 
 test "a home that sold before the buyer came is on no page" {
@@ -82,4 +99,71 @@ test "a home that sells before its page is reached is left out" {
   expect pages_from(index, first) == [[102, 202], [204, 301]]
   for unit in [204, 301] { index.sell(unit) }
   expect is_blank(index.next_page(first))
+}
+
+data Buyer { wishes: Wishes?, rate: Rate, size: PageSize }
+
+fn any_buyer(edit rng: Rng, homes: [Home]) -> Buyer {
+  Buyer {
+    wishes: if rng.chance(0.5) { any_wishes(edit rng, homes) } else { none },
+    rate: any_rate(edit rng, homes),
+    size: [1, 2, 10, 1 + rng.below(homes.size + 1)][rng.below(4)],
+  }
+}
+
+fn first_page(index: Index, buyer: Buyer) -> Page {
+  wishes = buyer.wishes else return index.first_page(buyer.rate, buyer.size)
+  limits = Limits(wishes.budget, wishes.least_area, wishes.most_area)
+  index.first_page_within(limits, buyer.rate, buyer.size)
+}
+
+fn whole_list(for_sale: [Home], buyer: Buyer) -> List<Home> {
+  plain.best(plain.fitting(for_sale, buyer.wishes else Wishes {}), buyer.rate, for_sale.size)
+}
+
+test "buyers who page at once each get their own list, in even parts" (seed: u64, shape: Shape) {
+  var rng = random.new(seed)
+  homes = generate(edit rng, shape, 60)
+  index = either_index(homes)
+  buyers = List.filled_by(8, _ => any_buyer(edit rng, homes))
+  paged = parallel.map(buyers, buyer => pages_from(index, first_page(index, buyer)))
+  for at, buyer in buyers {
+    list = units(whole_list(homes, buyer))
+    parts = list.chunks(buyer.size).map(part => copy part)
+    expect paged[at] == if list.is_empty() { [list] } else { parts }
+  }
+}
+
+// This doesn't ask where a page starts, only that the buyer misses nothing and sees nothing twice.
+test "whatever sells between pages, each has the best homes not yet seen" (
+  seed: u64,
+  shape: Shape,
+) {
+  var rng = random.new(seed)
+  count = rng.below(120)
+  homes = generate(edit rng, shape, count)
+  buyer = any_buyer(edit rng, homes)
+  var index = either_index(homes), for_sale = copy homes, seen = List<Home>()
+  var page = first_page(index, buyer)
+  loop {
+    unseen = whole_list(for_sale, buyer).filter(home => not seen.has(home))
+    expect page.homes == unseen.first_items(buyer.size)
+    expect page.has_more == (unseen.size > buyer.size)
+    if unseen.is_empty() { break }
+
+    seen.extend(page.homes)
+    for _ in 0..rng.below(5) {
+      sold = rng.choice([page.homes[..], seen[..], for_sale[..]][rng.below(3)]) else continue
+      if index.is_for_sale(sold.unit) { index.sell(sold.unit) }
+      for_sale.retain(home => home != sold)
+    }
+
+    page = index.next_page(page)
+  }
+}
+
+test "a page from another index panics if the next one could come out short" {
+  sim.allow_panics(1)
+  first = Index(tower[3..]).first_page(Rate(5500), 1)
+  expect tasks.isolated(() => Index(tower).next_page(first)) fails tasks.StopReport { .. }
 }
