@@ -99,6 +99,25 @@ pub spec fn Index.may_list_from_front(self, count: Size) -> Bool {
   @has_front() and count <= front_ranking.max_count
 }
 
+// Whether a list of any length is proved to be right, with these limits or with none.
+pub spec fn Index.lists_exactly(self, limits: Limits?) -> Bool {
+  if limits is none { @is_peeled() and not @has_front() } else { @is_cataloged() }
+}
+
+// Whether a page has the best unsold homes after `last`, in order, and rightly says if more follow.
+pub spec fn Index.is_page_after(self, last: Home?, page: Page) -> Bool {
+  page.rate.has_in_order(page.homes)
+    and (every home in page.homes { page.has_after(last, home) })
+    and (every home: Home {
+      if @offers(home) and page.has_after(last, home) {
+        page.rate.accounts_for(page.homes, page.full_size, home)
+      }
+    })
+    and page.has_more == any home: Home {
+      @offers(home) and page.has_after(last, home) and not page.homes.has(home)
+    }
+}
+
 const home_bytes = 24
 
 // Takes O(n log n) time, however many layers there are.
@@ -277,28 +296,72 @@ fn Index.rivals(self, limits: Limits) -> List<u32> {
 
 // The first `size` homes that `best` would list. `next_page` gives those that follow.
 pub fn Index.first_page(self, rate: Rate, size: PageSize) -> Page {
+  claim result.is_for(none, rate, size) and result.homes.size <= size
+  claim every home in result.homes { @offers(home) }
+  claim if @lists_exactly(none) { @is_page_after(none, result) }
+
   @next_page(paging.before_first(none, rate, size))
 }
 
 // The same for `best_within`. The later pages keep these limits.
 pub fn Index.first_page_within(self, limits: Limits, rate: Rate, size: PageSize) -> Page {
+  claim result.is_for(limits, rate, size) and result.homes.size <= size
+  claim every home in result.homes { @offers(home) and limits.admit(home) }
+  claim if @lists_exactly(limits) { @is_page_after(none, result) }
+
   @next_page(paging.before_first(limits, rate, size))
 }
 
 // The best unsold homes that come after a page, which has to be one that this index gave. It's
 // empty if there are none.
 pub fn Index.next_page(self, page: Page) -> Page {
+  claim result.is_for(page.limits, page.rate, page.full_size)
+  claim result.homes.size <= page.full_size
+  claim every home in result.homes { @offers(home) and page.admits(home) }
+  claim page.has_more or (result.homes.is_empty() and not result.has_more)
+  claim if page.has_more and @lists_exactly(page.limits) {
+    @is_page_after(page.homes.last(), result)
+  }
+
+  // Whatever has sold since, no home that's still to come is skipped, and none comes round again.
+  claim every home: Home {
+    if @lists_exactly(page.limits) and @offers(home) {
+      Int(page.leads_to(home)) == Int(result.homes.has(home)) + Int(result.leads_to(home))
+    }
+  }
+
   if not page.has_more { return page.emptied() }
 
   // Counting the homes that fit takes a scan, so this asks for one more to see if any follow.
   if page.limits is some(limits) {
     top = @best_within(limits, page.rate, min(page.reach(), @unsold_count) + 1)
+    proof whole_by_count(self, page.rate, top)
     return page.next_from(top, is_whole: top.size <= page.reach())
   }
 
   // Here the count is known, and one more home could be deeper than the front, which is far slower.
   top = @best(page.rate, min(page.reach(), @unsold_count))
+  proof whole_by_count(self, page.rate, top)
   page.next_from(top, is_whole: top.size == @unsold_count)
+}
+
+// A list of different unsold homes has them all just when it's as long as their count.
+proof fn whole_by_count(index: Index, rate: Rate, list: [Home]) {
+  require every home in list { index.offers(home) }
+  claim if rate.has_in_order(list) {
+    list.size <= index.unsold_count
+      and (list.size == index.unsold_count) == every home: Home {
+        if index.offers(home) { list.has(home) }
+      }
+  }
+
+  spec all =
+    index.by_unit.filter(at => index.layers.is_unsold(at)).map(at => index.layers.homes[at])
+  prove all.size == index.unsold_count
+  prove every home: Home { all.has(home) == index.offers(home) }
+  prove all.all_distinct(home => home)
+  if rate.has_in_order(list) { pigeonhole(list, home => home, all) }
+  if all.all(home => list.has(home)) { pigeonhole(all, home => home, list) }
 }
 
 // Leaves a home out of every later answer.

@@ -20,6 +20,24 @@ pub type Page {
   end: Size,
 }
 
+pub spec fn Page.is_for(self, limits: Limits?, rate: Rate, size: Int) -> Bool {
+  @limits == limits and @rate == rate and @full_size == size
+}
+
+pub spec fn Page.admits(self, home: Home) -> Bool {
+  if @limits is some(limits) { limits.admit(home) }
+}
+
+// Whether a home is within the buyer's limits, and comes after `last` if there is one.
+pub spec fn Page.has_after(self, last: Home?, home: Home) -> Bool {
+  @admits(home) and if last is some(seen) { @rate.prefers(seen, home) }
+}
+
+// Whether a home belongs on a later page, for as long as it's unsold.
+pub spec fn Page.leads_to(self, home: Home) -> Bool {
+  @has_more and @has_after(@homes.last(), home)
+}
+
 // An empty page that the whole list follows.
 internal fn before_first(limits: Limits?, rate: Rate, size: PageSize) -> Page {
   Page { homes: [], has_more: true, limits, rate, full_size: size, end: 0 }
@@ -30,6 +48,22 @@ internal fn Page.reach(self) -> Int { @end + @full_size }
 
 // Cuts the next page from the top of the buyer's list. `is_whole` says that the list has no more.
 internal fn Page.next_from(self, top: [Home], is_whole: Bool) -> Page {
+  claim result.is_for(@limits, @rate, @full_size) and result.homes.size <= @full_size
+  claim every home in result.homes { top.has(home) }
+  claim if @rate.has_in_order(top) {
+    @rate.has_in_order(result.homes)
+      and (every home in result.homes { not @has_passed(home) })
+      and (every home in top {
+        @has_passed(home) or @rate.accounts_for(result.homes, @full_size, home)
+      })
+      and (top.size < @reach() or result.homes.size == @full_size)
+      and result.has_more
+        == (not is_whole
+          or any home in top { not @has_passed(home) and not result.homes.has(home) })
+  }
+
+  claim top.size <= @reach() or result.has_more
+
   start = top.partition_point(home => @has_passed(home))
   if start > @end { panic("the page came from another index") }
 
