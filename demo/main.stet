@@ -23,6 +23,7 @@ fn main() {
   advise(index, "Ben", Rate(5000))
 
   advise_within(index, "Cho", Rate(6000), budget: 450_000, least_area: 50)
+  browse(index, "Dev", Rate(4000), budget: 400_000)
 
   Console.print("The favorites of all buyers:")
   for change in index.changes() {
@@ -63,6 +64,19 @@ fn advise_within(index: Index, buyer: Str, rate: Rate, budget: Amount, least_are
 
   if index.stretch(limits, rate) is some(more) {
     Console.print("  With ${more.rise.with_commas()} more, unit {more.home.unit} would come first.")
+  }
+
+  Console.print("")
+}
+
+fn browse(index: Index, buyer: Str, rate: Rate, budget: Amount) {
+  Console.print("{buyer} would pay {dollars(rate)}, and browses up to ${budget.with_commas()}:")
+  var page = index.first_page_within(Limits(budget), rate, 3)
+  loop {
+    for home in page.homes { show(home) }
+    if not page.has_more { break }
+    Console.print("  [Show more]")
+    page = index.next_page(page)
   }
 
   Console.print("")

@@ -1,6 +1,6 @@
 import system { FakeLog, FakeStdout }
 
-test "the demo advises one buyer before two sales, and two after them, of whom one has limits" {
+test "the demo advises one buyer before two sales, and three after them, with limits or by pages" {
   var stdout = FakeStdout.new()
   code = with Console = edit stdout, Log = FakeLog.new() { main() }
   expect code == 0
@@ -26,6 +26,13 @@ test "the demo advises one buyer before two sales, and two after them, of whom o
       unit 301, 55 m² for $289,000
       Below about $3,952, unit 301 would come first.
       With $5,000 more, unit 103 would come first.
+
+    Dev would pay $4,000, and browses up to $400,000:
+      unit 101, 42 m² for $210,000
+      unit 201, 42 m² for $216,000
+      unit 302, 76 m² for $372,000
+      [Show more]
+      unit 301, 55 m² for $289,000
 
     The favorites of all buyers:
       101 gives way to 302 at about $4,764
