@@ -24,6 +24,12 @@ fn main() {
     Console.print("{more.rise} more would get {more.home.unit}")  // 200000 more would get 301
   }
 
+  // A third looks through the homes two at a time.
+  first = index.first_page(rate, 2)
+  Console.print("{first.homes.map(home => home.unit)} {first.has_more}")  // [102, 202] true
+  second = index.next_page(first)
+  Console.print("{second.homes.map(home => home.unit)} {second.has_more}")  // [101, 301] false
+
   index.sell(102)
   if index.favorite(rate) is some(favorite) and favorite.upper is some(change) {
     // 202 until 19000/3, and then 301
@@ -61,6 +67,18 @@ A change has its `rate`, and the favorites just `below` it, exactly `at` it and 
 | `limits.with_budget(budget)` | The same limits on area, with another budget. |
 
 The stretch keeps the limits on area. A dearer home that only ties with the favorite counts if its unit number is lower. If nothing fits, it's the least rise at which something does. It's none if there's no budget, or if no rise would change the favorite.
+
+### A page at a time
+| Call | What it does |
+|-|-|
+| `first_page(rate, size)`, `first_page_within(limits, rate, size)` | The first `size` homes that `best` or `best_within` would list. The size is any count from 1 up, and `PageSize.of(n)` checks one that comes from outside. |
+| `next_page(page)` | The page after this one, with the same rate, limits and size. |
+
+A page has its `homes`, and `has_more` says whether any follow. The last may be short. If nothing fits, the first page is empty, and so is any page after the last.
+
+Homes may sell while a buyer is reading. The next page has the best homes that are then unsold and come after the last one shown, so none is skipped or shown twice. If all of those have sold, it's empty, although the page before said that more followed.
+
+The index keeps nothing about a buyer, so any number can page at once, and a page can be handed back more than once. Hand it to the index that gave it, since another may panic.
 
 ## Size and speed
 The index is the records themselves, in the order of their layers. Beside them it keeps 4 bytes for each layer's boundary, a bit for each home to mark it sold, and 4 bytes for each home to find it by unit number.
@@ -103,6 +121,14 @@ The count always scans every home, and so do the other calls in an index that ha
 
 The catalog adds 4 bytes for each size, which is 0.02% of the city's index and at most about 7% of any.
 
+### Paging
+A page is cut from the list down to its end, and takes about as long as that list, so later pages take longer. Homes that have sold since the page before still count toward that length. These are the mean times for pages of ten in the city, with none sold, and each list's time is in brackets. To repeat them, run `stet build bench/paging.stet -o tmp/paging && tmp/paging`.
+
+| The buyer | Page 1 | Page 2 | Page 10 |
+|-|-:|-:|-:|
+| No limits | 0.13 µs (0.10) | 0.9 µs (0.9) | 2.6 µs (2.6) |
+| With limits | 25 µs (20) | 32 µs (30) | 47 µs (47) |
+
 ### Without the front
 The answers to searches without limits are the same, but come from the index's own layers, if:
 - there are fewer than 744 homes
@@ -117,7 +143,7 @@ A search then takes a microsecond or two in a new index. Two things slow it, and
 `changes` takes a search for each change. If sales make that too slow, it scans the homes instead, which takes 0.2 s for half a million changes among a million homes.
 
 ## What's proved
-The claims are in besthomes.stet, limits.stet and scoring.stet, with the terms for changes in favorites.stet and for the stretch in stretching.stet, and `stet prove --list-claims` lists them. They're about calls that return: only the arithmetic named below is proved never to panic, and no search is proved to finish.
+The claims are in besthomes.stet, limits.stet and scoring.stet, with the terms for changes in favorites.stet, for the stretch in stretching.stet and for pages in paging.stet, and `stet prove --list-claims` lists them. They're about calls that return: only the arithmetic named below is proved never to panic, and no search is proved to finish.
 
 **For every index,** given the checks in the next section:
 - A new index offers exactly the homes that it was given, identical ones included, and their unit numbers all differ.
@@ -128,6 +154,7 @@ The claims are in besthomes.stet, limits.stet and scoring.stet, with the terms f
 - `best` gives as many homes as were asked for, or as are left. `favorite` is none only when none is left.
 - `Limits` admits just the homes that are within the limits that it was given. It's refused just when the least area is above the most, and the refusal gives both.
 - `count_within` is the number of homes that fit. `best_within`, `favorite_within` and `changes_within` only ever name homes that fit, and `stretch` one that would fit with its rise.
+- A page has only unsold homes that are within the buyer's limits, and no more than its size. It keeps the rate, limits and size of the page before, and if that said that no more follow, it's empty and says so too.
 - `rate.score`, `rate.is_below` and the rate at which two homes break even are exact for all figures, and reducing a rate doesn't change its value. None of those can overflow, and nor can the general test for a convex corner.
 
 **For an index that has no front, and for any list of more than 64 homes,** provided that the layers are convex and nested:
@@ -144,17 +171,25 @@ That condition is only tested of a new index, though a sale is proved to keep it
 - The favorite and the changes are right in all the ways above, among the homes that fit. There's no favorite just when nothing fits.
 - With the budget raised by the stretch, its home is the favorite, and any smaller rise leaves the favorite as it is. If there's no stretch, no rise changes the favorite.
 
-That a new index's catalog is in order is only tested, though a sale is proved to keep it so. One buyer's limits can't affect another's answers, since the compiler doesn't let a search change the index.
+That a new index's catalog is in order is only tested, though a sale is proved to keep it so. One buyer's limits or paging can't affect another's answers, since the compiler doesn't let a search change the index.
+
+**For pages,** within limits if the catalog is in order, and without limits if the index has no front and its layers are convex and nested:
+- The first page is the top of the buyer's list. Each later one has the best unsold homes after the last of the page before, in order, whatever has sold in between. So no unsold home is skipped, and none is shown twice.
+- A page is full unless it's the last, and says that more follow just when an unsold home that fits comes after it.
+
+For a buyer without limits in an index that has a front, those two are only tested.
 
 ## What's checked at run time
 These parts aren't proved, so the proofs above rest on checks, which panic if the package has a bug. Together they cost about 7% of the season's time.
 - Each build checks that it has copied as many homes as it was given, and that its list by unit number is in strictly rising order. Before it refuses a repeated unit number, it checks that the caller's list really has it twice.
 - Each search checks that every home that the front picks is unsold, that a list has the right length, and that there's a favorite if a home is left.
+- Each page checks that no more homes come before it than did when the page before was made, so that the list that it's cut from is long enough. That only a page from another index can fail this is tested.
 - List indexes and sums that aren't proved to be in range are checked too.
 
 ## What's only tested
 - **The front's answers.** They're compared with a plain version that scores every home (tests/plain.tests) and with the proved search, as homes are sold down to the last. besthomes.tests also compares all ten of its layers with a fresh peeling as sales mend them. Small test inputs are given a front by besthomes.fakes. The inputs include identical homes, homes in a line, wide layers, rates that cause or just miss a tie, and figures up to the largest Int.
+- **Pages from the front.** tests/paging.tests compares pages with the plain version, with and without limits, as homes sell between them and as several buyers page at once.
 - **Sorting and peeling,** including that the layers are convex and nested, and the catalog in order, in the sense that the proofs need. That a rate is in lowest terms is only tested too.
 - **Floats,** in the front and in the build for few sizes. It's proved that figures and rates that pass the limits keep the products and the scores within 2^53. That the code applies those limits, that its floats are then exact, and that every close call goes to exact arithmetic are tested, on both sides of each limit and on points that miss a line by the least amount.
-- **Work and size.** ranking.tests checks that a search opens no more of the index's layers than it needs, besthomes.tests that the front is kept and used and its catalog trimmed, test/size.stet the memory of 1 to 100,000 homes, and test/work.stet that building, selling and each search stay within a limit on CPU time, for 100,000 homes of awkward shapes. test/limits.stet checks that in the city, the best 10, the favorite and the stretch within limits each take under a twentieth of the time of scoring every home.
-- **Large inputs.** test/large.stet checks the rankings and changes of 100,000 homes, test/limits.stet the answers within limits for those and for the city, and test/season.stet checks that the season's answers are the ones that the layers alone gave.
+- **Work and size.** ranking.tests checks that a search opens no more of the index's layers than it needs, besthomes.tests that the front is kept and used and its catalog trimmed, test/size.stet the memory of 1 to 100,000 homes, and test/work.stet that building, selling and each search stay within a limit on CPU time, for 100,000 homes of awkward shapes. test/limits.stet checks that in the city, the best 10, the favorite and the stretch within limits each take under a twentieth of the time of scoring every home, and test/paging.stet that a page there takes under four times as long as its list.
+- **Large inputs.** test/large.stet checks the rankings and changes of 100,000 homes, test/limits.stet the answers within limits for those and for the city, test/paging.stet the pages of 100,000, and test/season.stet checks that the season's answers are the ones that the layers alone gave.
