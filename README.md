@@ -183,7 +183,7 @@ For a buyer without limits in an index that has a front, those two are only test
 These parts aren't proved, so the proofs above rest on checks, which panic if the package has a bug. Together they cost about 7% of the season's time.
 - Each build checks that it has copied as many homes as it was given, and that its list by unit number is in strictly rising order. Before it refuses a repeated unit number, it checks that the caller's list really has it twice.
 - Each search checks that every home that the front picks is unsold, that a list has the right length, and that there's a favorite if a home is left.
-- Each page checks that no more homes come before it than did when the page before was made, so that the list that it's cut from is long enough. That only a page from another index can fail this is tested.
+- Each page checks that no more homes come before it than did when the page before was made, so that the list that it's cut from is long enough. That an index's own pages always pass is only tested.
 - List indexes and sums that aren't proved to be in range are checked too.
 
 ## What's only tested
