@@ -143,41 +143,39 @@ A search then takes a microsecond or two in a new index. Two things slow it, and
 `changes` takes a search for each change. If sales make that too slow, it scans the homes instead, which takes 0.2 s for half a million changes among a million homes.
 
 ## What's proved
-The claims are in besthomes.stet, limits.stet and scoring.stet, with the terms for changes in favorites.stet, for the stretch in stretching.stet and for pages in paging.stet, and `stet prove --list-claims` lists them. They're about calls that return: only the arithmetic named below is proved never to panic, and no search is proved to finish.
+The proofs are about calls that return. Only the arithmetic named below is proved never to panic, and no search is proved to finish. `stet prove --list-claims` lists the claims, and the main ones are in besthomes.stet, limits.stet and scoring.stet.
 
-**For every index,** given the checks in the next section:
-- A new index offers exactly the homes that it was given, identical ones included, and their unit numbers all differ.
-- A build is refused just when it has too many homes or a unit number is repeated, and the refusal gives the true reason.
+### In every index
+Where a rule says *checked*, it holds because each call tests its own work, and would panic rather than break it.
+- A new index offers exactly the homes that it was given, identical ones included, and their unit numbers all differ (checked).
+- A build is refused just when it has too many homes or a unit number is repeated, and the refusal gives the true reason (checked).
 - `for_sale` lists each unsold home once, in order of unit number, and `is_for_sale` agrees with it.
-- `sell` succeeds just when `is_for_sale` says that it can. It takes away that home and no other, and a refused sale changes nothing and gives the true reason.
-- `best`, `favorite` and `changes` only ever name unsold homes of the index.
-- `best` gives as many homes as were asked for, or as are left. `favorite` is none only when none is left.
-- `Limits` admits just the homes that are within the limits that it was given. It's refused just when the least area is above the most, and the refusal gives both.
-- `count_within` is the number of homes that fit. `best_within`, `favorite_within` and `changes_within` only ever name homes that fit, and `stretch` one that would fit with its rise.
-- A page has only unsold homes that are within the buyer's limits, and no more than its size. It keeps the rate, limits and size of the page before, and if that said that no more follow, it's empty and says so too.
-- `rate.score`, `rate.is_below` and the rate at which two homes break even are exact for all figures, and reducing a rate doesn't change its value. None of those can overflow, and nor can the general test for a convex corner.
+- `sell` succeeds just when the home is for sale, and takes away that home and no other. A refused sale changes nothing, and gives the true reason.
+- No search or page ever offers a home that's sold, or isn't in the index (checked, for answers from the front).
+- `best` gives as many homes as were asked for, or as are left, and `favorite` is none only when none is left (checked).
+- `Limits` keeps the limits that it's given. It's refused just when the least area is above the most, and the refusal gives both.
+- A buyer with limits is only offered homes that fit, and `count_within` is how many do. A stretch's home fits once the budget has risen by that much.
+- A page has no more homes than its size, and keeps the rate, limits and size of the page before. After a page that says no more follow, the next is empty and says so too.
+- Scores, comparisons of rates and the rate at which two homes break even are exact for all figures, and never overflow. Reducing a rate doesn't change its value.
 
-**For an index that has no front, and for any list of more than 64 homes,** provided that the layers are convex and nested:
-- The list is exactly what scoring every unsold home would give, with ties going to the lower unit number, and no home twice.
+One buyer's limits or paging can't affect another's answers, since the compiler doesn't let a search change the index.
 
-**For an index that has no front,** on the same condition:
-- The favorite is the first of that list. It's the favorite at every rate between its two changes and at none beyond them, and at a change itself, the favorite is its `at`. A change's `below` and `above` are the smallest and the largest of the homes that tie there, with the lowest unit numbers, so they're the ones that take over.
-- `changes` has every change, in order, and nothing else.
+### That the answers are the best ones
+These rules are proved for some searches, and only tested for others. The table below says which. For a buyer with limits, they're about the homes that fit.
+- **The list** is exactly what scoring every unsold home would give, with ties going to the lower unit number, and no home twice.
+- **The favorite** is the first of that list, and there's none just when the list is empty. It stays the favorite at every rate between its two changes, and at none beyond them.
+- **The changes** are all there, in order, with no false ones. Each names the right homes `below`, `at` and `above` its rate.
+- **The stretch** makes its home the favorite, and any smaller rise leaves the favorite as it is. If there's no stretch, no rise changes the favorite.
+- **Pages** start at the top of the list. Each goes on from the last home shown, whatever has sold in between, so no unsold home is skipped or shown twice. A page is full unless it's the last, and says that more follow just when they do.
 
-That condition is only tested of a new index, though a sale is proved to keep it. **Most indexes of 744 homes or more have a front, and that its answers are the best ones, in order and with the right changes, is only tested.**
+| The buyer | In an index with no front | In an index with a front |
+|-|-|-|
+| Has limits | Proved | Proved, if the catalog is in order |
+| Has no limits | Proved, if the layers are convex and nested | **Only tested**, unless `best` is asked for more than 64 homes, which is proved as if there were no front |
 
-**Within limits, for every index,** provided that its catalog is in order if it has one:
-- The list is exactly what scoring every home that fits would give, with ties going to the lower unit number, and no home twice.
-- The favorite and the changes are right in all the ways above, among the homes that fit. There's no favorite just when nothing fits.
-- With the budget raised by the stretch, its home is the favorite, and any smaller rise leaves the favorite as it is. If there's no stretch, no rise changes the favorite.
+**Most indexes of 744 homes or more have a front.** So in those, that an ordinary `best`, `favorite`, `changes` or page gives the best homes, in order and with none twice, is only tested.
 
-That a new index's catalog is in order is only tested, though a sale is proved to keep it so. One buyer's limits or paging can't affect another's answers, since the compiler doesn't let a search change the index.
-
-**For pages,** within limits if the catalog is in order, and without limits if the index has no front and its layers are convex and nested:
-- The first page is the top of the buyer's list. Each later one has the best unsold homes after the last of the page before, in order, whatever has sold in between. So no unsold home is skipped, and none is shown twice.
-- A page is full unless it's the last, and says that more follow just when an unsold home that fits comes after it.
-
-For a buyer without limits in an index that has a front, those two are only tested.
+That building an index meets the table's two conditions is only tested too. A sale is proved to keep them.
 
 ## What's checked at run time
 These parts aren't proved, so the proofs above rest on checks, which panic if the package has a bug. Together they cost about 7% of the season's time.
