@@ -1,8 +1,6 @@
-import besthomes { Home, Index, Limits, Page, PageSize, Rate, either_index }
+import besthomes { Amount, Home, Index, Limits, Page, PageSize, Rate, either_index }
 import parallel
 import random { Rng }
-import sim
-import tasks
 import ./plain { Wishes }
 import ./samples { Shape, any_rate, any_wishes, generate, tower, units }
 
@@ -101,6 +99,32 @@ test "a home that sells before its page is reached is left out" {
   expect is_blank(index.next_page(first))
 }
 
+const four = tower.filter(home => home.unit != 203 and home.unit != 204)
+
+fn repriced(unit: Int, price: Amount) -> List<Home> {
+  four.map(home => if home.unit == unit { Home { ..home, price } } else { home })
+}
+
+test "after a price cut, the next page goes on from the last home shown" {
+  index = either_index(four)
+  first = index.first_page(Rate(5500), 2)
+  expect pages_from(either_index(repriced(101, 150_000)), first) == [[102, 202], [301]]
+  expect is_blank(Index([]).next_page(first))
+  expect pages_from(index, first) == [[102, 202], [101, 301]]
+}
+
+test "after a price rise, a home can be shown again" {
+  first = Index(four).first_page(Rate(5500), 2)
+  expect pages_from(either_index(repriced(102, 400_000)), first) == [[102, 202], [101, 301], [102]]
+}
+
+test "new homes that rank before the last one shown are passed over" {
+  first = Index(four).first_page_within(Limits(budget: 330_000), Rate(5500), 1)
+  bargains = List.filled_by(50, at => Home { unit: at + 1, price: 100_000, area: 50 })
+  index = either_index(four + bargains + [Home { unit: 400, price: 300_000, area: 60 }])
+  expect pages_from(index, first) == [[102], [400], [101]]
+}
+
 data Buyer { wishes: Wishes?, rate: Rate, size: PageSize }
 
 fn any_buyer(edit rng: Rng, homes: [Home]) -> Buyer {
@@ -160,10 +184,4 @@ test "whatever sells between pages, each has the best homes not yet seen" (
 
     page = index.next_page(page)
   }
-}
-
-test "a page from another index panics if the next one could come out short" {
-  sim.allow_panics(1)
-  first = Index(tower[3..]).first_page(Rate(5500), 1)
-  expect tasks.isolated(() => Index(tower).next_page(first)) fails tasks.StopReport { .. }
 }
