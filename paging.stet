@@ -3,6 +3,8 @@
 // A page starts after the last home of the page before, and not at a numbered place. A sale moves
 // every home behind it up the list, so counting places would skip one.
 
+must not panic
+
 import ./limits { Limits }
 import ./scoring { Home, Rate }
 

@@ -1,4 +1,4 @@
-import besthomes { Amount, Home, Index, Limits, Page, PageSize, Rate, either_index }
+import besthomes { Amount, Home, Index, Limits, Page, PageSize, Rate, either_index, with_front }
 import parallel
 import random { Rng }
 import ./plain { Wishes }
@@ -183,5 +183,37 @@ test "whatever sells between pages, each has the best homes not yet seen" (
     }
 
     page = index.next_page(page)
+  }
+}
+
+// Some of the homes are withdrawn, some are repriced or remeasured, and others are new.
+fn relisted(edit rng: Rng, shape: Shape, homes: [Home]) -> List<Home> {
+  count = rng.below(120)
+  (others, share) = (generate(edit rng, shape, count), rng.float())
+  var listed = homes.filter(_ => not rng.chance(share))
+  listed.extend(others.filter(other => not listed.any(home => home.unit == other.unit)))
+  listed
+}
+
+test "any index takes any page, and goes on from the last home as it was shown" (
+  seed: u64,
+  shape: Shape,
+) {
+  var rng = random.new(seed)
+  var for_sale = relisted(edit rng, shape, [])
+  buyer = any_buyer(edit rng, for_sale)
+  var page = first_page(Index(for_sale), buyer)
+  for _ in 0..8 {
+    for_sale = relisted(edit rng, shape, for_sale)
+    var index = if rng.chance(0.5) { with_front(for_sale) } else { Index(for_sale) }
+    for home in whole_list(for_sale, buyer).filter(_ => rng.chance(0.1)) { index.sell(home.unit) }
+
+    last = if page.has_more { page.homes.last() } else { none }
+    rest = whole_list(index.for_sale(), buyer).filter(home => {
+      last is some(shown) and plain.ranks_after(home, shown, buyer.rate)
+    })
+
+    page = index.next_page(page)
+    expect page.homes == rest.first_items(buyer.size) and page.has_more == (rest.size > buyer.size)
   }
 }

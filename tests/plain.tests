@@ -12,6 +12,10 @@ pub fn best(for_sale: [Home], rate: Rate, count: Size) -> List<Home> {
   ranked
 }
 
+pub fn ranks_after(home: Home, shown: Home, rate: Rate) -> Bool {
+  (-score(home, rate), home.unit) > (-score(shown, rate), shown.unit)
+}
+
 // The favorite can only change where two homes tie, so this tries the rate of every pair.
 pub fn changes(for_sale: [Home]) -> List<Change> {
   var found = List<Change>()
