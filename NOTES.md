@@ -1,10 +1,10 @@
 # Notes
 
 ## Open questions
-- What should the next page hold if a home on an earlier page has sold? The paging ticket says places 11 to 20, but the sale has moved the 11th home up to 10th, so the buyer would never see it. Rule 4 forbids that, so a page starts just after the last home that was shown. Without such a sale, the two are the same.
+None.
 
 ## Rules that must always hold
-1. My list is exactly what I'd get by scoring every home that's for sale, with no rounding and no overflow.
+1. My list, my favorite and its changes are exactly what I'd get by scoring every unsold home, however large the figures are, and however many homes tie.
 2. Of homes with the same score, the lower unit number comes first, whatever order they were entered in.
 3. No home is lost or listed twice, even if others have the same price and area.
 4. I'm never offered a sold home, and a sale never hides another home from me.
@@ -13,6 +13,7 @@
 7. If I raise my budget by the stretch, the home that I was told of is my favorite. Any smaller rise leaves my favorite as it is.
 8. One buyer's limits or paging never affect another's answers.
 9. My pages are in the order of my list, and every home on them is within my limits.
+10. Handing back a page never crashes, and the next one has the best homes that come after the last one that I saw.
 
 ## Other rules
 - A sale is final. To relist a home, add one or change a price, build a new index.
@@ -22,5 +23,5 @@
 - In the city of a million homes, the best ten, the favorite and the stretch within limits each average under a twentieth of the time of scoring every home, also once the best tenth has sold. On any market, no call with limits takes much longer than sorting all the homes.
 - What's kept for searches within limits adds at most a tenth to any index.
 - Whether more homes follow a page is as of when it was made. If they all sell before it's handed back, the next page is empty.
-- A page doesn't take much longer than the list down to its end. Homes that have sold since the page before was made still count toward that list's length.
+- In the index that gave the page before, a page doesn't take much longer than the list down to its end. Homes that have sold since still count toward that list's length.
 - Paging adds nothing to an index.

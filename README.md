@@ -78,7 +78,9 @@ A page has its `homes`, and `has_more` says whether any follow. The last may be 
 
 Homes may sell while a buyer is reading. The next page has the best homes that are then unsold and come after the last one shown, so none is skipped or shown twice. If all of those have sold, it's empty, although the page before said that more followed.
 
-The index keeps nothing about a buyer, so any number can page at once, and a page can be handed back more than once. Hand it to the index that gave it, since another may panic.
+The index keeps nothing about a buyer, so any number can page at once, and a page can be handed back more than once.
+
+Any index takes any page, such as the new one that you build to change a price. The next page has that index's best unsold homes that are within the page's limits, and that rank after the last home shown, at the price and area that it was shown with. **So a home that's new or repriced can be missed, or shown again.** If it now ranks before that last home, it's on no later page, and if it now ranks after, it's on one even if the buyer has seen it. After a page that said no more follow, the next is empty in any index.
 
 ## Size and speed
 The index is the records themselves, in the order of their layers. Beside them it keeps 4 bytes for each layer's boundary, a bit for each home to mark it sold, and 4 bytes for each home to find it by unit number.
@@ -122,7 +124,7 @@ The count always scans every home, and so do the other calls in an index that ha
 The catalog adds 4 bytes for each size, which is 0.02% of the city's index and at most about 7% of any.
 
 ### Paging
-A page is cut from the list down to its end, and takes about as long as that list, so later pages take longer. Homes that have sold since the page before still count toward that length. These are the mean times for pages of ten in the city, with none sold, and each list's time is in brackets. To repeat them, run `stet build bench/paging.stet -o tmp/paging && tmp/paging`.
+A page is cut from the list down to its end, and takes about as long as that list, so later pages take longer. Homes that have sold since the page before still count toward that length. In another index, where more homes may come before the page than did, the first page after the switch tries lists that are each four times longer. That takes up to about six times as long as its list, and 0.2 s at the end of a million homes. These are the mean times for pages of ten in the city, with none sold, and each list's time is in brackets. To repeat them, run `stet build bench/paging.stet -o tmp/paging && tmp/paging`.
 
 | The buyer | Page 1 | Page 2 | Page 10 |
 |-|-:|-:|-:|
@@ -143,7 +145,7 @@ A search then takes a microsecond or two in a new index. Two things slow it, and
 `changes` takes a search for each change. If sales make that too slow, it scans the homes instead, which takes 0.2 s for half a million changes among a million homes.
 
 ## What's proved
-The proofs are about calls that return. Only the arithmetic named below is proved never to panic, and no search is proved to finish. `stet prove --list-claims` lists the claims, and the main ones are in besthomes.stet, limits.stet and scoring.stet.
+The proofs are about calls that return. Only the arithmetic and the cutting of pages named below are proved never to panic, and no search is proved to finish. `stet prove --list-claims` lists the claims, and the main ones are in besthomes.stet, limits.stet and scoring.stet.
 
 ### In every index
 Where a rule says *checked*, it holds because each call tests its own work, and would panic rather than break it.
@@ -156,6 +158,7 @@ Where a rule says *checked*, it holds because each call tests its own work, and 
 - `Limits` keeps the limits that it's given. It's refused just when the least area is above the most, and the refusal gives both.
 - A buyer with limits is only offered homes that fit, and `count_within` is how many do. A stretch's home fits once the budget has risen by that much.
 - A page has no more homes than its size, and keeps the rate, limits and size of the page before. After a page that says no more follow, the next is empty and says so too.
+- Cutting a page from a list never panics, whichever index gave the page before.
 - Scores, comparisons of rates and the rate at which two homes break even are exact for all figures, and never overflow. Reducing a rate doesn't change its value.
 
 One buyer's limits or paging can't affect another's answers, since the compiler doesn't let a search change the index.
@@ -166,7 +169,7 @@ These rules are proved for some searches, and only tested for others. The table 
 - **The favorite** is the first of that list, and there's none just when the list is empty. It stays the favorite at every rate between its two changes, and at none beyond them.
 - **The changes** are all there, in order, with no false ones. Each names the right homes `below`, `at` and `above` its rate.
 - **The stretch** makes its home the favorite, and any smaller rise leaves the favorite as it is. If there's no stretch, no rise changes the favorite.
-- **Pages** start at the top of the list. Each goes on from the last home shown, whatever has sold in between, so no unsold home is skipped or shown twice. A page is full unless it's the last, and says that more follow just when they do.
+- **Pages** start at the top of the list. Each goes on from the last home shown, whatever has sold in between and whichever index showed it. So within one index, no unsold home is skipped or shown twice. A page is full unless it's the last, and says that more follow just when they do.
 
 | The buyer | In an index with no front | In an index with a front |
 |-|-|-|
@@ -181,12 +184,11 @@ That building an index meets the table's two conditions is only tested too. A sa
 These parts aren't proved, so the proofs above rest on checks, which panic if the package has a bug. Together they cost about 7% of the season's time.
 - Each build checks that it has copied as many homes as it was given, and that its list by unit number is in strictly rising order. Before it refuses a repeated unit number, it checks that the caller's list really has it twice.
 - Each search checks that every home that the front picks is unsold, that a list has the right length, and that there's a favorite if a home is left.
-- Each page checks that no more homes come before it than did when the page before was made, so that the list that it's cut from is long enough. That an index's own pages always pass is only tested.
 - List indexes and sums that aren't proved to be in range are checked too.
 
 ## What's only tested
 - **The front's answers.** They're compared with a plain version that scores every home (tests/plain.tests) and with the proved search, as homes are sold down to the last. besthomes.tests also compares all ten of its layers with a fresh peeling as sales mend them. Small test inputs are given a front by besthomes.fakes. The inputs include identical homes, homes in a line, wide layers, rates that cause or just miss a tie, and figures up to the largest Int.
-- **Pages from the front.** tests/paging.tests compares pages with the plain version, with and without limits, as homes sell between them and as several buyers page at once.
+- **Pages from the front.** tests/paging.tests compares pages with the plain version, with and without limits, as homes sell between them, as several buyers page at once, and as a page goes from one index to another.
 - **Sorting and peeling,** including that the layers are convex and nested, and the catalog in order, in the sense that the proofs need. That a rate is in lowest terms is only tested too.
 - **Floats,** in the front and in the build for few sizes. It's proved that figures and rates that pass the limits keep the products and the scores within 2^53. That the code applies those limits, that its floats are then exact, and that every close call goes to exact arithmetic are tested, on both sides of each limit and on points that miss a line by the least amount.
 - **Work and size.** ranking.tests checks that a search opens no more of the index's layers than it needs, besthomes.tests that the front is kept and used and its catalog trimmed, test/size.stet the memory of 1 to 100,000 homes, and test/work.stet that building, selling and each search stay within a limit on CPU time, for 100,000 homes of awkward shapes. test/limits.stet checks that in the city, the best 10, the favorite and the stretch within limits each take under a twentieth of the time of scoring every home, and test/paging.stet that a page there takes under four times as long as its list.

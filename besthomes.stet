@@ -312,8 +312,9 @@ pub fn Index.first_page_within(self, limits: Limits, rate: Rate, size: PageSize)
   @next_page(paging.before_first(limits, rate, size))
 }
 
-// The best unsold homes that come after a page, which has to be one that this index gave. It's
-// empty if there are none.
+// The best unsold homes that rank after a page's last, at the price and area that it was shown
+// with. It's empty if there are none, or if the page said that none follow. The page may be from
+// another index, and then a home that's new or repriced here can be missed, or shown again.
 pub fn Index.next_page(self, page: Page) -> Page {
   claim result.is_for(page.limits, page.rate, page.full_size)
   claim result.homes.size <= page.full_size
@@ -332,17 +333,43 @@ pub fn Index.next_page(self, page: Page) -> Page {
 
   if not page.has_more { return page.emptied() }
 
+  // In another index, more homes may come before the page than did, so it may take a longer list.
+  var reach = page.reach()
+  loop {
+    count = min(reach, @unsold_count)
+    (top, is_whole) = @top_of_list(page, count)
+    if page.next_from(top, is_whole) is some(next) { return next }
+    reach = 4 * count
+  }
+}
+
+// The first `count` homes in the list of a page's buyer, and whether that's all of it.
+fn Index.top_of_list(self, page: Page, count: Size) -> (List<Home>, Bool) {
+  proved require count <= @unsold_count
+
+  claim every home in result.0 { @offers(home) and page.admits(home) }
+  claim if @lists_exactly(page.limits) {
+    page.rate.has_in_order(result.0)
+      and (every home: Home {
+        if @offers(home) and page.admits(home) { page.rate.accounts_for(result.0, count, home) }
+      })
+      and result.1 == every home: Home {
+        if @offers(home) and page.admits(home) { result.0.has(home) }
+      }
+  }
+
   // Counting the homes that fit takes a scan, so this asks for one more to see if any follow.
   if page.limits is some(limits) {
-    top = @best_within(limits, page.rate, min(page.reach(), @unsold_count) + 1)
-    proof whole_by_count(self, page.rate, top)
-    return page.next_from(top, is_whole: top.size <= page.reach())
+    var top = @best_within(limits, page.rate, count + 1)
+    is_whole = top.size <= count
+    top.truncate(count)
+    return (top, is_whole)
   }
 
   // Here the count is known, and one more home could be deeper than the front, which is far slower.
-  top = @best(page.rate, min(page.reach(), @unsold_count))
+  top = @best(page.rate, count)
   proof whole_by_count(self, page.rate, top)
-  page.next_from(top, is_whole: top.size == @unsold_count)
+  (top, count == @unsold_count)
 }
 
 // A list of different unsold homes has them all just when it's as long as their count.

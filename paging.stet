@@ -1,7 +1,8 @@
 // Cuts a buyer's list into pages.
 //
 // A page starts after the last home of the page before, and not at a numbered place. A sale moves
-// every home behind it up the list, so counting places would skip one.
+// every home behind it up the list, so counting places would skip one. The page has that home's
+// figures as they were shown, so it has a place in any index's list.
 
 must not panic
 
@@ -18,7 +19,7 @@ pub type Page {
   pub readonly limits: Limits?,
   pub readonly rate: Rate,
   pub readonly full_size: PageSize,
-  // How long the list was, down to the last of these homes. Sales can only make that shorter.
+  // How long the list was, down to the last of these homes. It only says how far to look first.
   end: Size,
 }
 
@@ -45,29 +46,32 @@ internal fn before_first(limits: Limits?, rate: Rate, size: PageSize) -> Page {
   Page { homes: [], has_more: true, limits, rate, full_size: size, end: 0 }
 }
 
-// A list of this length is sure to reach the end of the next page.
+// In the index that gave this page, a list of this length reaches the end of the next one.
 internal fn Page.reach(self) -> Int { @end + @full_size }
 
 // Cuts the next page from the top of the buyer's list. `is_whole` says that the list has no more.
-internal fn Page.next_from(self, top: [Home], is_whole: Bool) -> Page {
-  claim result.is_for(@limits, @rate, @full_size) and result.homes.size <= @full_size
-  claim every home in result.homes { top.has(home) }
-  claim if @rate.has_in_order(top) {
-    @rate.has_in_order(result.homes)
-      and (every home in result.homes { not @has_passed(home) })
-      and (every home in top {
-        @has_passed(home) or @rate.accounts_for(result.homes, @full_size, home)
-      })
-      and (top.size < @reach() or result.homes.size == @full_size)
-      and result.has_more
-        == (not is_whole
-          or any home in top { not @has_passed(home) and not result.homes.has(home) })
+// It's none if `top` stops before the page does.
+internal fn Page.next_from(self, top: [Home], is_whole: Bool) -> Page? {
+  claim if is_whole { result is not none }
+  claim if result is some(next) {
+    next.is_for(@limits, @rate, @full_size)
+      and next.homes.size <= @full_size
+      and (is_whole or (next.has_more and next.homes.size == @full_size))
+      and every home in next.homes { top.has(home) }
   }
 
-  claim top.size <= @reach() or result.has_more
+  claim if @rate.has_in_order(top) and result is some(next) {
+    @rate.has_in_order(next.homes)
+      and (every home in next.homes { not @has_passed(home) })
+      and (every home in top {
+        @has_passed(home) or @rate.accounts_for(next.homes, @full_size, home)
+      })
+      and next.has_more
+        == (not is_whole or any home in top { not @has_passed(home) and not next.homes.has(home) })
+  }
 
   start = top.partition_point(home => @has_passed(home))
-  if start > @end { panic("the page came from another index") }
+  if start + @full_size > top.size and not is_whole { return none }
 
   end = min(start + @full_size, top.size)
   Page { ..self, homes: copy top[start..end], has_more: end < top.size or not is_whole, end }
