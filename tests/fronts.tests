@@ -1,9 +1,9 @@
 // Inputs that are large enough to fill the front, widen it and outgrow it.
 
-import besthomes { Amount, Home, Rate, with_front }
+import besthomes { Amount, Home, Index, Rate, with_front }
 import random { Rng }
 import ./plain
-import ./samples { any_rate, bowls, numbered }
+import ./samples { any_rate, bowls, numbered, units }
 
 // Sells `count` homes, mostly from among the best, and checks every answer on the way.
 fn sell_and_compare(edit rng: Rng, homes: [Home], count: Size) {
@@ -116,4 +116,14 @@ test "a list may come from far along one layer, on either side of its peak" {
 test "a long run of identical homes can be sold in any order" (seed: u64) {
   var rng = random.new(seed)
   sell_and_compare(edit rng, numbered(List.filled_by(140, at => (70 + at / 135, 300))), 140)
+}
+
+test "homes that cost nearly 10^15 are told apart by the last digit" {
+  index = Index(List.filled_by(2000, at => {
+    (unit, area) = (at + 1, 999_000 + (at + 1) % 20)
+    Home { unit, area, price: 999_999_999 * area + unit % 101 }
+  }))
+
+  expect units(index.best(Rate(999_999_999), 3)) == [101, 202, 303]
+  expect units(index.best(Rate(99_999_999_901, 100), 3)) == [1919, 1818, 1717]
 }
