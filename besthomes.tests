@@ -1,6 +1,7 @@
 // Tests that look inside an index, for what its answers alone wouldn't show.
 
 import random { Rng }
+import ./bench/cities { any_city }
 import ./bench/seasons { buildings }
 import ./rows { Spot, depth_count }
 import ./stock { Bounds, dot_of }
@@ -39,6 +40,17 @@ test "there's a front up to the limit on figures, and none beyond it" {
   expect with_front(numbered([(0, 0), (area, price)])).front is not none
   expect with_front(numbered([(0, 0), (area + 1, price)])).front is none
   expect with_front(numbered([(0, 0), (area, price + 1)])).front is none
+}
+
+test "a development keeps its front in any units, and with any one home added" (seed: u64) {
+  var rng = random.new(seed)
+  homes = buildings(edit rng, 10)
+  city = any_city(edit rng)
+  var index = Index(city.scaled(homes) + city.added)
+  for _ in 0..20 {
+    expect index.front is not none
+    index.sell(index.best(any_rate(edit rng, index.layers.homes), 1)[0].unit)
+  }
 }
 
 // The proof that scores fit in floats takes these bounds on trust.

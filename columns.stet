@@ -12,6 +12,9 @@ pub const exact_limit = 1 << 52
 
 // Whether homes whose figures go no higher than these can be `Dot`s.
 pub fn can_be_dots(max_area: Amount, max_price: Amount) -> Bool {
+  // Real homes can, in any currency and any unit of area.
+  claim if max_area < 1_000_000 and max_price < 1_000_000_000_000_000 { result }
+
   // No figure is too large for an F64, and nor is a product of two differences, as in `reaches`.
   claim if result {
     max(max_area, max_price) < 1 << 52 and 2 * max_area * max_price <= 1 << 53

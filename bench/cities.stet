@@ -1,7 +1,7 @@
 // Times the city's buyers in other units and with more homes, beside the plain city.
 
 import besthomes { Home, Index, Limits, PositiveAmount, Rate }
-import random
+import random { Rng }
 import ./budgets { micros }
 import ./seasons { buildings }
 
@@ -15,6 +15,32 @@ pub data City {
   price_scale: PositiveAmount = 1,
   area_scale: PositiveAmount = 1,
   added: List<Home> = [],
+}
+
+pub fn City.scaled(self, homes: [Home]) -> List<Home> {
+  homes.map(home => Home {
+    ..home,
+    price: home.price * @price_scale,
+    area: home.area * @area_scale,
+  })
+}
+
+// Other units and one more home, with prices under 10^15 and areas under a million.
+pub fn any_city(edit rng: Rng) -> City {
+  (price_scale, area_scale) = (up_to(edit rng, 700_000_000), up_to(edit rng, 540))
+  (price, area) = (up_to(edit rng, 999_999_999_999_999), up_to(edit rng, 999_999))
+  City {
+    name: "prices times {price_scale}, areas times {area_scale}, and {area} for {price}",
+    price_scale,
+    area_scale,
+    added: [Home { unit: 1, price, area }],
+  }
+}
+
+// Half of these are near the most, and the rest have any number of digits.
+fn up_to(edit rng: Rng, most: PositiveAmount) -> PositiveAmount {
+  halvings = if rng.chance(0.5) { 0 } else { rng.below(most.bit_width()) }
+  rng.between(1, most >> halvings)
 }
 
 // These have the plain city's answers.
@@ -38,13 +64,7 @@ pub fn Times.over(self, plain: Times) -> F64 {
 
 pub fn measure(city: City) -> Times {
   var rng = random.new(1)
-  homes = buildings(edit rng, 5000).map(home => Home {
-    ..home,
-    price: home.price * city.price_scale,
-    area: home.area * city.area_scale,
-  })
-
-  built = Index(homes + city.added)
+  built = Index(city.scaled(buildings(edit rng, 5000)) + city.added)
   rates = List.filled_by(buyers, _ => {
     Rate(rng.between(3000, 7000) * city.price_scale, 10 * city.area_scale)
   })

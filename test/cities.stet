@@ -1,5 +1,6 @@
 // Checks that the city takes at most five times as long in other units, or with more homes.
 
+import random
 import ../bench/cities { City, Times }
 
 fn main() {
@@ -7,6 +8,9 @@ fn main() {
   for city in cities.dear_cities() {
     if checked(city, plain).checksum != plain.checksum { panic("the answers have changed") }
   }
+
+  var rng = random.new(1)
+  for _ in 0..8 { _ = checked(cities.any_city(edit rng), plain) }
 }
 
 fn checked(city: City, plain: Times) -> Times {
