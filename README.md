@@ -134,7 +134,7 @@ A page is cut from the list down to its end, and takes about as long as that lis
 ### Without the front
 The answers to searches without limits are the same, but come from the index's own layers, if:
 - there are fewer than 744 homes
-- the homes come in more than 32,768 sizes, or the largest area times the largest price is about 2^52 or more
+- the homes come in more than 32,768 sizes, or any home's price or area is 2^52 or more, which is about 4.5 × 10^15
 - a layer of the front has ever been too long for its rows, as when the homes lie along one curve. The limit is 31 points at 744 homes and 63 at 1,224, and rises to 1,023 from 15,624 homes up
 - a list goes deeper than the front, which can happen above 10 homes and always does above 64
 
@@ -190,6 +190,6 @@ These parts aren't proved, so the proofs above rest on checks, which panic if th
 - **The front's answers.** They're compared with a plain version that scores every home (tests/plain.tests) and with the proved search, as homes are sold down to the last. besthomes.tests also compares all ten of its layers with a fresh peeling as sales mend them. Small test inputs are given a front by besthomes.fakes. The inputs include identical homes, homes in a line, wide layers, rates that cause or just miss a tie, and figures up to the largest Int.
 - **Pages from the front.** tests/paging.tests compares pages with the plain version, with and without limits, as homes sell between them, as several buyers page at once, and as a page goes from one index to another.
 - **Sorting and peeling,** including that the layers are convex and nested, and the catalog in order, in the sense that the proofs need. That a rate is in lowest terms is only tested too.
-- **Floats,** in the front and in the build for few sizes. It's proved that figures and rates that pass the limits keep the products and the scores within 2^53. That the code applies those limits, that its floats are then exact, and that every close call goes to exact arithmetic are tested, on both sides of each limit and on points that miss a line by the least amount.
-- **Work and size.** ranking.tests checks that a search opens no more of the index's layers than it needs, besthomes.tests that the front is kept and used and its catalog trimmed, test/size.stet the memory of 1 to 100,000 homes, and test/work.stet that building, selling and each search stay within a limit on CPU time, for 100,000 homes of awkward shapes. test/limits.stet checks that in the city, the best 10, the favorite and the stretch within limits each take under a twentieth of the time of scoring every home, and test/paging.stet that a page there takes under four times as long as its list.
+- **Floats,** in the front and in the build for few sizes. It's proved that the limit on figures lets through all prices under 10^15 and areas under a million, and none of 2^52 or more, and that a rate that passes its own limit keeps the scores within 2^53. That the code applies those limits, that rounding never reverses an order, and that every close call goes to exact arithmetic are tested, on both sides of each limit and on points that miss a line by the least amount.
+- **Work and size.** ranking.tests checks that a search opens no more of the index's layers than it needs, besthomes.tests that the front is kept and used and its catalog trimmed, test/size.stet the memory of 1 to 100,000 homes, and test/work.stet that building, selling and each search stay within a limit on CPU time, for 100,000 homes of awkward shapes. test/limits.stet checks that in the city, the best 10, the favorite and the stretch within limits each take under a twentieth of the time of scoring every home, test/paging.stet that a page there takes under four times as long as its list, and test/cities.stet that the city takes at most five times as long in other units, or with homes added.
 - **Large inputs.** test/large.stet checks the rankings and changes of 100,000 homes, test/limits.stet the answers within limits for those and for the city, test/paging.stet the pages of 100,000, and test/season.stet checks that the season's answers are the ones that the layers alone gave.

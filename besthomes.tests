@@ -35,11 +35,10 @@ test "a new index's layers are convex and nested, as the proofs need" (seed: u64
 }
 
 test "there's a front up to the limit on figures, and none beyond it" {
-  area_bits = each(0, 1, 24, 26, 51, 52)
-  (area, price) = ((1 << area_bits) - 1, (1 << (52 - area_bits)) - 1)
-  expect with_front(numbered([(0, 0), (area, price)])).front is not none
-  expect with_front(numbered([(0, 0), (area + 1, price)])).front is none
-  expect with_front(numbered([(0, 0), (area, price + 1)])).front is none
+  (most, other) = ((1 << 52) - 1, (1 << each(0, 1, 24, 26, 51, 52)) - 1)
+  expect with_front(numbered([(0, 0), (most, other), (other, most)])).front is not none
+  expect with_front(numbered([(0, 0), (most + 1, other)])).front is none
+  expect with_front(numbered([(0, 0), (other, most + 1)])).front is none
 }
 
 test "a development keeps its front in any units, and with any one home added" (seed: u64) {
@@ -59,7 +58,7 @@ test "a front's bounds are just above every home's figures" (seed: u64, shape: S
   homes = generate(edit rng, shape, 20)
   area = homes.map(home => home.area).max() else panic("there are homes")
   price = homes.map(home => home.price).max() else panic("there are homes")
-  if (i128(area) + 1) * (i128(price) + 1) <= 1 << 52 {
+  if max(area, price) < 1 << 52 {
     expect with_front(homes).front?.stock.bounds == Bounds { area: area + 1, price: price + 1 }
   } else {
     expect with_front(homes).front is none
@@ -149,7 +148,8 @@ fn take_cheap_side(homes: [Home], edit points: List<List<Size>>) -> List<List<Si
     c = homes[column[0][0]]
     while side.size >= 2 {
       (a, b) = (homes[side[side.size - 2][0]], homes[side[side.size - 1][0]])
-      if (b.area - a.area) * (c.price - a.price) >= (c.area - a.area) * (b.price - a.price) {
+      if i128(b.area - a.area) * (c.price - a.price)
+          >= i128(c.area - a.area) * (b.price - a.price) {
         break
       }
 

@@ -6,7 +6,7 @@
 import masks
 import ./scoring { Amount }
 
-// An F64 holds every whole number up to twice this. So products that stay below it, and their sums
+// An F64 holds every whole number up to twice this. So figures that stay below it, and their sums
 // and differences, are exact, and can be worked out in vectors.
 pub const exact_limit = 1 << 52
 
@@ -15,23 +15,32 @@ pub fn can_be_dots(max_area: Amount, max_price: Amount) -> Bool {
   // Real homes can, in any currency and any unit of area.
   claim if max_area < 1_000_000 and max_price < 1_000_000_000_000_000 { result }
 
-  // No figure is too large for an F64, and nor is a product of two differences, as in `reaches`.
-  claim if result {
-    max(max_area, max_price) < 1 << 52 and 2 * max_area * max_price <= 1 << 53
-  }
+  // No figure is too large for an F64.
+  claim if result { max(max_area, max_price) < 1 << 52 }
 
-  (i128(max_area) + 1) * (i128(max_price) + 1) <= exact_limit
+  max_area < exact_limit and max_price < exact_limit
 }
 
 // A point on the plot, whose figures are whole numbers. An infinite price stands for no point.
 pub data Dot { area: F64, price: F64 }
 
+pub inline fn whole(figure: F64) -> Int { figure.to_int() else panic("a dot's figures are whole") }
+
 // Whether this is on or under the line through two others, of which `left` is the smaller. It's
 // false if there's no such point.
 pub inline fn Dot.reaches(self, left: Dot, right: Dot) -> Bool {
+  height = @rough_height(left, right)
+  if height != 0.0 { return height < 0.0 }
+
+  i128(whole(@price - left.price)) * whole(right.area - left.area)
+    <= i128(whole(right.price - left.price)) * whole(@area - left.area)
+}
+
+// It's positive if this is above that line, and negative if it's under. Rounding never reverses the
+// order of the two products, but it may make them level, so 0 only means on the line or near it.
+inline fn Dot.rough_height(self, left: Dot, right: Dot) -> F64 {
   (@price - left.price) * (right.area - left.area)
-      - (right.price - left.price) * (@area - left.area)
-    <= 0.0
+    - (right.price - left.price) * (@area - left.area)
 }
 
 const block_size = 16
@@ -85,10 +94,10 @@ pub inline fn Heads.trace_to(edit self, end: Link) {
   for first in start.column + 1..end.column by block_size {
     areas = @areas[first..first + block_size]
     prices = @prices[first..first + block_size]
-    reaching = masks.bitmask_x16(
-      at => Dot { area: areas[at], price: prices[at] }.reaches(start.dot, end.dot)
+    near = masks.bitmask_x16(
+      at => Dot { area: areas[at], price: prices[at] }.rough_height(start.dot, end.dot) <= 0.0
     )
-    var rest = u64(reaching) & ((u64(1) << min(end.column - first, block_size)) - 1)
+    var rest = u64(near) & ((u64(1) << min(end.column - first, block_size)) - 1)
     while rest != 0 {
       @add(@link(first + masks.first_set_bit(rest)))
       rest = masks.clear_first_set_bit(rest)

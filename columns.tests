@@ -9,8 +9,8 @@ fn expect_exact(left: (Amount, Amount), point: (Amount, Amount), right: (Amount,
 }
 
 test can_be_dots {
-  (1 << 26) - 1, (1 << 26) - 1     => true
-  (1 << 26) - 1, 1 << 26           => false
+  (1 << 52) - 1, (1 << 52) - 1     => true
+  (1 << 26) - 1, 1 << 26           => true
   (1 << 52) - 1, 0                 => true
   1 << 52, 0                       => false
   0, 1 << 52                       => false
@@ -20,7 +20,7 @@ test can_be_dots {
 // The sizes go well past the limit, so that this fails if it's ever raised too far.
 test "points that can be dots are put on the right side of a line, however near" (seed: u64) {
   var rng = random.new(seed)
-  for bits in 48..58 {
+  for bits in 48..112 {
     lattice = any_lattice(edit rng, bits)
     (area, price) = lattice.point(lattice_size - 1, lattice_size - 1)
     if not can_be_dots(area, price) { continue }
@@ -34,7 +34,7 @@ test "points that can be dots are put on the right side of a line, however near"
 }
 
 test "a point that misses a line by the least amount is told apart, at the very limit" {
-  side = (1 << 26) - 1
+  side = (1 << each(26, 27, 52)) - 1
   for area in side - 2..=side {
     for price in side - 3..=side {
       expect_exact((0, 0), (area, price), (side, side - 1))

@@ -4,7 +4,7 @@
 // spare places on either side. Each figure has a list of its own, for vector instructions to read.
 
 import masks
-import ./columns { Dot, exact_limit }
+import ./columns { Dot, exact_limit, whole }
 import ./layers { Layers }
 
 // Each layer has a home that beats all those behind it, so the front has at least this many of the
@@ -115,8 +115,6 @@ pub fn Rows.exact_peak(self, depth: Depth, rise: Int, run: Int) -> Place {
     i128(whole(right.price - left.price)) * run < i128(whole(right.area - left.area)) * rise
   })
 }
-
-pub inline fn whole(figure: F64) -> Int { figure.to_int() else panic("a dot's figures are whole") }
 
 // The steepness of an edge or a rate, rounded. Rounding never reverses an order, so two slopes that
 // differ compare just as the exact fractions do.

@@ -3,7 +3,7 @@ import ./tests/samples { any_lattice }
 
 test "rounding never puts two slopes out of order" (seed: u64) {
   var rng = random.new(seed)
-  lattice = any_lattice(edit rng, rng.between(8, 58))
+  lattice = any_lattice(edit rng, rng.between(8, each(58, 80)))
   sign = 2 * rng.below(2) - 1
   for _ in 0..50 {
     (run, rise) = lattice.point(rng.below(9), 1 + rng.below(9))

@@ -35,7 +35,7 @@ fn main() {
   check("the widest front", widest, 560_000)
   check("a curve that a bargain hides", hidden_curve(30_000), 1_100_000)
 
-  huge = buildings(edit rng, 100).map(home => Home { ..home, price: home.price << 30 })
+  huge = buildings(edit rng, 100).map(home => Home { ..home, price: home.price << 33 })
   check("no front", huge, 8_000)
 }
 

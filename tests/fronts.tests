@@ -64,9 +64,9 @@ test "rates that round to the same slope as an edge fall on the right side of it
 }
 
 test "figures and rates on either side of the front's limits give the same answers" {
-  // With 1 added to each, the figures multiply to just 2^52, to just over it, or to about 2^62.
-  area = (1 << 24) - each(0, 1)
-  price = (1 << each(28, 38)) - each(0, 1)
+  // The figures multiply to about 2^52 or more, and each may be on either side of that itself.
+  area = (1 << each(24, 52)) - each(0, 1)
+  price = (1 << each(28, 38, 52)) - each(0, 1)
   homes = numbered([(0, 0), (0, price), (1, 1), (area - 1, 5), (area, price), (area, price - 1)])
   index = with_front(homes)
   expect index.changes() == plain.changes(homes)

@@ -36,14 +36,16 @@ pub fn numbered(figures: [(Amount, Amount)]) -> List<Home> {
 pub fn units(homes: [Home]) -> List<Int> { homes.map(home => home.unit) }
 
 // The unit numbers are shuffled, and include negative ones. A third of the time the figures are
-// scaled up, too far for a front or a sweep, so that each shape also tests the general code.
+// scaled up too far for a front or a sweep, so that each shape also tests the general code. Another
+// third, they're scaled just so far that floats round their products.
 pub fn generate(edit rng: Rng, shape: Shape, count: Size) -> List<Home> {
   var numbers = List.filled_by(count, at => 3 * at - 20), homes = List<Home>()
   rng.shuffle(edit numbers)
-  scale = if shape is not (:extreme | :sliver) and rng.below(3) == 0 { 1 << 30 } else { 1 }
+  scales = [1, rng.between(1 << 30, 1 << 42), 1 << 53]
+  scale = if shape is :extreme | :sliver { 1 } else { scales[rng.below(3)] }
 
-  // Half of the slivers are within the limit on floats, which is 2^52, and half are beyond it.
-  lattice = any_lattice(edit rng, rng.between(47, 58))
+  // Floats round the slivers' products from 2^53 up, and the largest are too large for a front.
+  lattice = any_lattice(edit rng, rng.between(47, [58, 110][rng.below(2)]))
   for unit in numbers {
     (area, price) = figures_of(edit rng, shape, lattice)
     homes.push(Home { unit, area: scale * area, price: scale * price })
@@ -73,12 +75,13 @@ pub type Lattice { short: (Amount, Amount), long: (Amount, Amount) }
 
 pub const lattice_size = 6
 
-// Its farthest point's area times its price is a little over 2^bits.
+// Its farthest point's area times its price is a little over 2^bits, unless that would take a
+// price over 2^56.
 pub fn any_lattice(edit rng: Rng, bits: Int) -> Lattice {
   var lattice = Lattice { short: (0, 1), long: (1, rng.between(1, 1 << rng.between(1, 20))) }
   loop {
     (area, price) = lattice.point(lattice_size - 1, lattice_size - 1)
-    if area * price >= 1 << bits { return lattice }
+    if i128(area) * price >= i128(1) << bits or price >= 1 << 56 { return lattice }
     kept = if rng.chance(0.8) { lattice.long } else { lattice.short }
     lattice = Lattice { short: kept, long: lattice.point(1, 1) }
   }
