@@ -1,6 +1,6 @@
 // Times the city's buyers in other units and with more homes, beside the plain city.
 
-import besthomes { Home, Index, Limits, PositiveAmount, Rate }
+import besthomes { Amount, Home, Index, Limits, PositiveAmount, Rate }
 import random { Rng }
 import ./budgets { micros }
 import ./seasons { buildings }
@@ -52,6 +52,13 @@ pub fn dear_cities() -> List<City> {
     City { name: "a villa in dong", price_scale: 25_000, area_scale: 10, added: [villa] },
     City { name: "tiny units", price_scale: 500_000_000, area_scale: 500 },
   ]
+}
+
+// Units 1 and up, each a step larger than the last, at one price for each unit of area.
+pub fn flat_priced(count: Size, least_area: Amount = 400, rate: Amount = 340) -> List<Home> {
+  List.filled_by(count, at => {
+    Home { unit: at + 1, price: rate * (least_area + at), area: least_area + at }
+  })
 }
 
 // `checksum` is of the unit numbers that the buyers were offered.

@@ -1,12 +1,19 @@
 // Checks that the city takes at most five times as long in other units, or with more homes.
 
+import besthomes { Index, Rate }
 import random
-import ../bench/cities { City, Times }
+import ../bench/cities { City, Times, flat_priced }
+import ../bench/seasons { buildings }
 
 fn main() {
   plain = cities.measure(City { name: "the plain city" })
   for city in cities.dear_cities() {
     if checked(city, plain).checksum != plain.checksum { panic("the answers have changed") }
+  }
+
+  for count in [1024, 5000] {
+    check_flat_priced(count)
+    _ = checked(City { name: "{count} homes at 340", added: flat_priced(count) }, plain)
   }
 
   var rng = random.new(1)
@@ -17,4 +24,16 @@ fn checked(city: City, plain: Times) -> Times {
   times = cities.measure(city)
   if times.over(plain) > 5.0 { panic("this city is much slower than the plain one") }
   times
+}
+
+fn check_flat_priced(count: Size) {
+  var rng = random.new(1)
+  index = Index(buildings(edit rng, 5000) + flat_priced(count))
+  lower = index.favorite(Rate(345))?.lower else panic("a smaller home catches up")
+  if index.best(Rate(340), 3).map(home => home.unit) != [1, 2, 3]
+      or index.best(Rate(345), 3).map(home => home.unit) != [count, count - 1, count - 2]
+      or (lower.rate, lower.below.unit, lower.at.unit, lower.above.unit)
+        != (Rate(340), 1, 1, count) {
+    panic("the development's homes are ranked wrongly")
+  }
 }
