@@ -1,7 +1,7 @@
 // Tests that look inside an index, for what its answers alone wouldn't show.
 
 import random { Rng }
-import ./bench/cities { any_city }
+import ./bench/cities { any_city, any_flat_priced }
 import ./bench/seasons { buildings }
 import ./rows { Spot, depth_count }
 import ./stock { Bounds, dot_of }
@@ -50,6 +50,12 @@ test "a development keeps its front in any units, and with any one home added" (
     expect index.front is not none
     index.sell(index.best(any_rate(edit rng, index.layers.homes), 1)[0].unit)
   }
+}
+
+test "the front holds a development that's priced by the square meter, as it sells" (seed: u64) {
+  var rng = random.new(seed)
+  homes = buildings(edit rng, 2) + any_flat_priced(edit rng)
+  sell_and_inspect(edit rng, homes, 4, 3)
 }
 
 // The proof that scores fit in floats takes these bounds on trust.

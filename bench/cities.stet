@@ -61,6 +61,12 @@ pub fn flat_priced(count: Size, least_area: Amount = 400, rate: Amount = 340) ->
   })
 }
 
+// Up to 5,000 such homes, which are about as cheap as the city's cheapest, or cheaper.
+pub fn any_flat_priced(edit rng: Rng) -> List<Home> {
+  (count, least_area) = (rng.between(1, 5000), rng.between(100, 2000))
+  flat_priced(count, least_area, rate: rng.between(280, 380))
+}
+
 // `checksum` is of the unit numbers that the buyers were offered.
 pub data Times { serving_ms: F64, within_us: F64, checksum: Int }
 

@@ -18,6 +18,10 @@ fn main() {
 
   var rng = random.new(1)
   for _ in 0..8 { _ = checked(cities.any_city(edit rng), plain) }
+  for _ in 0..6 {
+    added = cities.any_flat_priced(edit rng)
+    _ = checked(City { name: "{added.size} homes from {added[0]} up", added }, plain)
+  }
 }
 
 fn checked(city: City, plain: Times) -> Times {
