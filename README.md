@@ -85,7 +85,7 @@ Any index takes any page, such as the new one that you build to change a price. 
 ## Size and speed
 The index is the records themselves, in the order of their layers. Beside them it keeps 4 bytes for each layer's boundary, a bit for each home to mark it sold, and 4 bytes for each home to find it by unit number.
 
-Buyers take the best homes first, so sales soon eat through hundreds of layers. The index therefore also keeps a *front*: the cheap side of the ten outer layers of the homes that are still for sale. A search starts there, and each sale mends it. It takes 4 bytes for each distinct pair of price and area, 28 for each distinct area, up to 64 KB to find its homes by unit number, and from 18 KB to 375 KB for the rows that hold its layers. Those rows may never take more than the records do, so a small index has no front, and none takes much more than 2 KB plus four times its records.
+Buyers take the best homes first, so sales soon eat through hundreds of layers. The index therefore also keeps a *front*: the cheap side of the ten outer layers of the homes that are still for sale. A search starts there, and each sale mends it. It takes 4 bytes for each distinct pair of price and area, 28 for each distinct area, up to 64 KB to find its homes by unit number, and from 18 KB up for the rows that hold its layers: 375 KB if the longest layer has 1,000 points, and at most 3 MB. Those rows may never take more than the records do, so a small index has no front, and none takes much more than 2 KB plus four times its records.
 
 | Homes | Their records | The whole index |
 |-:|-:|-:|
@@ -135,7 +135,7 @@ A page is cut from the list down to its end, and takes about as long as that lis
 The answers to searches without limits are the same, but come from the index's own layers, if:
 - there are fewer than 744 homes
 - the homes come in more than 32,768 sizes, or any home's price or area is 2^52 or more, which is about 4.5 × 10^15
-- a layer of the front has ever been too long for its rows, as when the homes lie along one curve. The limit is 31 points at 744 homes and 63 at 1,224, and rises to 1,023 from 15,624 homes up
+- a layer of the front has ever been too long for its rows, as when homes of many sizes lie along one curve, or all cost the same for each square meter. The limit is 31 points at 744 homes, 63 at 1,224 and 1,023 at 15,624, and rises to 8,191 from 123,144 homes up
 - a list goes deeper than the front, which can happen above 10 homes and always does above 64
 
 A search then takes a microsecond or two in a new index. Two things slow it, and at their worst make it several times slower than scoring every home.
@@ -191,5 +191,5 @@ These parts aren't proved, so the proofs above rest on checks, which panic if th
 - **Pages from the front.** tests/paging.tests compares pages with the plain version, with and without limits, as homes sell between them, as several buyers page at once, and as a page goes from one index to another.
 - **Sorting and peeling,** including that the layers are convex and nested, and the catalog in order, in the sense that the proofs need. That a rate is in lowest terms is only tested too.
 - **Floats,** in the front and in the build for few sizes. It's proved that the limit on figures lets through all prices under 10^15 and areas under a million, and none of 2^52 or more, and that a rate that passes its own limit keeps the scores within 2^53. That the code applies those limits, that rounding never reverses an order, and that every close call goes to exact arithmetic are tested, on both sides of each limit and on points that miss a line by the least amount.
-- **Work and size.** ranking.tests checks that a search opens no more of the index's layers than it needs, besthomes.tests that the front is kept and used and its catalog trimmed, test/size.stet the memory of 1 to 100,000 homes, and test/work.stet that building, selling and each search stay within a limit on CPU time, for 100,000 homes of awkward shapes. test/limits.stet checks that in the city, the best 10, the favorite and the stretch within limits each take under a twentieth of the time of scoring every home, test/paging.stet that a page there takes under four times as long as its list, and test/cities.stet that the city takes at most five times as long in other units, or with homes added.
+- **Work and size.** ranking.tests checks that a search opens no more of the index's layers than it needs, besthomes.tests that the front is kept and used and its catalog trimmed, test/size.stet the memory of 1 to 124,000 homes, and test/work.stet that building, selling and each search stay within a limit on CPU time, for 100,000 homes of awkward shapes. test/limits.stet checks that in the city, the best 10, the favorite and the stretch within limits each take under a twentieth of the time of scoring every home, test/paging.stet that a page there takes under four times as long as its list, and test/cities.stet that the city takes at most five times as long in other units, or with homes added.
 - **Large inputs.** test/large.stet checks the rankings and changes of 100,000 homes, test/limits.stet the answers within limits for those and for the city, test/paging.stet the pages of 100,000, and test/season.stet checks that the season's answers are the ones that the layers alone gave.

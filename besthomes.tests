@@ -80,8 +80,8 @@ test "there's a front up to the limit on sizes, and none beyond it" {
   expect (index.front is not none) == (sizes == 1 << 15)
 }
 
-test "the front lasts until a sale gives one of its layers 1,024 points" {
-  width = each(1023, 1024)
+test "the front lasts until a sale gives one of its layers 8,192 points" {
+  width = each(1023, 1024, 8191, 8192)
   curve: List<(Amount, Amount)> = List.filled_by(width, at => (at + 1, 100 + at * at))
   var figures = List<(Amount, Amount)>()
   for price in 0..depth_count { figures.extend([(0, price), (width + 1, price)]) }
@@ -89,7 +89,7 @@ test "the front lasts until a sale gives one of its layers 1,024 points" {
   var index = with_front(numbered(figures + curve))
   expect index.front is not none
   for unit in 1..=figures.size { index.sell(unit) }
-  expect (index.front is not none) == (width < 1024)
+  expect (index.front is not none) == (width < 8192)
 }
 
 test "there's a front just when its rows take no more room than the records" {

@@ -2,7 +2,7 @@
 
 import ./columns { exact_limit }
 import ./favorites { Change, Favorite }
-import ./layers { Layers }
+import ./layers { Layers, gallop }
 import ./rows { Place, Rows, margin, slope_of }
 import ./scoring { Home, Rate, break_even }
 
@@ -69,35 +69,45 @@ pub fn Edges.changes(self, layers: Layers) -> List<Change> {
 pub fn Edges.mend(edit self, rows: Rows, homes: [Home], from: Place, old_end: Place) {
   // The points first..=last span all the edges that are new, or that have lost a part.
   var first = max(from - 1, start), old_last = min(old_end, start + @edges.size)
-  while first > start and @is_straight_at(first) { first -= 1 }
-  while @is_straight_at(old_last) { old_last += 1 }
+  if @straight_rate_at(first) is some(rate) {
+    first = start + @edges.partition_point(edge => edge.rate.is_below(rate))
+  }
+
+  if @straight_rate_at(old_last) is some(rate) {
+    old_last = start + @edges.partition_point(edge => not rate.is_below(edge.rate))
+  }
 
   kept = @edges.size - (old_last - first)
   size = max(rows.end(0) - start - 1, 0)
   last = first + size - kept
   if size > @edges.size { @edges.grow_to(size, unknown) }
-  @edges.copy_items(old_last - start, last - start, size - (last - start))
+  if last != old_last {
+    @edges.copy_items(old_last - start, last - start, size - (last - start))
+  }
+
   @edges.truncate(size)
 
   while first < last {
-    below = rows.spots[first].first
-    var corner = first + 1, above = rows.spots[corner].first
-    var at = if homes[above].unit < homes[below].unit { above } else { below }
-    while corner < last and rows.dot(corner + 1).reaches(rows.dot(first), rows.dot(corner)) {
-      corner += 1
-      above = rows.spots[corner].first
-      if homes[above].unit < homes[at].unit { at = above }
+    (left, next) = (rows.dot(first), rows.dot(first + 1))
+    further = gallop(last - first - 1, more => rows.dot(first + 1 + more).reaches(left, next))
+    corner = first + 1 + further
+    (below, above) = (rows.spots[first].first, rows.spots[corner].first)
+    var at = below, lowest = homes[below].unit
+    for spot in rows.spots[first + 1..corner + 1] {
+      unit = homes[spot.first].unit
+      if unit < lowest { (at, lowest) = (spot.first, unit) }
     }
 
     edge = Edge { rate: break_even(homes[below], homes[above]), below, at, above }
-    for each in first..corner { @edges[each - start] = edge }
+    @edges[first - start..corner - start].fill(edge)
     first = corner
   }
 }
 
 const unknown = Edge { rate: Rate(0), below: 0, at: 0, above: 0 }
 
-// Whether the point that was at this place was in the middle of an edge.
-inline fn Edges.is_straight_at(self, at: Place) -> Bool {
-  start < at < start + @edges.size and @edges[at - start - 1].rate == @edges[at - start].rate
+// If the point that was at this place was in the middle of an edge, this is that edge's rate.
+inline fn Edges.straight_rate_at(self, at: Place) -> Rate? {
+  (before, after) = (try @edges.get(at - start - 1), try @edges.get(at - start))
+  if before.rate == after.rate { after.rate } else { none }
 }

@@ -14,7 +14,7 @@ pub const depth_count = 10
 // Rows start with room for this many points, and double when a layer fills one. Past `max_width`, a
 // sale would move too much, and the index does without a front.
 const min_width = 32
-const max_width = 1024
+const max_width = 8192
 
 // There are at least this many stops before and after each layer, so that a block of places can be
 // read or moved with no test for where the layer ends.
@@ -192,7 +192,7 @@ inline fn move<T: Plain>(edit items: [T], from: Place, to: Place, end: Place, at
     var block = [at_stop; margin]
     block.copy_from(items[from..from + margin])
     items[to..to + margin].copy_from(block)
-  } else {
+  } else if from != to {
     items.copy_items(from, to, end - from)
     for at in end + to - from..end { items[at] = at_stop }
   }

@@ -31,8 +31,11 @@ fn main() {
   curve = List.filled_by(1000, at => Home { unit: at, area: at, price: at * at })
   check("a curve", curve, 24_000)
 
-  widest = List.filled_by(16_000, unit => Home { ..curve[unit % curve.size], unit })
-  check("the widest front", widest, 560_000)
+  wide = List.filled_by(16_000, unit => Home { ..curve[unit % curve.size], unit })
+  check("a wide front", wide, 560_000)
+
+  widest = List.filled_by(124_000, unit => Home { unit, area: unit % 8000, price: unit % 8000 })
+  check("the widest front", widest, 4_000_000)
   check("a curve that a bargain hides", hidden_curve(30_000), 1_100_000)
 
   huge = buildings(edit rng, 100).map(home => Home { ..home, price: home.price << 33 })

@@ -43,7 +43,7 @@ test "wide layers with straight edges and twins keep their changes as they sell"
 
 test "a sale may uncover a layer that's too long for the front" {
   // The homes under the bowl hide it, ten layers deep or less.
-  width = each(30, 31, 1022, 1023)
+  width = each(30, 31, 1022, 1023, 8191, 8192)
   var figures: List<(Amount, Amount)> = List.filled_by(width, at => (at + 1, 100 + at * at))
   for price in 0..each(0, 1, 10) { figures.extend([(0, price), (width + 1, price)]) }
 
