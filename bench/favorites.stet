@@ -1,7 +1,9 @@
 // Times the favorite beside finding it by a scan of every home, and panics if the two disagree.
 
-import besthomes { Home, Index, Limits, Rate }
+import besthomes { Favorite, Home, Index, Limits, Rate }
+import random
 import ./budgets { micros }
+import ./markets { Market }
 
 // Triangles, one inside another, whose tips are the cheapest homes.
 pub fn triangles(count: Size) -> List<Home> {
@@ -12,14 +14,61 @@ pub fn triangles(count: Size) -> List<Home> {
   })
 }
 
+// Bowls of this many sizes, one inside another, which make layers of about twice as many homes.
+pub fn bowls(count: Size, width: Size) -> List<Home> {
+  List.filled_by(count, unit => {
+    (area, depth) = (unit % width, unit / width)
+    Home { unit, area: count * area, price: count * (2 * area - width).pow(2) + depth }
+  })
+}
+
+pub fn homes_of(market: Market, count: Size) -> List<Home> {
+  var rng = random.new(1)
+  List.filled_by(count, unit => {
+    (area, price) = markets.figures(edit rng, market, count)
+    Home { unit, area, price }
+  })
+}
+
+// The most scans that the favorite takes as the best homes sell, with a front and without one.
+pub fn worst_of_season(homes: [Home]) -> F64 {
+  var worst = 0.0
+  for premium in [0, 1 << 52] {
+    built = Index(homes.map(home => Home { ..home, price: home.price + premium }))
+    for rate in [Rate(0), Rate(1), Rate(50)] {
+      var index = copy built, sold = 0
+      for percent in [0, 1, 10, 50, 90, 99] {
+        for home in index.best(rate, homes.size * percent / 100 - sold) {
+          index.sell(home.unit)
+          sold += 1
+        }
+
+        worst = max(worst, times_a_scan(index, rate))
+      }
+    }
+  }
+
+  worst
+}
+
 // How many times as long the favorite takes as it does within limits that rule nothing out. In an
 // index that has no front, that's a scan.
-pub fn times_a_scan(index: Index, rate: Rate, repeats: Size = 1) -> F64 {
-  (rates, anything) = (List.filled(repeats, rate), Limits())
+pub fn times_a_scan(index: Index, rate: Rate) -> F64 {
+  anything = Limits()
   if index.favorite(rate) != index.favorite_within(anything, rate) {
     panic("the favorite disagrees with scanning every home")
   }
 
-  micros(rates, each => index.favorite(each))
-    / micros(rates, each => index.favorite_within(anything, each))
+  time(rate, each => index.favorite(each))
+    / time(rate, each => index.favorite_within(anything, each))
+}
+
+// Repeats a search until it takes long enough for the clock.
+fn time(rate: Rate, search: fn(Rate) -> Favorite?) -> F64 {
+  var repeats = 1
+  loop {
+    mean = micros(List.filled(repeats, rate), each => search(each))
+    if mean * F64(repeats) >= 100.0 { return mean }
+    repeats *= 4
+  }
 }

@@ -1,7 +1,8 @@
 // Checks that the favorite never takes much longer than finding it by a scan of every home.
 
 import besthomes { Index, Rate }
-import ../bench/favorites { times_a_scan, triangles }
+import ../bench/favorites { bowls, homes_of, times_a_scan, triangles, worst_of_season }
+import ../bench/markets { Market }
 
 fn main() {
   var index = Index(triangles(1_000_000))
@@ -12,6 +13,15 @@ fn main() {
   }
 
   check("triangles", times_a_scan(index, Rate(0)))
+  for count in [30, 300, 3000, 100_000] {
+    for market in Market.all {
+      check("{count} homes, {market.name}", worst_of_season(homes_of(market, count)))
+    }
+
+    for width in [3, 20, 150] {
+      check("{count} homes in bowls of {width}", worst_of_season(bowls(count, width)))
+    }
+  }
 }
 
 fn check(name: Str, scans: F64) {
