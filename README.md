@@ -138,9 +138,11 @@ The answers to searches without limits are the same, but come from the index's o
 - a layer of the front has ever been too long for its rows, as when homes of many sizes lie along one curve, or all cost the same for each square meter. The limit is 31 points at 744 homes, 63 at 1,224 and 1,023 at 15,624, and rises to 8,191 from 123,144 homes up
 - a list goes deeper than the front, which can happen above 10 homes and always does above 64
 
-A search then takes a microsecond or two in a new index. Two things slow it, and at their worst make it several times slower than scoring every home.
+A search then takes a microsecond or two in a new index. Two things slow it.
 - **Sales.** It looks into each layer that has a better home that's sold, which takes 500 µs for the best 10 of a million with the best tenth sold. `Index(index.for_sale())` brings back the full speed.
 - **Long ties.** If many homes of different sizes tie exactly, at the buyer's rate or at a change, it compares all their unit numbers. Identical homes don't have this cost.
+
+`favorite` scans the homes instead once its search has taken about as long as that would. So on any market it takes at worst about three times as long as such a scan, which is what `favorite_within(Limits(), rate)` does in an index with no front. That's up to about 30 ms for a million homes. `best` has no such limit, and the slowest best 10 found among a million homes takes 25 ms, which is up to 20 times as long as scoring them all.
 
 `changes` takes a search for each change. If sales make that too slow, it scans the homes instead, which takes 0.2 s for half a million changes among a million homes.
 
@@ -191,5 +193,5 @@ These parts aren't proved, so the proofs above rest on checks, which panic if th
 - **Pages from the front.** tests/paging.tests compares pages with the plain version, with and without limits, as homes sell between them, as several buyers page at once, and as a page goes from one index to another.
 - **Sorting and peeling,** including that the layers are convex and nested, and the catalog in order, in the sense that the proofs need. That a rate is in lowest terms is only tested too.
 - **Floats,** in the front and in the build for few sizes. It's proved that the limit on figures lets through all prices under 10^15 and areas under a million, and none of 2^52 or more, and that a rate that passes its own limit keeps the scores within 2^53. That the code applies those limits, that rounding never reverses an order, and that every close call goes to exact arithmetic are tested, on both sides of each limit and on points that miss a line by the least amount.
-- **Work and size.** ranking.tests checks that a search opens no more of the index's layers than it needs, besthomes.tests that the front is kept and used and its catalog trimmed, test/size.stet the memory of 1 to 124,000 homes, and test/work.stet that building, selling and each search stay within a limit on CPU time, for 100,000 homes of awkward shapes. test/limits.stet checks that in the city, the best 10, the favorite and the stretch within limits each take under a twentieth of the time of scoring every home, test/paging.stet that a page there takes under four times as long as its list, and test/cities.stet that the city takes at most five times as long in other units, or with homes added.
+- **Work and size.** ranking.tests checks that a search opens no more of the index's layers than it needs, besthomes.tests that the front is kept and used and its catalog trimmed, test/size.stet the memory of 1 to 124,000 homes, and test/work.stet that building, selling and each search stay within a limit on CPU time, for 100,000 homes of awkward shapes. test/favorites.stet checks that the favorite takes at most three times as long as a scan, on markets of many shapes as they sell out. test/limits.stet checks that in the city, the best 10, the favorite and the stretch within limits each take under a twentieth of the time of scoring every home, test/paging.stet that a page there takes under four times as long as its list, and test/cities.stet that the city takes at most five times as long in other units, or with homes added.
 - **Large inputs.** test/large.stet checks the rankings and changes of 100,000 homes, test/limits.stet the answers within limits for those and for the city, test/paging.stet the pages of 100,000, and test/season.stet checks that the season's answers are the ones that the layers alone gave.

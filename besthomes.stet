@@ -201,7 +201,7 @@ pub inline fn Index.favorite(self, rate: Rate) -> Favorite? {
   found = if @front is some(front) {
     front.edges.favorite(front.rows, @layers, rate)
   } else {
-    favorites.favorite(@layers, rate)
+    favorites.favorite(@layers, rate, @unsold_count)
   }
 
   if found is none { panic("the search has lost a home") }

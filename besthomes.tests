@@ -224,7 +224,7 @@ fn sell_and_inspect(edit rng: Rng, homes: [Home], count: Size, inspect_every: Si
     for rate in rates {
       wanted = rng.between(1, [10, 16, 70][rng.below(3)])
       expect index.best(rate, wanted) == ranking.best(index.layers, rate, wanted)
-      expect index.favorite(rate) == favorites.favorite(index.layers, rate)
+      expect index.favorite(rate) == favorites.search_favorite(index.layers, rate, _ => {})
     }
 
     limits = Limits(homes[rng.below(homes.size)].price, homes[rng.below(homes.size)].area / 2)

@@ -4,7 +4,7 @@ part proofs/favorites, proofs/rivals
 
 import ./convexity { cheaper_is_better, stands_for, turn, turn_by_worth }
 import ./directory { has_distinct_units }
-import ./layers { Layers, best_end_is_best }
+import ./layers { Layers, Span, best_end_is_best }
 import ./outline { Edge }
 import ./ranking { Descent }
 import ./scoring { Home, Rate, break_even }
@@ -120,16 +120,64 @@ pub spec fn follows(selection: Selection, previous: Change?, change: Change) -> 
     }
 }
 
-pub fn favorite(layers: Layers, rate: Rate) -> Favorite? {
+// Work is counted in rough units of a nanosecond. test/favorites.stet checks the proportions.
+const run_work = 30
+const break_even_work = 100
+
+// No search of the layers is much quicker than this.
+const least_search_work = 1000
+
+// The layers of more homes than this are seldom in the cache.
+const max_cached = 1 << 17
+
+// It's a binary search, each of whose steps may gallop past twins.
+inline fn peak_work(layers: Layers, layer: Span) -> Int {
+  probes = (layer.end - layer.start).bit_width().pow(2)
+  35 + probes * if layers.homes.size > max_cached { 9 } else { 2 }
+}
+
+type OutOfWork {}
+
+// Searching the layers is usually far quicker than a scan. But it has to pass the sold homes that
+// beat the favorite and the homes that tie with it, so it stops once a scan could have finished.
+pub fn favorite(layers: Layers, rate: Rate, unsold_count: Size) -> Favorite? {
   claim if result is some(found) { found.is_on_offer(layers) }
   claim if layers.is_peeled() and result is some(found) { is_right(unsold_in(layers), found, rate) }
   claim if layers.is_peeled() and result is none { is_sold_out(layers) }
 
-  tie = try leaders(layers, rate)
+  // A scan glances at every home, and then passes over the unsold ones five times.
+  var left = layers.homes.size / 2 + 16 * unsold_count
+  if left < least_search_work { return scan_favorite(layers, rate) }
+
+  search_favorite(layers, rate, work => {
+    left -= work
+    if left < 0 { fail OutOfWork {} }
+  }) catch _ {
+    scan_favorite(layers, rate)
+  }
+}
+
+fn scan_favorite(layers: Layers, rate: Rate) -> Favorite? {
+  unsold = unsold_in(layers)
+  favorite_among(unsold, unsold.positions(), rate)
+}
+
+// `spend` is told of each step's work, and may fail to stop the search.
+pub fn search_favorite<E>(layers: Layers, rate: Rate, spend: fn(Int) fails E) -> Favorite? fails E {
+  claim if succeeds and result is some(found) { found.is_on_offer(layers) }
+  claim if succeeds and layers.is_peeled() {
+    if result is some(found) {
+      is_right(unsold_in(layers), found, rate)
+    } else {
+      is_sold_out(layers)
+    }
+  }
+
+  tie = try leaders(layers, rate, spend)
   home = tie.at
   prove if layers.is_peeled() { leads(unsold_in(layers), home, rate) }
-  lower = next_change(layers, home, proof_only(rate), :falling)
-  upper = next_change(layers, home, proof_only(rate), :rising)
+  lower = next_change(layers, home, proof_only(rate), :falling, spend)
+  upper = next_change(layers, home, proof_only(rate), :rising, spend)
   prove if layers.is_peeled() { holds_between(unsold_in(layers), home, lower, upper) } by {
     holds_between_bounds(unsold_in(layers), home, rate, lower, upper)
   }
@@ -145,7 +193,7 @@ pub fn changes(layers: Layers, sold_count: Size) -> List<Change> {
   claim every change in result { change.is_on_offer(layers) }
   claim if layers.is_peeled() { are_all_changes(unsold_in(layers), result) }
 
-  first = leaders(layers, Direction.falling.limit()) else return []
+  first = leaders(layers, Direction.falling.limit(), _ => {}) else return []
   var home = first.at, found = List<Change>()
   spec var rate = first.rate
 
@@ -158,7 +206,7 @@ pub fn changes(layers: Layers, sold_count: Size) -> List<Change> {
 
     if found.size * sold_count > max_scans * layers.homes.size { return scan_changes(layers) }
 
-    next = next_change(layers, home, proof_only(rate), :rising)
+    next = next_change(layers, home, proof_only(rate), :rising, _ => {})
     prove if layers.is_peeled() { holds_between(unsold_in(layers), home, found.last(), next) } by {
       holds_between_bounds(unsold_in(layers), home, rate, found.last(), next)
     }
@@ -185,8 +233,8 @@ fn scan_changes(layers: Layers) -> List<Change> {
   claim every change in result { change.is_on_offer(layers) }
   claim if layers.is_peeled() { are_all_changes(unsold_in(layers), result) }
 
-  first = leaders(layers, Direction.falling.limit()) else return []
-  last = leaders(layers, Direction.rising.limit()) else panic("a home is unsold")
+  first = leaders(layers, Direction.falling.limit(), _ => {}) else return []
+  last = leaders(layers, Direction.rising.limit(), _ => {}) else panic("a home is unsold")
   var unsold = List<u32>(), found = List<Change>()
   for at in 0..layers.homes.size {
     invariant every each in 0..at {
@@ -366,13 +414,19 @@ inline fn Direction.favors(self, other: Home, home: Home) -> Bool {
 }
 
 // Where `home`, which has to lead at the rate `from`, stops being the favorite.
-fn next_change(layers: Layers, home: Home, from: ProofOnly<Rate>, direction: Direction) -> Change? {
+fn next_change<E>(
+  layers: Layers,
+  home: Home,
+  from: ProofOnly<Rate>,
+  direction: Direction,
+  spend: fn(Int) fails E,
+) -> Change? fails E {
   spec is_valid = layers.is_peeled() and leads(unsold_in(layers), home, from)
-  claim if result is some(change) { change.is_on_offer(layers) }
-  claim if is_valid { is_bound(unsold_in(layers), home, result, direction) }
+  claim if succeeds and result is some(change) { change.is_on_offer(layers) }
+  claim if succeeds and is_valid { is_bound(unsold_in(layers), home, result, direction) }
 
-  rate = last_rate_on_top(layers, home, from, direction)
-  tie = leaders(layers, rate) else panic("the home is unsold")
+  rate = last_rate_on_top(layers, home, from, direction, spend)
+  tie = leaders(layers, rate, spend) else panic("the home is unsold")
   successor = match direction {
     :falling => tie.below
     :rising => tie.above
@@ -390,15 +444,16 @@ fn next_change(layers: Layers, home: Home, from: ProofOnly<Rate>, direction: Dir
 // This is Newton's method. It starts at a rate that's too far, and while a rival wins there, moves
 // back to where the two break even. A layer with no rival can't gain one as the rate moves back, so
 // one pass inward is enough.
-fn last_rate_on_top(
+fn last_rate_on_top<E>(
   layers: Layers,
   home: Home,
   from: ProofOnly<Rate>,
   direction: Direction,
-) -> Rate {
+  spend: fn(Int) fails E,
+) -> Rate fails E {
   spec is_valid = layers.is_peeled() and leads(unsold_in(layers), home, from)
-  claim if is_valid { tops(unsold_in(layers), home, result, layers.homes.size) }
-  claim if is_valid { is_far_enough(layers, home, result, direction) }
+  claim if succeeds and is_valid { tops(unsold_in(layers), home, result, layers.homes.size) }
+  claim if succeeds and is_valid { is_far_enough(layers, home, result, direction) }
 
   var rate = direction.limit(), depth = 0
   proof limit_is_far_enough(layers, home, from, rate, direction)
@@ -411,6 +466,7 @@ fn last_rate_on_top(
     }
 
     layer = layers.span(depth)
+    spend(peak_work(layers, layer))
     peak = layers.peak(layer, rate)
     to_beat = rate.score(home)
     if rate.score(layers.homes[peak]) <= to_beat { break }
@@ -418,6 +474,7 @@ fn last_rate_on_top(
     unsold = layers.unsold_arc(layer, peak, rate)
     proof if is_valid and unsold is some(arc) { best_end_is_best(layers, arc, rate) }
     if unsold is some(arc) and arc.score > to_beat {
+      spend(break_even_work)
       nearer = break_even(home, layers.homes[arc.best_end])
       proof if is_valid {
         moves_back(
@@ -443,12 +500,24 @@ fn last_rate_on_top(
 
 // The favorites just below, at and just above a rate, which are all one home unless it changes
 // there.
-fn leaders(layers: Layers, rate: Rate) -> Change? {
-  claim if result is some(tie) { tie.is_on_offer(layers) and tie.rate == rate }
-  claim if layers.is_peeled() and result is some(tie) { are_leaders(unsold_in(layers), tie) }
-  claim if layers.is_peeled() and result is none { is_sold_out(layers) }
+fn leaders<E>(layers: Layers, rate: Rate, spend: fn(Int) fails E) -> Change? fails E {
+  claim if succeeds and result is some(tie) { tie.is_on_offer(layers) and tie.rate == rate }
+  claim if succeeds and layers.is_peeled() {
+    if result is some(tie) { are_leaders(unsold_in(layers), tie) } else { is_sold_out(layers) }
+  }
 
   var descent = Descent(layers, rate), found: Change? = none
+  while descent.next_layer() is some(layer) {
+    invariant descent.is_of(layers, rate)
+    invariant if layers.is_peeled() {
+      descent.is_valid()
+        and every at in 0..layers.homes.size { descent.is_pending(at) == layers.is_unsold(at) }
+    }
+
+    spend(peak_work(layers, layer))
+    descent.open_layer()
+  }
+
   score = try descent.top_score()
   while descent.next_run(score) is some(run) {
     invariant descent.is_of(layers, rate)
@@ -457,6 +526,7 @@ fn leaders(layers: Layers, rate: Rate) -> Change? {
       descent.is_valid() and descent.has_top(score) and has_met(layers, descent, score, found)
     }
 
+    spend(run_work)
     home = layers.homes[layers.first_unsold(run) else panic("a visited run has an unsold home")]
     if edit found is some(tie) {
       if home.area < tie.below.area { tie.below = home }

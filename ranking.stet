@@ -173,9 +173,7 @@ pub fn Descent.top_score(edit self) -> i128? {
     if is_valid and result is none { not @is_pending(at) }
   }
 
-  while @opened < @layers.count() and not (@arcs.peek() is some(arc) and arc.score >= @ceiling) {
-    @open_layer()
-  }
+  while @next_layer() is not none { @open_layer() }
 
   proof first_arc_is_top(self)
   @arcs.peek()?.score
@@ -211,7 +209,13 @@ pub inline fn Descent.next_run(edit self, top_score: i128) -> Span? {
   run
 }
 
-fn Descent.open_layer(edit self) {
+// The layer that has to be opened before the top score is known, if any does.
+pub inline fn Descent.next_layer(self) -> Span? {
+  is_known = @opened >= @layers.count() or (@arcs.peek() is some(arc) and arc.score >= @ceiling)
+  if is_known { none } else { @layers.span(@opened) }
+}
+
+pub fn Descent.open_layer(edit self) {
   claim @is_of((old self).layers, (old self).rate)
   claim if (old self).is_valid() { @is_valid() and @has_pending_of(old self) }
 

@@ -66,7 +66,8 @@ test "until there's a sale, the favorites come from the outer layer" (seed: u64,
   rate = any_rate(edit rng, layers.homes)
   changes = favorites.changes(layers, sold_count: 0)
   expect favorites.changes(with_trap(layers, 1), sold_count: 0) == changes
-  expect favorites.favorite(with_trap(layers, 1), rate) == favorites.favorite(layers, rate)
+  expect favorites.search_favorite(with_trap(layers, 1), rate, _ => {})
+    == favorites.favorite(layers, rate, unsold_count: 150)
 }
 
 test "a descent opens the next layer only once it has passed the last one's peak" {

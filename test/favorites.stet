@@ -1,7 +1,7 @@
 // Checks that the favorite never takes much longer than finding it by a scan of every home.
 
 import besthomes { Index, Rate }
-import ../bench/favorites { bowls, homes_of, times_a_scan, triangles, worst_of_season }
+import ../bench/favorites { homes_of, times_a_scan, triangles, worst_of_season }
 import ../bench/markets { Market }
 
 fn main() {
@@ -18,8 +18,8 @@ fn main() {
       check("{count} homes, {market.name}", worst_of_season(homes_of(market, count)))
     }
 
-    for width in [3, 20, 150] {
-      check("{count} homes in bowls of {width}", worst_of_season(bowls(count, width)))
+    for twins in [4, 30, 100] {
+      check("{count} homes, {twins} at each corner", worst_of_season(triangles(count, twins)))
     }
   }
 }
