@@ -2,7 +2,7 @@
 
 import ./columns { exact_limit }
 import ./favorites { Change, Favorite }
-import ./layers { Layers, gallop }
+import ./layers { Layers }
 import ./rows { Place, Rows, margin, slope_of }
 import ./scoring { Home, Rate, break_even }
 
@@ -89,8 +89,9 @@ pub fn Edges.mend(edit self, rows: Rows, homes: [Home], from: Place, old_end: Pl
 
   while first < last {
     (left, next) = (rows.dot(first), rows.dot(first + 1))
-    further = gallop(last - first - 1, more => rows.dot(first + 1 + more).reaches(left, next))
-    corner = first + 1 + further
+    beyond = last - first - 1
+    in_line = beyond.partition_point(offset => rows.dot(first + 2 + offset).reaches(left, next))
+    corner = first + 1 + in_line
     (below, above) = (rows.spots[first].first, rows.spots[corner].first)
     var at = below, lowest = homes[below].unit
     for spot in rows.spots[first + 1..corner + 1] {

@@ -320,7 +320,7 @@ inline fn Layers.run_end(self, layer: Span, at: Size) -> Size {
 
 // The greatest distance up to `limit` that's in reach, given that 0 is and that the distances in
 // reach have no gaps. It takes O(log result) steps, and just one for a home that has no twin.
-pub inline fn gallop(limit: Size, is_in_reach: fn(Size) -> Bool) -> Size {
+inline fn gallop(limit: Size, is_in_reach: fn(Size) -> Bool) -> Size {
   claim result <= limit and (result == 0 or is_in_reach(result))
   claim result == limit or not is_in_reach(result + 1)
 
