@@ -23,6 +23,7 @@ None.
 - In the city of a million homes, the best ten, the favorite and the stretch within limits each average under a twentieth of the time of scoring every home, also once the best tenth has sold. On any market, no call with limits takes much longer than sorting all the homes.
 - The city's buyers, and the best ten within limits, take at most five times as long in any units, or with any one home added, while prices are under 10^15 and areas under a million. So they do with up to 5,000 homes added at one price per square meter.
 - On any market, the favorite takes at worst about three times as long as finding it by a scan of every home.
+- The time to sell identical homes grows only with the sales, and is under a second for a million.
 - What's kept for searches within limits adds at most a tenth to any index.
 - Whether more homes follow a page is as of when it was made. If they all sell before it's handed back, the next page is empty.
 - In the index that gave the page before, a page doesn't take much longer than the list down to its end. Homes that have sold since still count toward that list's length.

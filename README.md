@@ -107,7 +107,7 @@ These rough times are for a realistic spread of homes in up to 16,000 sizes. To 
 | 100,000 | 0.15 s | 0.5 µs | 0.1 µs | 1.5 µs | 0.4 µs | 400 µs |
 | 1,000,000 | 0.2 s | 0.5 µs | 0.1 µs | 2 µs | 0.5 µs | 4,000 µs |
 
-At its worst a sale scans one home of every size, which takes tens of microseconds or more.
+A sale takes hardly longer for a home's having twins: a million identical homes sell in 0.2 s. At its worst a sale scans one home of every size, or moves or rereads a whole layer of the front. That takes 20 µs if the cheapest homes of 8,000 sizes are in a line, and the slowest found is 300 µs, where one size is far cheaper than 32,000 others.
 
 ### Searching within limits
 A buyer's favorite may then be in any layer, so these searches don't use the layers. Homes of one size rank in the same order at every rate, and the front keeps a *catalog* of them, from the cheapest up. A search looks at the first unsold home of each size, and a list goes further down only the best few sizes. That takes longer than a search without limits does, even if `Limits()` rules nothing out.
@@ -193,5 +193,5 @@ These parts aren't proved, so the proofs above rest on checks, which panic if th
 - **Pages from the front.** tests/paging.tests compares pages with the plain version, with and without limits, as homes sell between them, as several buyers page at once, and as a page goes from one index to another.
 - **Sorting and peeling,** including that the layers are convex and nested, and the catalog in order, in the sense that the proofs need. That a rate is in lowest terms is only tested too.
 - **Floats,** in the front and in the build for few sizes. It's proved that the limit on figures lets through all prices under 10^15 and areas under a million, and none of 2^52 or more, and that a rate that passes its own limit keeps the scores within 2^53. That the code applies those limits, that rounding never reverses an order, and that every close call goes to exact arithmetic are tested, on both sides of each limit and on points that miss a line by the least amount.
-- **Work and size.** ranking.tests checks that a search opens no more of the index's layers than it needs, besthomes.tests that the front is kept and used and its catalog trimmed, test/size.stet the memory of 1 to 124,000 homes, and test/work.stet that building, selling and each search stay within a limit on CPU time, for 100,000 homes of awkward shapes. test/favorites.stet checks that the favorite takes at most three times as long as a scan, on markets of many shapes as they sell out. test/limits.stet checks that in the city, the best 10, the favorite and the stretch within limits each take under a twentieth of the time of scoring every home, test/paging.stet that a page there takes under four times as long as its list, and test/cities.stet that the city takes at most five times as long in other units, or with homes added.
+- **Work and size.** ranking.tests checks that a search opens no more of the index's layers than it needs, besthomes.tests that the front is kept and used and its catalog trimmed, test/size.stet the memory of 1 to 124,000 homes, and test/work.stet that building, selling and each search stay within a limit on CPU time, for 100,000 homes of awkward shapes. test/twins.stet checks that millions of identical homes sell within such a limit, in several orders. test/favorites.stet checks that the favorite takes at most three times as long as a scan, on markets of many shapes as they sell out. test/limits.stet checks that in the city, the best 10, the favorite and the stretch within limits each take under a twentieth of the time of scoring every home, test/paging.stet that a page there takes under four times as long as its list, and test/cities.stet that the city takes at most five times as long in other units, or with homes added.
 - **Large inputs.** test/large.stet checks the rankings and changes of 100,000 homes, test/limits.stet the answers within limits for those and for the city, test/paging.stet the pages of 100,000, and test/season.stet checks that the season's answers are the ones that the layers alone gave.

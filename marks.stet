@@ -1,7 +1,15 @@
-// One bit for each position, with searches that pass over 64 marked positions at a time. (The
-// library's BitSet can only search forward, for a bit that's set, and can't be told where to stop.)
+// One bit for each position, with searches that pass any number of marked positions in O(log n)
+// steps. (The library's BitSet can only search forward, for a bit that's set, a word at a time.)
 
-pub type Marks { words: List<u64> }
+// `full` marks the words that have every bit set. A few words are as quick to search without it.
+pub type Marks { words: List<u64>, full: Box<Marks>? }
+  claim if @full is some(full) {
+    full.capacity() >= @words.size and every word in 0..@words.size {
+      if full.is_marked(word) { @words[word] == u64.max_value() }
+    }
+  }
+
+const few_words = 64
 
 pub spec fn Marks.is_marked(self, at: Int) -> Bool {
   opaque
@@ -13,7 +21,11 @@ pub fn Marks.new(size: Size) -> Marks {
   claim result.capacity() >= size
   claim every at: Int { not result.is_marked(at) }
 
-  Marks { words: List.filled(size.ceil_div(64), u64(0)) }
+  decreases size
+
+  count = size.ceil_div(64)
+  full = if count > few_words { Box.of(Marks(count)) } else { none }
+  Marks { words: List.filled(count, u64(0)), full }
 }
 
 pub fn Marks.capacity(self) -> Int { 64 * @words.size }
@@ -31,6 +43,7 @@ pub fn Marks.add(edit self, at: Size) {
   }
 
   @words[at / 64] |= bit_for(at)
+  if @words[at / 64] == u64.max_value() and edit @full is some(full) { full.add(at / 64) }
 }
 
 pub inline fn Marks.first_unmarked(self, start: Size, end: Size) -> Size? {
@@ -48,7 +61,7 @@ pub inline fn Marks.first_unmarked(self, start: Size, end: Size) -> Size? {
       return if found < end { found } else { none }
     }
 
-    at += 64 - at % 64
+    at = 64 * @first_open_word(at / 64 + 1, end.ceil_div(64))
   }
 
   none
@@ -70,10 +83,28 @@ pub inline fn Marks.last_unmarked(self, start: Size, end: Size) -> Size? {
       return if found >= start { found } else { none }
     }
 
-    at -= at % 64 + 1
+    at = 64 * @open_words_end(start / 64, at / 64) - 1
   }
 
   none
+}
+
+// Where these words start once the full ones are passed over.
+fn Marks.first_open_word(self, start: Size, end: Size) -> Size {
+  require start <= end <= @words.size
+  claim start <= result <= end and every at in 64 * start..64 * result { @is_marked(at) }
+
+  full = @full else return start
+  full.first_unmarked(start, end) else end
+}
+
+// Where they end once the full ones are passed over.
+fn Marks.open_words_end(self, start: Size, end: Size) -> Size {
+  require start <= end <= @words.size
+  claim start <= result <= end and every at in 64 * result..64 * end { @is_marked(at) }
+
+  full = @full else return end
+  if full.last_unmarked(start, end) is some(word) { word + 1 } else { start }
 }
 
 fn bit_for(at: Size) -> u64 { u64(1) << (at % 64) }

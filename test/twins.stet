@@ -35,7 +35,12 @@ fn check_sales(bargains: Size, order: Order) {
     :rising => {}
     :falling => units.reverse()
     :outward => units.sort_by_int(unit => (unit - count).abs())
-    :shuffled => rng.shuffle(edit units)
+    :shuffled => {
+      // They go in batches, since finding each by a random unit number would take most of the time.
+      var batches = units.chunks(100).map(batch => copy batch)
+      rng.shuffle(edit batches)
+      units = batches.flat_map(batch => batch)
+    }
   }
 
   Log.line("{order.name}, behind {bargains}")
