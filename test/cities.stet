@@ -5,8 +5,10 @@ import random
 import ../bench/cities { City, Times, flat_priced }
 import ../bench/seasons { buildings }
 
+const plain_city = City { name: "the plain city" }
+
 fn main() {
-  plain = cities.measure(City { name: "the plain city" })
+  plain = cities.measure(plain_city)
   for city in cities.dear_cities() {
     if checked(city, plain).checksum != plain.checksum { panic("the answers have changed") }
   }
@@ -24,10 +26,16 @@ fn main() {
   }
 }
 
+// Other work on the machine may have slowed just one of the two, so a miss has both timed again.
 fn checked(city: City, plain: Times) -> Times {
-  times = cities.measure(city)
-  if times.over(plain) > 5.0 { panic("this city is much slower than the plain one") }
-  times
+  var beside = plain
+  for _ in 0..3 {
+    times = cities.measure(city)
+    if times.over(beside) <= 5.0 { return times }
+    beside = cities.measure(plain_city)
+  }
+
+  panic("this city is much slower than the plain one")
 }
 
 fn check_flat_priced(count: Size) {
