@@ -1,9 +1,8 @@
 // Reads the favorites off the front's outer layer, where each edge is a change of favorite.
 
-import ./columns { exact_limit }
 import ./favorites { Change, Favorite }
 import ./layers { Layers }
-import ./rows { Place, Rows, margin, slope_of }
+import ./rows { Place, Rows, margin }
 import ./scoring { Home, Rate, break_even }
 
 // The edge from each point of the outer layer to the next. Points in a straight line are one edge,
@@ -43,13 +42,7 @@ pub inline fn Edges.favorite(self, rows: Rows, layers: Layers, rate: Rate) -> Fa
 }
 
 inline fn Edges.winner(self, rows: Rows, rate: Rate) -> Place {
-  if -exact_limit < rate.price < exact_limit and rate.area < exact_limit {
-    slope = slope_of(F64(rate.price), F64(rate.area))
-    at = rows.climb(0, slope)
-    if not rows.is_level(at, slope) { return at }
-  }
-
-  var at = rows.exact_peak(0, rate.price, rate.area)
+  var at = rows.peak_at(0, rate)
   if @edges.get(at - start) is some(edge) and edge.rate == rate {
     while rows.spots[at].first != edge.at { at += 1 }
   }

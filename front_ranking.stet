@@ -26,7 +26,7 @@ fn walk(rows: Rows, layers: Layers, rate: Rate, count: Size) -> List<Home>? {
   var list = Shortlist { rate, count, homes: [] }
   list.homes.reserve_exact(count + 1)
   for depth in 0..depth_count {
-    peak = rows.exact_peak(depth, rate.price, rate.area)
+    peak = rows.peak_at(depth, rate)
     if rows.is_stop(peak) { return list.homes }
 
     var left = peak, right = peak + 1

@@ -6,6 +6,7 @@
 import masks
 import ./columns { Dot, exact_limit, whole }
 import ./layers { Layers }
+import ./scoring { Rate }
 
 // Each layer has a home that beats all those behind it, so the front has at least this many of the
 // best homes at any rate.
@@ -140,6 +141,15 @@ pub inline fn Rows.peak(self, depth: Depth, rise: F64, run: F64) -> Place {
   slope = slope_of(rise, run)
   at = @climb(depth, slope)
   if @is_level(at, slope) { @exact_peak(depth, whole(rise), whole(run)) } else { at }
+}
+
+// The same, for a rate of any size.
+pub inline fn Rows.peak_at(self, depth: Depth, rate: Rate) -> Place {
+  if -exact_limit < rate.price < exact_limit and rate.area < exact_limit {
+    return @peak(depth, F64(rate.price), F64(rate.area))
+  }
+
+  @exact_peak(depth, rate.price, rate.area)
 }
 
 // The place in a layer that has this dot, if any does.
