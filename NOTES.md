@@ -20,7 +20,7 @@ None.
 - A rate may be negative, so the rates at which the favorite changes can be too.
 - Unit numbers are whole numbers, so a label such as "12B" is the caller's to number.
 - The front's size is acceptable, and a caller can't turn it off, or ask whether an index has one.
-- In the city of a million homes, the best ten, the favorite and the stretch within limits each average under a twentieth of the time of scoring every home, also once the best tenth has sold. On any market, no call with limits takes much longer than sorting all the homes.
+- In the city of a million homes, the best ten, the favorite and the stretch within limits each average under a twentieth of the time of scoring every home, also once the best tenth has sold. On any market, no call with limits takes much longer than sorting all the homes, though the first page after a switch of index may take three times as long.
 - The city's buyers, and the best ten within limits, take at most five times as long in any units, or with any one home added, while prices are under 10^15 and areas under a million. So they do with up to 5,000 homes added at one price per square meter.
 - On any market, the favorite takes at worst about three times as long as finding it by a scan of every home.
 - The time to sell identical homes grows only with the sales, and is under a second for a million.

@@ -83,7 +83,7 @@ The index keeps nothing about a buyer, so any number can page at once, and a pag
 Any index takes any page, such as the new one that you build to change a price. The next page has that index's best unsold homes that are within the page's limits, and that rank after the last home shown, at the price and area that it was shown with. **So a home that's new or repriced can be missed, or shown again.** If it now ranks before that last home, it's on no later page, and if it now ranks after, it's on one even if the buyer has seen it. After a page that said no more follow, the next is empty in any index.
 
 ## Size and speed
-The index is the records themselves, in the order of their layers. Beside them it keeps 4 bytes for each layer's boundary, a bit for each home to mark it sold, and 4 bytes for each home to find it by unit number.
+The index is the records themselves, in the order of their layers. Beside them it keeps 4 bytes for each layer's boundary, just over a bit for each home to mark it sold, and 4 bytes for each home to find it by unit number.
 
 Buyers take the best homes first, so sales soon eat through hundreds of layers. The index therefore also keeps a *front*: the cheap side of the ten outer layers of the homes that are still for sale. A search starts there, and each sale mends it. It takes 4 bytes for each distinct pair of price and area, 28 for each distinct area, up to 64 KB to find its homes by unit number, and from 18 KB up for the rows that hold its layers: 375 KB if the longest layer has 1,000 points, and at most 3 MB. Those rows may never take more than the records do, so a small index has no front, and none takes much more than 2 KB plus four times its records.
 
@@ -107,7 +107,17 @@ These rough times are for a realistic spread of homes in up to 16,000 sizes. To 
 | 100,000 | 0.15 s | 0.5 µs | 0.1 µs | 1.5 µs | 0.4 µs | 400 µs |
 | 1,000,000 | 0.2 s | 0.5 µs | 0.1 µs | 2 µs | 0.5 µs | 4,000 µs |
 
-A sale takes hardly longer for a home's having twins: a million identical homes sell in 0.2 s. At its worst a sale scans one home of every size, or moves or rereads a whole layer of the front. That takes 20 µs if the cheapest homes of 8,000 sizes are in a line, and the slowest found is 300 µs, where one size is far cheaper than 32,000 others.
+Identical homes don't slow each other's sales, and a million of them sell in 0.2 s. At its worst a sale scans one home of every size, or moves or rereads a whole layer of the front. That takes 20 µs if the cheapest homes of 8,000 sizes are in a line, and the slowest found is 300 µs, where one size is far cheaper than 32,000 others.
+
+With a front, the units of price and area matter little, and nor does one very dear home. These are the times in the city for 100,000 buyers who each ask for the best ten and the favorite, of whom every fifth buys one. To repeat them, run `stet build test/cities.stet -o tmp/cities && tmp/cities`.
+
+| The city | The buyers | Best 10 within limits |
+|-|-:|-:|
+| As it is, with one home at 10^13, or in dong with a villa | 0.03 s | 22 µs |
+| Where the rate's two figures, times the largest price and area, pass 2^52 | 0.08 s | 22 µs |
+| With 5,000 more sizes at one price per square meter | 0.08 s | 32 µs |
+
+A list at a rate where many sizes tie looks at each of them, and a search within limits takes time in proportion to the number of sizes. The limits past which an index has no front are [below](#without-the-front).
 
 ### Searching within limits
 A buyer's favorite may then be in any layer, so these searches don't use the layers. Homes of one size rank in the same order at every rate, and the front keeps a *catalog* of them, from the cheapest up. A search looks at the first unsold home of each size, and a list goes further down only the best few sizes. That takes longer than a search without limits does, even if `Limits()` rules nothing out.
@@ -124,12 +134,14 @@ The count always scans every home, and so do the other calls in an index that ha
 The catalog adds 4 bytes for each size, which is 0.02% of the city's index and at most about 7% of any.
 
 ### Paging
-A page is cut from the list down to its end, and takes about as long as that list, so later pages take longer. Homes that have sold since the page before still count toward that length. In another index, where more homes may come before the page than did, the first page after the switch tries lists that are each four times longer. That takes up to about six times as long as its list, and 0.2 s at the end of a million homes. These are the mean times for pages of ten in the city, with none sold, and each list's time is in brackets. To repeat them, run `stet build bench/paging.stet -o tmp/paging && tmp/paging`.
+A page is cut from the list down to its end, and takes about as long as that list, so later pages take longer. Homes that have sold or gone since the page before still count toward that length. These are the mean times for pages of ten in the city, with none sold, and each list's time is in brackets. To repeat them, run `stet build bench/paging.stet -o tmp/paging && tmp/paging`.
 
 | The buyer | Page 1 | Page 2 | Page 10 |
 |-|-:|-:|-:|
 | No limits | 0.13 µs (0.10) | 0.9 µs (0.9) | 2.6 µs (2.6) |
 | With limits | 25 µs (20) | 32 µs (30) | 47 µs (47) |
+
+In another index, more homes may come before a page than did. The first page after the switch then tries lists that are each four times longer. That takes up to about six times as long as its own list, and 0.2 s at the end of a million homes.
 
 ### Without the front
 The answers to searches without limits are the same, but come from the index's own layers, if:
@@ -138,7 +150,7 @@ The answers to searches without limits are the same, but come from the index's o
 - a layer of the front has ever been too long for its rows, as when homes of many sizes lie along one curve, or all cost the same for each square meter. The limit is 31 points at 744 homes, 63 at 1,224 and 1,023 at 15,624, and rises to 8,191 from 123,144 homes up
 - a list goes deeper than the front, which can happen above 10 homes and always does above 64
 
-A search then takes a microsecond or two in a new index. Two things slow it.
+A search then takes a microsecond or two in a new index, but the city's buyers take 200 times as long without its front. Two things slow a search.
 - **Sales.** It looks into each layer that has a better home that's sold, which takes 500 µs for the best 10 of a million with the best tenth sold. `Index(index.for_sale())` brings back the full speed.
 - **Long ties.** If many homes of different sizes tie exactly, at the buyer's rate or at a change, it compares all their unit numbers. Identical homes don't have this cost.
 
