@@ -269,12 +269,12 @@ fn Layers.arc(
 }
 
 // The first unsold home going counterclockwise around a layer, from this position on.
-fn Layers.unsold_from(self, layer: Span, at: Size) -> Size? {
+inline fn Layers.unsold_from(self, layer: Span, at: Size) -> Size? {
   @sold.first_unmarked(at, layer.end) else @sold.first_unmarked(layer.start, at)
 }
 
 // The first unsold home going clockwise around a layer, starting just before this position.
-fn Layers.unsold_before(self, layer: Span, at: Size) -> Size? {
+inline fn Layers.unsold_before(self, layer: Span, at: Size) -> Size? {
   @sold.last_unmarked(layer.start, at) else @sold.last_unmarked(at, layer.end)
 }
 

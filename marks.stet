@@ -61,7 +61,8 @@ pub inline fn Marks.first_unmarked(self, start: Size, end: Size) -> Size? {
       return if found < end { found } else { none }
     }
 
-    at = 64 * @first_open_word(at / 64 + 1, end.ceil_div(64))
+    at += 64 - at % 64
+    if end - at > 64 { at = 64 * @first_open_word(at / 64, end.ceil_div(64)) }
   }
 
   none
@@ -83,7 +84,8 @@ pub inline fn Marks.last_unmarked(self, start: Size, end: Size) -> Size? {
       return if found >= start { found } else { none }
     }
 
-    at = 64 * @open_words_end(start / 64, at / 64) - 1
+    at -= at % 64 + 1
+    if at - start >= 64 { at = 64 * @open_words_end(start / 64, at / 64 + 1) - 1 }
   }
 
   none
