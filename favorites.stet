@@ -121,7 +121,6 @@ pub spec fn follows(selection: Selection, previous: Change?, change: Change) -> 
 }
 
 // Work is counted in rough units of a nanosecond. test/favorites.stet checks the proportions.
-const run_work = 30
 const break_even_work = 100
 
 // No search of the layers is much quicker than this.
@@ -135,6 +134,8 @@ inline fn peak_work(layers: Layers, layer: Span) -> Int {
   probes = (layer.end - layer.start).bit_width().pow(2)
   35 + probes * if layers.homes.size > max_cached { 9 } else { 2 }
 }
+
+inline fn run_work(run: Span) -> Int { 10 + 5 * (run.end - run.start).bit_width() }
 
 type OutOfWork {}
 
@@ -508,7 +509,6 @@ fn leaders<E>(layers: Layers, rate: Rate, spend: fn(Int) fails E) -> Change? fai
 
   var descent = Descent(layers, rate), found: Change? = none
   while descent.next_layer() is some(layer) {
-    invariant descent.is_of(layers, rate)
     invariant if layers.is_peeled() {
       descent.is_valid()
         and every at in 0..layers.homes.size { descent.is_pending(at) == layers.is_unsold(at) }
@@ -526,8 +526,22 @@ fn leaders<E>(layers: Layers, rate: Rate, spend: fn(Int) fails E) -> Change? fai
       descent.is_valid() and descent.has_top(score) and has_met(layers, descent, score, found)
     }
 
-    spend(run_work)
+    spend(run_work(run))
     home = layers.homes[layers.first_unsold(run) else panic("a visited run has an unsold home")]
+
+    // The home stands for its run, and no other home of its size ties with it. Saying so makes the
+    // proof quick.
+    prove every at in 0..layers.homes.size {
+      if layers.is_peeled() and layers.is_unsold(at) {
+        other = layers.homes[at]
+        if run.has(at) {
+          other.has_figures_of(home) and home.unit <= other.unit
+        } else {
+          other.area != home.area or rate.worth(other) != score
+        }
+      }
+    }
+
     if edit found is some(tie) {
       if home.area < tie.below.area { tie.below = home }
       if home.unit < tie.at.unit { tie.at = home }
