@@ -6,10 +6,14 @@ import tasks
 
 const count = 1_000_000
 
+// A million sales have to take under a second once they're optimized, and `stet test` builds this
+// three times slower than that. Quadratic work takes over 5 s even when it's optimized.
+const limit_per_million = 3s
+
 fn main() {
   // Ten bargains fill the front, which leaves the identical homes behind it.
   homes = market(count, bargains: 10, twins: count - 10)
-  left = after_sales(homes, List.filled_by(count - 11, at => at + 10), 1s).best(Rate(0), 12)
+  left = after_sales(homes, List.filled_by(count - 11, at => at + 10)).best(Rate(0), 12)
   if left != homes[..10] + homes[count - 1..] { panic("the wrong homes are left") }
 
   for bargains in [0, 5, 10] {
@@ -45,13 +49,13 @@ fn check_sales(bargains: Size, order: Order) {
 
   Log.line("{order.name}, behind {bargains}")
   units.extend(homes[bargains + twins..].map(home => home.unit))
-  left = after_sales(homes, units, 3s).best(Rate(0), 12)
+  left = after_sales(homes, units).best(Rate(0), 12)
   if left != homes[..bargains] + [homes[bargains + twins - 1]] { panic("the wrong homes are left") }
 }
 
 // The limit is on CPU time, which other work on the machine doesn't use up.
-fn after_sales(homes: [Home], units: [Int], limit: Duration) -> Index {
-  built = Index(homes)
+fn after_sales(homes: [Home], units: [Int]) -> Index {
+  (built, limit) = (Index(homes), limit_per_million * units.size / count)
   start = Clock.monotonic()
   sold = tasks.isolated(limits: tasks.Limits { cpu: :total(limit) }, () => {
     var index = built
