@@ -6,7 +6,7 @@ import ./bench/seasons { buildings }
 import ./rows { Spot, depth_count }
 import ./stock { Bounds, dot_of }
 import ./tests/plain
-import ./tests/samples { Shape, any_rate, beside, bowls, generate, numbered }
+import ./tests/samples { Shape, any_rate, beside, bowls, four_homes, generate, numbered }
 import ./windows
 
 // The searches' proofs take this for granted, so it's tried here in their own words.
@@ -139,11 +139,12 @@ test "the front answers a season's buyers, nearly always from its windows" {
 
 // With no boundaries between its layers, the index's own search would find nothing.
 test "an index that has a front takes its answers from it" {
-  var index = with_front(numbered([(40, 200), (70, 320), (100, 530), (70, 340)]))
-  (best, favorite, changes) = (index.best(Rate(5), 3), index.favorite(Rate(5)), index.changes())
+  var index = with_front(four_homes)
+  (best, favorite, changes) =
+    (index.best(Rate(5000), 3), index.favorite(Rate(5000)), index.changes())
   index.layers = Layers(copy index.layers.homes, [])
-  expect index.best(Rate(5), 3) == best and best.size == 3
-  expect index.favorite(Rate(5)) == favorite
+  expect index.best(Rate(5000), 3) == best and best.size == 3
+  expect index.favorite(Rate(5000)) == favorite
   expect index.changes() == changes and changes.size == 2
 }
 

@@ -1,22 +1,22 @@
 import besthomes { Change, Favorite, Rate, either_index }
 import random
 import ./plain
-import ./samples { Shape, any_rate, generate, numbered }
+import ./samples { Shape, any_rate, four_homes, generate, numbered }
 
 test "a favorite comes with the rates that would replace it" {
-  homes = numbered([(40, 200_000), (70, 320_000), (100, 530_000), (70, 340_000)])
-  lower = Change { rate: Rate(4000), below: homes[0], at: homes[0], above: homes[1] }
-  upper = Change { rate: Rate(7000), below: homes[1], at: homes[1], above: homes[2] }
-  index = either_index(homes)
+  (small, middle, large) = (four_homes[0], four_homes[1], four_homes[3])
+  lower = Change { rate: Rate(4000), below: small, at: small, above: middle }
+  upper = Change { rate: Rate(7000), below: middle, at: middle, above: large }
+  index = either_index(four_homes)
   expect index.changes() == [lower, upper]
-  expect index.favorite(Rate(5000)) == Favorite { home: homes[1], lower, upper }
-  expect index.favorite(Rate(4000)) == Favorite { home: homes[0], lower: none, upper: lower }
-  expect index.favorite(Rate(7001)) == Favorite { home: homes[2], lower: upper, upper: none }
+  expect index.favorite(Rate(5000)) == Favorite { home: middle, lower, upper }
+  expect index.favorite(Rate(4000)) == Favorite { home: small, lower: none, upper: lower }
+  expect index.favorite(Rate(7001)) == Favorite { home: large, lower: upper, upper: none }
 }
 
 test "a sale moves the changes to the home that was behind it" {
-  var index = either_index(numbered([(40, 200_000), (70, 320_000), (100, 530_000), (70, 340_000)]))
-  index.sell(2)
+  var index = either_index(four_homes)
+  index.sell(102)
   expect index.changes().map(change => change.rate) == [Rate(14_000, 3), Rate(19_000, 3)]
 }
 

@@ -75,7 +75,7 @@ test "a sale moves the changes within limits" {
 test "a home that's never anyone else's favorite can be one at every rate" {
   (index, limits) = (either_index(tower), Limits(least_area: 50, most_area: 60))
   expect index.favorite_within(limits, Rate(each(-1000, 0, 9000)))
-    == Favorite { home: tower[3], lower: none, upper: none }
+    == Favorite { home: tower[4], lower: none, upper: none }
   expect index.changes_within(limits) == []
 }
 

@@ -2,7 +2,7 @@ import besthomes { Amount, Home, Index, Limits, Page, PageSize, Rate, either_ind
 import parallel
 import random { Rng }
 import ./plain { Wishes }
-import ./samples { Shape, any_rate, any_wishes, generate, tower, units }
+import ./samples { Shape, any_rate, any_wishes, four_homes, generate, tower, units }
 
 // The unit numbers on each page, down to the first that says that no more follow.
 fn pages_from(index: Index, first: Page) -> List<List<Int>> {
@@ -99,14 +99,12 @@ test "a home that sells before its page is reached is left out" {
   expect is_blank(index.next_page(first))
 }
 
-const four = tower.filter(home => home.unit != 203 and home.unit != 204)
-
 fn repriced(unit: Int, price: Amount) -> List<Home> {
-  four.map(home => if home.unit == unit { Home { ..home, price } } else { home })
+  four_homes.map(home => if home.unit == unit { Home { ..home, price } } else { home })
 }
 
 test "after a price cut, the next page goes on from the last home shown" {
-  index = either_index(four)
+  index = either_index(four_homes)
   first = index.first_page(Rate(5500), 2)
   expect pages_from(either_index(repriced(101, 150_000)), first) == [[102, 202], [301]]
   expect is_blank(Index([]).next_page(first))
@@ -114,14 +112,14 @@ test "after a price cut, the next page goes on from the last home shown" {
 }
 
 test "after a price rise, a home can be shown again" {
-  first = Index(four).first_page(Rate(5500), 2)
+  first = Index(four_homes).first_page(Rate(5500), 2)
   expect pages_from(either_index(repriced(102, 400_000)), first) == [[102, 202], [101, 301], [102]]
 }
 
 test "new homes that rank before the last one shown are passed over" {
-  first = Index(four).first_page_within(Limits(budget: 330_000), Rate(5500), 1)
+  first = Index(four_homes).first_page_within(Limits(budget: 330_000), Rate(5500), 1)
   bargains = List.filled_by(50, at => Home { unit: at + 1, price: 100_000, area: 50 })
-  index = either_index(four + bargains + [Home { unit: 400, price: 300_000, area: 60 }])
+  index = either_index(four_homes + bargains + [Home { unit: 400, price: 300_000, area: 60 }])
   expect pages_from(index, first) == [[102], [400], [101]]
 }
 

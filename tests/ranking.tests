@@ -1,13 +1,13 @@
 import besthomes { Rate, either_index }
 import random
 import ./plain
-import ./samples { Shape, any_rate, generate, numbered, units }
+import ./samples { Shape, any_rate, four_homes, generate, numbered, units }
 
 test "the more that space is worth, the larger the best homes are" {
-  index = either_index(numbered([(40, 200_000), (70, 320_000), (100, 530_000), (70, 340_000)]))
-  expect units(index.best(Rate(1000), 3)) == [1, 2, 4]
-  expect units(index.best(Rate(5500), 3)) == [2, 4, 1]
-  expect units(index.best(Rate(9000), 3)) == [3, 2, 4]
+  index = either_index(four_homes)
+  expect units(index.best(Rate(1000), 3)) == [101, 102, 202]
+  expect units(index.best(Rate(5500), 3)) == [102, 202, 101]
+  expect units(index.best(Rate(9000), 3)) == [301, 102, 202]
 }
 
 test "a tie goes to the lower unit number, even in another layer" {

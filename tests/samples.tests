@@ -15,14 +15,16 @@ pub type Shape =
   | extreme
   | sliver
 
-pub const tower = [
+// The homes of README.md's example.
+pub const four_homes: List<Home> = [
   Home { unit: 101, price: 200_000, area: 40 },
   Home { unit: 102, price: 320_000, area: 70 },
   Home { unit: 202, price: 340_000, area: 70 },
-  Home { unit: 203, price: 300_000, area: 55 },
-  Home { unit: 204, price: 420_000, area: 80 },
   Home { unit: 301, price: 530_000, area: 100 },
 ]
+
+pub const tower: List<Home> = four_homes
+  + [Home { unit: 203, price: 300_000, area: 55 }, Home { unit: 204, price: 420_000, area: 80 }]
 
 // Numbers the homes from 1, in the order of their (area, price) pairs.
 pub fn numbered(figures: [(Amount, Amount)]) -> List<Home> {
