@@ -6,7 +6,7 @@ import ./bench/seasons { buildings }
 import ./rows { Spot, depth_count }
 import ./stock { Bounds, dot_of }
 import ./tests/plain
-import ./tests/samples { Shape, any_rate, beside, bowls, four_homes, generate, numbered }
+import ./tests/samples { Shape, any_rate, beside, bowls, four_homes, generate, numbered, units }
 import ./windows
 
 // The searches' proofs take this for granted, so it's tried here in their own words.
@@ -99,21 +99,35 @@ test "there's a front just when its rows take no more room than the records" {
   expect Index(numbered(curve[1..])).front is none
 }
 
-test "an index goes on without its front when a sale would make that outgrow the records" {
-  set_time_limit(120s)
-
-  // Ten pairs of cheap homes hide a curve that's too long for the narrowest rows.
+// Units 801 to 820 are cheap, and hide a curve that's too long for the narrowest rows.
+fn hidden_curve() -> List<Home> {
   var figures: List<(Amount, Amount)> =
     List.filled_by(800, at => (at % 40 + 1, 100 + (at % 40).pow(2)))
   for price in 0..depth_count { figures.extend([(0, price), (41, price)]) }
+  numbered(figures)
+}
 
-  homes = numbered(figures)
+test "an index goes on without its front when a sale would make that outgrow the records" {
+  set_time_limit(120s)
+
+  homes = hidden_curve()
   var index = Index(homes)
   expect index.front is not none
   for home in homes[800..] { index.sell(home.unit) }
   expect index.front is none
   expect index.changes() == plain.changes_in_turn(homes[..800])
   expect index.best(Rate(41), 30) == plain.best(homes[..800], Rate(41), 30)
+}
+
+test "a buyer pages on after the index has given up its front" {
+  var index = Index(hidden_curve())
+  (first, cheap) = (index.first_page(Rate(0), 22), List.filled_by(20, at => 801 + at))
+  expect units(first.homes) == cheap + [1, 41] and index.front is not none
+  for unit in cheap { index.sell(unit) }
+
+  next = index.next_page(first)
+  expect units(next.homes) == List.filled_by(18, at => 81 + 40 * at) + [2, 42, 82, 122]
+  expect next.has_more and index.front is none
 }
 
 // A front that gave up would still give the right answers, only 100 times more slowly.

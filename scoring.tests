@@ -1,6 +1,8 @@
 const most = Int.max_value()
 const least = Int.min_value()
 
+test "an amount is at least 0" { expect Amount.of(-1) is none and Amount.of(0) == 0 }
+
 test "a rate is kept in lowest terms" {
   expect Rate(10_000, 2) == Rate(5000)
   expect Rate(0, 7) == Rate(0)

@@ -1,6 +1,6 @@
 import besthomes { Home, Index }
 import random
-import ./samples { Shape, generate, numbered }
+import ./samples { Shape, four_homes, generate, numbered }
 
 fn units_by_layer(index: Index) -> List<List<Int>> {
   List.filled_by(index.layer_count(), depth => index.layer(depth).map(home => home.unit))
@@ -14,6 +14,17 @@ test "a grid peels into two rings" {
 test "identical homes are all kept, in order of unit number" {
   homes = numbered([(70, 300), (40, 200), (70, 300), (70, 300)])
   expect units_by_layer(Index(homes.reversed())) == [[2, 1, 3, 4]]
+}
+
+test "a sold home keeps its place in the layers, but isn't in a new index of the homes for sale" {
+  var index = Index(four_homes)
+  index.sell(102)
+  expect units_by_layer(index) == [[101, 102, 301], [202]]
+  expect index.sell(102) fails :already_sold(102)
+
+  var rebuilt = Index(index.for_sale())
+  expect units_by_layer(rebuilt) == [[101, 202, 301]]
+  expect rebuilt.sell(102) fails :unknown_unit(102)
 }
 
 test "an index may be empty" { expect Index([]).layer_count() == 0 }

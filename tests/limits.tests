@@ -4,7 +4,7 @@ import besthomes {
 import parallel
 import random
 import ./plain { Wishes }
-import ./samples { Shape, any_rate, any_wishes, generate, tower, units }
+import ./samples { Shape, any_rate, any_wishes, generate, numbered, tower, units }
 
 const most = Int.max_value()
 
@@ -141,6 +141,24 @@ test "the stretch is exact for the largest figures" {
   expect index.favorite_within(Limits(budget: 0), Rate(2))?.home.unit == 3
   expect stretch(index, Limits(budget: 0), 2) == (most - 1, 2)
   expect stretch(index, Limits(budget: most), 2) is none
+}
+
+test "free homes have changes and stretches at rates of 0 and below" {
+  (index, limits) = (either_index(numbered([(0, 300), (30, 0), (50, 0)])), Limits(budget: 0))
+  expect index.changes().map(brief) == [(Rate(-10), 1, 1, 2), (Rate(0), 2, 2, 3)]
+  for rate in [-11, -10, -9] {
+    expect index.favorite_within(limits, Rate(rate))?.home.unit == 2
+  }
+
+  expect stretch(index, limits, -11) == (300, 1) and stretch(index, limits, -10) == (300, 1)
+  expect stretch(index, limits, -9) is none
+}
+
+test "an index with no homes has nothing within any limits" {
+  (index, limits) = (either_index([]), Limits(budget: 100))
+  expect index.count_within(limits) == 0 and best_ten(index, limits, 5) == []
+  expect index.favorite_within(limits, Rate(5)) is none and index.changes_within(limits) == []
+  expect stretch(index, limits, 5) is none
 }
 
 fn limits_of(wishes: Wishes) -> Limits {

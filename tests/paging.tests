@@ -2,7 +2,7 @@ import besthomes { Amount, Home, Index, Limits, Page, PageSize, Rate, either_ind
 import parallel
 import random { Rng }
 import ./plain { Wishes }
-import ./samples { Shape, any_rate, any_wishes, four_homes, generate, tower, units }
+import ./samples { Shape, any_rate, any_wishes, four_homes, generate, thousand_homes, tower, units }
 
 // The unit numbers on each page, down to the first that says that no more follow.
 fn pages_from(index: Index, first: Page) -> List<List<Int>> {
@@ -74,8 +74,7 @@ test "a tie can run across pages" {
 }
 
 test "a thousand homes make 34 pages of 30" {
-  numbers = List.filled_by(1000, at => at + 1)
-  index = Index(numbers.map(unit => Home { unit, price: 1000 * unit, area: 50 + unit % 7 }))
+  (index, numbers) = (Index(thousand_homes()), units(thousand_homes()))
   pages = pages_from(index, index.first_page(Rate(0), 30))
   expect pages.size == 34 and pages[2] == numbers[60..90] and pages[33] == numbers[990..]
 }
@@ -122,6 +121,21 @@ test "new homes that rank before the last one shown are passed over" {
   index = either_index(four_homes + bargains + [Home { unit: 400, price: 300_000, area: 60 }])
   expect pages_from(index, first) == [[102], [400], [101]]
 }
+
+test "after the last page, the next is empty even in an index that has a worse home" {
+  first = either_index(four_homes).first_page(Rate(5500), 4)
+  expect units(first.homes) == [102, 202, 101, 301] and not first.has_more
+  index = either_index(four_homes + [Home { unit: 400, price: 900_000, area: 50 }])
+  expect is_blank(index.next_page(first))
+}
+
+test "new twins of the last home shown come after it only if their unit numbers are higher" {
+  first = either_index(four_homes).first_page(Rate(5500), 3)
+  twins = [100, 150].map(unit => Home { ..four_homes[0], unit })
+  expect pages_from(either_index(four_homes[1..] + twins), first) == [[102, 202, 101], [150, 301]]
+}
+
+test "a page's size is at least 1" { expect PageSize.of(0) is none and PageSize.of(1) == 1 }
 
 data Buyer { wishes: Wishes?, rate: Rate, size: PageSize }
 

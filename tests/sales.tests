@@ -1,7 +1,7 @@
-import besthomes { BuildError, Rate, SaleError, either_index }
+import besthomes { BuildError, Index, Limits, Rate, SaleError, either_index }
 import random
 import ./plain
-import ./samples { Shape, any_rate, generate, numbered, units }
+import ./samples { Shape, any_rate, generate, numbered, thousand_homes, units }
 
 test "a sold corner doesn't hide the home behind it" {
   var index = either_index(numbered([(5, 1), (1, 9), (9, 9), (5, 2)]))
@@ -34,6 +34,17 @@ test "a sale is refused if the home is unknown or already sold" {
   expect index.sell(0) fails :unknown_unit(0)
   expect index.sell(3) fails :unknown_unit(3)
   expect [0, 1, 2, 3].filter(unit => index.is_for_sale(unit)) == [1]
+}
+
+test "a sale in one copy of an index leaves the other as it was" {
+  var original = Index(thousand_homes()), other = copy original
+  for unit in 1..=500 { other.sell(unit) }
+  for unit in [2, 502] { original.sell(unit) }
+  expect units(original.best(Rate(0), 3)) == [1, 3, 4]
+  expect units(other.best(Rate(0), 3)) == [501, 502, 503]
+
+  limits = Limits(budget: 600_000)
+  expect original.count_within(limits) == 598 and other.count_within(limits) == 100
 }
 
 test "the ranking matches scoring every unsold home, down to the last" (seed: u64, shape: Shape) {

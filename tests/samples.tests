@@ -26,6 +26,11 @@ pub const four_homes: List<Home> = [
 pub const tower: List<Home> = four_homes
   + [Home { unit: 203, price: 300_000, area: 55 }, Home { unit: 204, price: 420_000, area: 80 }]
 
+// Units 1 to 1,000, from the cheapest up. That's enough homes for an index to have a front.
+pub fn thousand_homes() -> List<Home> {
+  numbered(List.filled_by(1000, at => (50 + (at + 1) % 7, 1000 * (at + 1))))
+}
+
 // Numbers the homes from 1, in the order of their (area, price) pairs.
 pub fn numbered(figures: [(Amount, Amount)]) -> List<Home> {
   List.filled_by(figures.size, at => Home {
