@@ -9,24 +9,16 @@ import ./directory { has_distinct_units, is_directory }
 import ./favorites
 import ./front { Front }
 import ./front_ranking
-import ./layers
+import ./layers { Layers }
 import ./limits as buyer
 import ./paging
 import ./peeling
 import ./plot { Plot }
 import ./ranking
 import ./scoring
-import ./selection { unsold_in }
+import ./selection { Selection, unsold_in }
 import ./sorting { Ranges }
 import ./stretching
-
-pub type Span = layers.Span
-
-pub type Arc = layers.Arc
-
-pub type Layers = layers.Layers
-
-pub type Selection = selection.Selection
 
 pub type Amount = scoring.Amount
 pub type PositiveAmount = scoring.PositiveAmount
@@ -72,10 +64,6 @@ pub type Index { layers: Layers, by_unit: List<u32>, unsold_count: Size, front: 
 
 // Whether this very home is in the index, and hasn't been sold. The claims below are in its terms.
 pub spec fn Index.offers(self, home: Home) -> Bool { @layers.offers(home) }
-
-pub spec fn Index.offers_homes_of(self, change: Change) -> Bool {
-  @offers(change.below) and @offers(change.at) and @offers(change.above)
-}
 
 // Whether a home in the index has this unit number, sold or not.
 pub spec fn Index.knows(self, unit: Int) -> Bool {
@@ -188,9 +176,7 @@ inline fn Index.search(self, rate: Rate, count: Size) -> List<Home> {
 // The best unsold home at this rate, with the nearest lower and higher rates at which another would
 // take its place. It's none if no home is for sale.
 pub inline fn Index.favorite(self, rate: Rate) -> Favorite? {
-  claim if result is some(found) { @offers(found.home) }
-  claim if result?.lower is some(change) { @offers_homes_of(change) }
-  claim if result?.upper is some(change) { @offers_homes_of(change) }
+  claim if result is some(found) { found.is_of(unsold_in(@layers)) }
   claim (result is none) == (@offer_count() == 0)
   claim if @is_peeled() and not @has_front() and result is some(found) {
     favorites.is_right(unsold_in(@layers), found, rate)
@@ -210,7 +196,7 @@ pub inline fn Index.favorite(self, rate: Rate) -> Favorite? {
 
 // Every rate at which the favorite changes, from the lowest to the highest.
 pub fn Index.changes(self) -> List<Change> {
-  claim every change in result { @offers_homes_of(change) }
+  claim every change in result { change.is_of(unsold_in(@layers)) }
   claim if @is_peeled() and not @has_front() {
     favorites.are_all_changes(unsold_in(@layers), result)
   }

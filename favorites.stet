@@ -46,7 +46,7 @@ type OutOfWork {}
 // Searching the layers is usually far quicker than a scan. But it has to pass the sold homes that
 // beat the favorite and the homes that tie with it, so it stops once a scan could have finished.
 pub fn favorite(layers: Layers, rate: Rate, unsold_count: Size) -> Favorite? {
-  claim if result is some(found) { found.is_on_offer(layers) }
+  claim if result is some(found) { found.is_of(unsold_in(layers)) }
   claim if layers.is_peeled() and result is some(found) { is_right(unsold_in(layers), found, rate) }
   claim if layers.is_peeled() and result is none { is_sold_out(layers) }
 
@@ -67,7 +67,7 @@ pub fn favorite(layers: Layers, rate: Rate, unsold_count: Size) -> Favorite? {
 const max_scans = 8
 
 pub fn changes(layers: Layers, sold_count: Size) -> List<Change> {
-  claim every change in result { change.is_on_offer(layers) }
+  claim every change in result { change.is_of(unsold_in(layers)) }
   claim if layers.is_peeled() { are_all_changes(unsold_in(layers), result) }
 
   first = leaders(layers, Direction.falling.limit(), _ => {}) else return []
@@ -75,7 +75,7 @@ pub fn changes(layers: Layers, sold_count: Size) -> List<Change> {
   spec var rate = first.rate
 
   loop {
-    invariant every change in found { change.is_on_offer(layers) }
+    invariant every change in found { change.is_of(unsold_in(layers)) }
     invariant if layers.is_peeled() { has_reached(unsold_in(layers), found.last(), home, rate) }
     invariant every at in 0..found.size {
       if layers.is_peeled() { follows(unsold_in(layers), found.get(at - 1), found[at]) }

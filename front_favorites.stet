@@ -4,6 +4,7 @@ import ./favorites { Change, Favorite }
 import ./layers { Layers }
 import ./rows { Place, Rows, margin }
 import ./scoring { Home, Rate, break_even }
+import ./selection { unsold_in }
 
 // The edge from each point of the outer layer to the next. Points in a straight line are one edge,
 // so they all have the same.
@@ -13,7 +14,7 @@ pub type Edges { edges: List<Edge> }
 type Edge { rate: Rate, below: u32, at: u32, above: u32 }
 
 inline fn Edge.change(self, layers: Layers) -> Change {
-  claim result.is_on_offer(layers)
+  claim result.is_of(unsold_in(layers))
 
   Change {
     rate: @rate,
@@ -29,7 +30,7 @@ pub fn Edges.new() -> Edges { Edges { edges: [] } }
 const start = margin
 
 pub inline fn Edges.favorite(self, rows: Rows, layers: Layers, rate: Rate) -> Favorite? {
-  claim if result is some(found) { found.is_on_offer(layers) }
+  claim if result is some(found) { found.is_of(unsold_in(layers)) }
 
   if rows.is_stop(start) { return none }
 
@@ -51,7 +52,7 @@ inline fn Edges.winner(self, rows: Rows, rate: Rate) -> Place {
 }
 
 pub fn Edges.changes(self, layers: Layers) -> List<Change> {
-  claim every change in result { change.is_on_offer(layers) }
+  claim every change in result { change.is_of(unsold_in(layers)) }
 
   var distinct = copy @edges
   distinct.dedup_by(edge => edge.rate)

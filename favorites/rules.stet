@@ -2,23 +2,12 @@
 
 part of favorites
 
-// Whether every home that this names is for sale.
-internal spec fn Change.is_on_offer(self, layers: Layers) -> Bool {
-  layers.offers(@below) and layers.offers(@at) and layers.offers(@above)
-}
-
-internal spec fn Favorite.is_on_offer(self, layers: Layers) -> Bool {
-  layers.offers(@home)
-    and (if @lower is some(change) { change.is_on_offer(layers) })
-    and (if @upper is some(change) { change.is_on_offer(layers) })
-}
-
 // Whether every home that this names fits.
-pub spec fn Change.is_of(self, selection: Selection) -> Bool {
+internal spec fn Change.is_of(self, selection: Selection) -> Bool {
   selection.offers(@below) and selection.offers(@at) and selection.offers(@above)
 }
 
-pub spec fn Favorite.is_of(self, selection: Selection) -> Bool {
+internal spec fn Favorite.is_of(self, selection: Selection) -> Bool {
   selection.offers(@home)
     and (if @lower is some(change) { change.is_of(selection) })
     and (if @upper is some(change) { change.is_of(selection) })

@@ -9,7 +9,7 @@ fn scan_favorite(layers: Layers, rate: Rate) -> Favorite? {
 
 // The same changes, in a time that doesn't depend on what has been sold.
 fn scan_changes(layers: Layers) -> List<Change> {
-  claim every change in result { change.is_on_offer(layers) }
+  claim every change in result { change.is_of(unsold_in(layers)) }
   claim if layers.is_peeled() { are_all_changes(unsold_in(layers), result) }
 
   first = leaders(layers, Direction.falling.limit(), _ => {}) else return []
@@ -126,12 +126,12 @@ inline fn change_along(homes: [Home], edge: Edge) -> Change {
 // allow(may-not-terminate): each level leaves at most a quarter as much of the plot to search, and
 // figures are whole numbers, so it goes only about 64 levels deep.
 fn add_changes(layers: Layers, rivals: [u32], from: Change, to: Change, edit found: List<Change>) {
-  proved require from.is_on_offer(layers) and to.is_on_offer(layers)
+  proved require from.is_of(unsold_in(layers)) and to.is_of(unsold_in(layers))
   proved require every at in rivals { layers.is_unsold(at) }
-  proved require every change in found { change.is_on_offer(layers) }
+  proved require every change in found { change.is_of(unsold_in(layers)) }
 
   spec is_valid = is_stretch(layers, rivals, from, to) and has_listed(layers, old found, from)
-  claim every change in found { change.is_on_offer(layers) }
+  claim every change in found { change.is_of(unsold_in(layers)) }
   claim if is_valid { has_listed(layers, found, to) }
 
   (small, large) = (from.above, to.below)
@@ -153,13 +153,13 @@ fn add_changes(layers: Layers, rivals: [u32], from: Change, to: Change, edit fou
 // The leaders of `first` and the homes at these positions.
 fn leaders_among(layers: Layers, positions: [u32], first: Home, rate: Rate) -> Change {
   proved require layers.offers(first) and every at in positions { layers.is_unsold(at) }
-  claim result.rate == rate and result.is_on_offer(layers) and covers(result, first)
+  claim result.rate == rate and result.is_of(unsold_in(layers)) and covers(result, first)
   claim every at in positions { covers(result, layers.homes[at]) }
   claim is_drawn_from(result, layers, positions, first)
 
   var tie = Change { rate, below: first, at: first, above: first }, top = rate.score(first)
   for at in positions {
-    invariant tie.rate == rate and tie.is_on_offer(layers) and all_score(tie, top)
+    invariant tie.rate == rate and tie.is_of(unsold_in(layers)) and all_score(tie, top)
 
     home = layers.homes[at]
     score = rate.score(home)

@@ -4,7 +4,7 @@ part of favorites
 
 // `spend` is told of each step's work, and may fail to stop the search.
 pub fn search_favorite<E>(layers: Layers, rate: Rate, spend: fn(Int) fails E) -> Favorite? fails E {
-  claim if succeeds and result is some(found) { found.is_on_offer(layers) }
+  claim if succeeds and result is some(found) { found.is_of(unsold_in(layers)) }
   claim if succeeds and layers.is_peeled() {
     if result is some(found) {
       is_right(unsold_in(layers), found, rate)
@@ -34,7 +34,7 @@ fn next_change<E>(
   spend: fn(Int) fails E,
 ) -> Change? fails E {
   spec is_valid = layers.is_peeled() and leads(unsold_in(layers), home, from)
-  claim if succeeds and result is some(change) { change.is_on_offer(layers) }
+  claim if succeeds and result is some(change) { change.is_of(unsold_in(layers)) }
   claim if succeeds and is_valid { is_bound(unsold_in(layers), home, result, direction) }
 
   rate = last_rate_on_top(layers, home, from, direction, spend)
@@ -113,7 +113,7 @@ fn last_rate_on_top<E>(
 // The favorites just below, at and just above a rate, which are all one home unless it changes
 // there.
 fn leaders<E>(layers: Layers, rate: Rate, spend: fn(Int) fails E) -> Change? fails E {
-  claim if succeeds and result is some(tie) { tie.is_on_offer(layers) and tie.rate == rate }
+  claim if succeeds and result is some(tie) { tie.is_of(unsold_in(layers)) and tie.rate == rate }
   claim if succeeds and layers.is_peeled() {
     if result is some(tie) { are_leaders(unsold_in(layers), tie) } else { is_sold_out(layers) }
   }
@@ -132,7 +132,7 @@ fn leaders<E>(layers: Layers, rate: Rate, spend: fn(Int) fails E) -> Change? fai
   score = try descent.top_score()
   while descent.next_run(score) is some(run) {
     invariant descent.is_of(layers, rate)
-    invariant if found is some(tie) { tie.is_on_offer(layers) and tie.rate == rate }
+    invariant if found is some(tie) { tie.is_of(unsold_in(layers)) and tie.rate == rate }
     invariant if layers.is_peeled() {
       descent.is_valid() and descent.has_top(score) and has_met(layers, descent, score, found)
     }

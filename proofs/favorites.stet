@@ -365,7 +365,7 @@ proof fn splits_stretch(
   require is_stretch(layers, rivals, from, to), from.above.area != to.below.area
   require middle.rate.worth(from.above) == middle.rate.worth(to.below)
   require has_matches(layers, matching, from.above, middle.rate)
-  require middle.is_on_offer(layers), covers(middle, from.above)
+  require middle.is_of(unsold_in(layers)), covers(middle, from.above)
   require every at in matching { at < layers.homes.size and covers(middle, layers.homes[at]) }
   claim is_stretch(layers, matching, from, middle) and is_stretch(layers, matching, middle, to)
 
