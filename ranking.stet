@@ -18,7 +18,7 @@ pub fn best(layers: Layers, rate: Rate, count: Size) -> List<Home> {
   }
 
   var descent = Descent(layers, rate), ranked = List<Home>(), tied = Heap<Home>()
-  while ranked.size < count and descent.top_score() is some(score) {
+  while ranked.size < count and descent.top_score(_ => {}) is some(score) {
     invariant if layers.is_peeled() { descent.is_valid() and descent.has_ranked(ranked, count) }
 
     spec before = descent
@@ -164,16 +164,23 @@ pub fn Descent.new(layers: Layers, rate: Rate) -> Descent {
 }
 
 // The highest score of the unsold homes that haven't been visited, if there are any.
-pub fn Descent.top_score(edit self) -> i128? {
+// `before_opening` is told of each layer that this needs, and may fail to stop the search.
+pub fn Descent.top_score<E>(edit self, before_opening: fn(Span) fails E) -> i128? fails E {
   spec is_valid = (old self).is_valid()
   claim @is_of((old self).layers, (old self).rate)
   claim if is_valid { @is_valid() and @has_pending_of(old self) }
-  claim if is_valid and result is some(score) { @has_top(score) and not @is_below(score) }
-  claim every at in 0..@layers.homes.size {
-    if is_valid and result is none { not @is_pending(at) }
+  claim if succeeds and is_valid and result is some(score) {
+    @has_top(score) and not @is_below(score)
   }
 
-  while @next_layer() is not none { @open_layer() }
+  claim every at in 0..@layers.homes.size {
+    if succeeds and is_valid and result is none { not @is_pending(at) }
+  }
+
+  while @next_layer() is some(layer) {
+    before_opening(layer)
+    @open_layer()
+  }
 
   proof first_arc_is_top(self)
   @arcs.peek()?.score
@@ -210,12 +217,12 @@ pub inline fn Descent.next_run(edit self, top_score: i128) -> Span? {
 }
 
 // The layer that has to be opened before the top score is known, if any does.
-pub inline fn Descent.next_layer(self) -> Span? {
+inline fn Descent.next_layer(self) -> Span? {
   is_known = @opened >= @layers.count() or (@arcs.peek() is some(arc) and arc.score >= @ceiling)
   if is_known { none } else { @layers.span(@opened) }
 }
 
-pub fn Descent.open_layer(edit self) {
+fn Descent.open_layer(edit self) {
   claim @is_of((old self).layers, (old self).rate)
   claim if (old self).is_valid() { @is_valid() and @has_pending_of(old self) }
 

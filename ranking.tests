@@ -80,7 +80,7 @@ test "a descent opens the next layer only once it has passed the last one's peak
   layers = peeled(numbered(figures))
   var descent = Descent(layers, Rate(0))
   for opened in 1..=3 {
-    score = descent.top_score() else panic("there are homes")
+    score = descent.top_score(_ => {}) else panic("there are homes")
     expect score == -10 * (opened - 1) and descent.opened == opened
     expect descent.next_run(score) is not none and descent.next_run(score) is none
   }

@@ -119,17 +119,7 @@ fn leaders<E>(layers: Layers, rate: Rate, spend: fn(Int) fails E) -> Change? fai
   }
 
   var descent = Descent(layers, rate), found: Change? = none
-  while descent.next_layer() is some(layer) {
-    invariant if layers.is_peeled() {
-      descent.is_valid()
-        and every at in 0..layers.homes.size { descent.is_pending(at) == layers.is_unsold(at) }
-    }
-
-    spend(peak_work(layers, layer))
-    descent.open_layer()
-  }
-
-  score = try descent.top_score()
+  score = try descent.top_score(layer => spend(peak_work(layers, layer)))
   while descent.next_run(score) is some(run) {
     invariant descent.is_of(layers, rate)
     invariant if found is some(tie) { tie.is_of(unsold_in(layers)) and tie.rate == rate }
