@@ -50,8 +50,7 @@ pub fn favorite(layers: Layers, rate: Rate, unsold_count: Size) -> Favorite? {
   claim if layers.is_peeled() and result is some(found) { is_right(unsold_in(layers), found, rate) }
   claim if layers.is_peeled() and result is none { is_sold_out(layers) }
 
-  // A scan glances at every home, and then passes over the unsold ones five times.
-  var left = layers.homes.size / 2 + 16 * unsold_count
+  var left = scan_work(layers, unsold_count)
   if left < least_search_work { return scan_favorite(layers, rate) }
 
   search_favorite(layers, rate, work => {
