@@ -61,45 +61,18 @@ pub fn favorite(layers: Layers, rate: Rate, unsold_count: Size) -> Favorite? {
   }
 }
 
-// Stepping from one change to the next is quickest, but each step may have to pass every sold home
-// again. Once that could have cost as much as this many scans of the homes, scanning takes over.
+// Stepping from one change to the next is usually quickest, but each step may have to pass every
+// sold home again. Once that could have cost as much as this many scans, scanning takes over.
 const max_scans = 8
 
+// This counts steps, where `favorite` meters its work. The favorite is held to a few times a scan's
+// time, which is known in advance. What a scan for the changes takes depends on the market's shape,
+// so there's no such budget here, and the count only keeps sales from making the search quadratic.
+// It never stops a search in an index that has no sales, however many changes there are.
 pub fn changes(layers: Layers, sold_count: Size) -> List<Change> {
   claim every change in result { change.is_of(unsold_in(layers)) }
   claim if layers.is_peeled() { are_all_changes(unsold_in(layers), result) }
 
-  first = leaders(layers, Direction.falling.limit(), _ => {}) else return []
-  var home = first.at, found = List<Change>()
-  spec var rate = first.rate
-
-  loop {
-    invariant every change in found { change.is_of(unsold_in(layers)) }
-    invariant if layers.is_peeled() { has_reached(unsold_in(layers), found.last(), home, rate) }
-    invariant every at in 0..found.size {
-      if layers.is_peeled() { follows(unsold_in(layers), found.get(at - 1), found[at]) }
-    }
-
-    if found.size * sold_count > max_scans * layers.homes.size { return scan_changes(layers) }
-
-    next = next_change(layers, home, proof_only(rate), :rising, _ => {})
-    prove if layers.is_peeled() { holds_between(unsold_in(layers), home, found.last(), next) } by {
-      holds_between_bounds(unsold_in(layers), home, rate, found.last(), next)
-    }
-
-    change = next else break
-    prove if layers.is_peeled() {
-      follows(unsold_in(layers), found.last(), change)
-        and has_reached(unsold_in(layers), change, change.above, change.rate)
-    } by {
-      next_follows(unsold_in(layers), found.last(), home, rate, change)
-    }
-
-    found.push(change)
-    home = change.above
-    spec rate = change.rate
-  }
-
-  proof lone_favorite(unsold_in(layers), home)
-  found
+  max_steps = max_scans * layers.homes.size / max(sold_count, 1)
+  search_changes(layers, max_steps) else scan_changes(layers)
 }

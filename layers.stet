@@ -109,6 +109,27 @@ pub inline fn Layers.unsold_home(self, at: Size) -> Home {
   @homes[at]
 }
 
+// The positions of the unsold homes that pass a test, in order. It's inline so that a test that
+// ignores the home doesn't read it.
+pub inline fn Layers.unsold_where(self, is_wanted: pure fn(Home) -> Bool) -> List<u32> {
+  claim every at in 0..@homes.size {
+    if @is_unsold(at) and is_wanted(@homes[at]) {
+      any each in result { each == at }
+    }
+  }
+
+  var found = List<u32>()
+  for at, home in @homes {
+    invariant every each in found { each < at and @is_unsold(each) and is_wanted(@homes[each]) }
+    invariant found.size
+      == range_list(0, at).count(each => @is_unsold(each) and is_wanted(@homes[each]))
+
+    if is_wanted(home) and not @is_sold(at) { found.push(u32(at)) }
+  }
+
+  found
+}
+
 pub fn Layers.mark_sold(edit self, at: Size) {
   claim @homes == old @homes and @is_peeled() == (old self).is_peeled()
   claim every other: Int {

@@ -68,15 +68,7 @@ pub fn Selection.positions(self) -> List<u32> {
 
   claim result.size == range_list(0, @layers.homes.size).count(at => @has(at))
 
-  var found = List<u32>()
-  for at, home in @layers.homes {
-    invariant every each in found { each < at and @has(each) }
-    invariant found.size == range_list(0, at).count(each => @has(each))
-
-    if @limits.admit(home) and not @layers.is_sold(at) { found.push(u32(at)) }
-  }
-
-  found
+  @layers.unsold_where(home => @limits.admit(home))
 }
 
 // The `count` best homes that fit, by score and then by unit number.

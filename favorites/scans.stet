@@ -1,32 +1,19 @@
 // Finds favorites by passing over a list of homes, whatever layers they're in.
+//
+// There are two scans for the changes, since neither is the quicker on every market.
+// - `scan_changes` uses quickhull, which drops most homes in its first passes. If there are few
+//   changes, as in a real market, that's up to ten times quicker than a sort. So it's what a search
+//   of the layers gives way to.
+// - `changes_among` sorts the homes and traces their outline. If they lie along a curve, that's
+//   about eight times quicker than quickhull. Calls with limits use it, since those may never take
+//   much longer than a sort.
 
 part of favorites
 
+// The favorite of all the unsold homes.
 fn scan_favorite(layers: Layers, rate: Rate) -> Favorite? {
   unsold = unsold_in(layers)
   favorite_among(unsold, unsold.positions(), rate)
-}
-
-// The same changes, in a time that doesn't depend on what has been sold.
-fn scan_changes(layers: Layers) -> List<Change> {
-  claim every change in result { change.is_of(unsold_in(layers)) }
-  claim if layers.is_peeled() { are_all_changes(unsold_in(layers), result) }
-
-  first = leaders(layers, Direction.falling.limit(), _ => {}) else return []
-  last = leaders(layers, Direction.rising.limit(), _ => {}) else panic("a home is unsold")
-  var unsold = List<u32>(), found = List<Change>()
-  for at in 0..layers.homes.size {
-    invariant every each in 0..at {
-      if layers.is_unsold(each) { lists(unsold, each) }
-    }
-
-    if not layers.is_sold(at) { unsold.push(u32(at)) }
-  }
-
-  proof if layers.is_peeled() { starts_at_limit(layers, first) }
-  add_changes(layers, unsold, first, last, edit found)
-  proof if layers.is_peeled() { ends_at_limit(layers, found, last) }
-  found
 }
 
 // The favorite of a selection, in a few passes over `rivals`. Those are the positions of homes that
@@ -99,8 +86,7 @@ inline fn catches_up_sooner(home: Home, a: Home, b: Home) -> Bool {
     < i128(b.price - home.price) * (a.area - home.area).abs()
 }
 
-// The changes of favorite in a selection, given its rivals as for `favorite_among`. `add_changes`
-// is often quicker, but on some markets takes ten times as long as the sort that this needs.
+// The changes of favorite in a selection, given its rivals as for `favorite_among`.
 pub fn changes_among(selection: Selection, rivals: [u32]) -> List<Change> {
   proved require every at in rivals { selection.has(at) }
   claim every change in result { change.is_of(selection) }
@@ -119,6 +105,21 @@ inline fn change_along(homes: [Home], edge: Edge) -> Change {
 
   (below, above) = (homes[edge.below], homes[edge.above])
   Change { rate: break_even(below, above), below, at: homes[edge.at], above }
+}
+
+// The changes among all the unsold homes, in a time that doesn't depend on what has been sold.
+fn scan_changes(layers: Layers) -> List<Change> {
+  claim every change in result { change.is_of(unsold_in(layers)) }
+  claim if layers.is_peeled() { are_all_changes(unsold_in(layers), result) }
+
+  first = leaders(layers, Direction.falling.limit(), _ => {}) else return []
+  last = leaders(layers, Direction.rising.limit(), _ => {}) else panic("a home is unsold")
+  unsold = layers.unsold_where(_ => true)
+  var found = List<Change>()
+  proof if layers.is_peeled() { starts_at_limit(layers, first) }
+  add_changes(layers, unsold, first, last, edit found)
+  proof if layers.is_peeled() { ends_at_limit(layers, found, last) }
+  found
 }
 
 // Adds the changes after the rate of the leaders `from`, up to and including that of `to`, by

@@ -25,6 +25,48 @@ pub fn search_favorite<E>(layers: Layers, rate: Rate, spend: fn(Int) fails E) ->
   Favorite { home, lower, upper }
 }
 
+// Steps from each change to the next. It's none if that takes more than `max_steps`.
+fn search_changes(layers: Layers, max_steps: Int) -> List<Change>? {
+  claim if result is some(all) {
+    (every change in all { change.is_of(unsold_in(layers)) })
+      and if layers.is_peeled() { are_all_changes(unsold_in(layers), all) }
+  }
+
+  first = leaders(layers, Direction.falling.limit(), _ => {}) else return []
+  var home = first.at, found = List<Change>()
+  spec var rate = first.rate
+
+  loop {
+    invariant every change in found { change.is_of(unsold_in(layers)) }
+    invariant if layers.is_peeled() { has_reached(unsold_in(layers), found.last(), home, rate) }
+    invariant every at in 0..found.size {
+      if layers.is_peeled() { follows(unsold_in(layers), found.get(at - 1), found[at]) }
+    }
+
+    if found.size > max_steps { return none }
+
+    next = next_change(layers, home, proof_only(rate), :rising, _ => {})
+    prove if layers.is_peeled() { holds_between(unsold_in(layers), home, found.last(), next) } by {
+      holds_between_bounds(unsold_in(layers), home, rate, found.last(), next)
+    }
+
+    change = next else break
+    prove if layers.is_peeled() {
+      follows(unsold_in(layers), found.last(), change)
+        and has_reached(unsold_in(layers), change, change.above, change.rate)
+    } by {
+      next_follows(unsold_in(layers), found.last(), home, rate, change)
+    }
+
+    found.push(change)
+    home = change.above
+    spec rate = change.rate
+  }
+
+  proof lone_favorite(unsold_in(layers), home)
+  found
+}
+
 // Where `home`, which has to lead at the rate `from`, stops being the favorite.
 fn next_change<E>(
   layers: Layers,
