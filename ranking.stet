@@ -165,7 +165,7 @@ pub fn Descent.new(layers: Layers, rate: Rate) -> Descent {
 
 // The highest score of the unsold homes that haven't been visited, if there are any.
 // `before_opening` is told of each layer that this needs, and may fail to stop the search.
-pub fn Descent.top_score<E>(edit self, before_opening: fn(Span) fails E) -> i128? fails E {
+pub inline fn Descent.top_score<E>(edit self, before_opening: fn(Span) fails E) -> i128? fails E {
   spec is_valid = (old self).is_valid()
   claim @is_of((old self).layers, (old self).rate)
   claim if is_valid { @is_valid() and @has_pending_of(old self) }
