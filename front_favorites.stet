@@ -8,12 +8,12 @@ import ./selection { unsold_in }
 
 // The edge from each point of the outer layer to the next. Points in a straight line are one edge,
 // so they all have the same.
-pub type Edges { edges: List<Edge> }
+pub type Edges { edges: List<PackedChange> }
 
-// A change, with the positions of its homes.
-type Edge { rate: Rate, below: u32, at: u32, above: u32 }
+// A change, with the positions of its homes in place of the homes.
+type PackedChange { rate: Rate, below: u32, at: u32, above: u32 }
 
-inline fn Edge.change(self, layers: Layers) -> Change {
+inline fn PackedChange.change(self, layers: Layers) -> Change {
   claim result.is_of(unsold_in(layers))
 
   Change {
@@ -93,13 +93,13 @@ pub fn Edges.mend(edit self, rows: Rows, homes: [Home], from: Place, old_end: Pl
       if unit < lowest { (at, lowest) = (spot.first, unit) }
     }
 
-    edge = Edge { rate: break_even(homes[below], homes[above]), below, at, above }
+    edge = PackedChange { rate: break_even(homes[below], homes[above]), below, at, above }
     @edges[first - start..corner - start].fill(edge)
     first = corner
   }
 }
 
-const unknown = Edge { rate: Rate(0), below: 0, at: 0, above: 0 }
+const unknown = PackedChange { rate: Rate(0), below: 0, at: 0, above: 0 }
 
 // If the point that was at this place was in the middle of an edge, this is that edge's rate.
 inline fn Edges.straight_rate_at(self, at: Place) -> Rate? {

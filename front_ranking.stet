@@ -23,7 +23,7 @@ fn walk(rows: Rows, layers: Layers, rate: Rate, count: Size) -> List<Home>? {
   if count == 0 { return [] }
   if count > max_count { return none }
 
-  var list = Shortlist { rate, count, homes: [] }
+  var list = Standings { rate, count, homes: [] }
   list.homes.reserve_exact(count + 1)
   for depth in 0..depth_count {
     peak = rows.peak_at(depth, rate)
@@ -41,10 +41,12 @@ fn walk(rows: Rows, layers: Layers, rate: Rate, count: Size) -> List<Home>? {
 }
 
 // The best homes so far, in order. Once there are `count` of them, `bar` is the last one's score.
-type Shortlist { rate: Rate, count: Size, homes: List<Home>, bar: i128 = i128.min_value() }
+// A `Shortlist` suits long lists, but raises its bar only now and then, which would prolong the
+// walk.
+type Standings { rate: Rate, count: Size, homes: List<Home>, bar: i128 = i128.min_value() }
 
 // Adds those of a point's homes that belong in the list. It's false if the point is below the bar.
-inline fn Shortlist.offer(edit self, rows: Rows, layers: Layers, at: Place) -> Bool {
+inline fn Standings.offer(edit self, rows: Rows, layers: Layers, at: Place) -> Bool {
   claim if layers.offers_all(old @homes) { layers.offers_all(@homes) }
 
   if rows.is_stop(at) { return false }
@@ -56,11 +58,7 @@ inline fn Shortlist.offer(edit self, rows: Rows, layers: Layers, at: Place) -> B
   var rest = layers.run_from(first)
   while layers.first_unsold(rest) is some(position) {
     home = layers.homes[position]
-    rank = @homes.partition_point(other => {
-      other_score = @rate.score(other)
-      other_score > score or (other_score == score and other.unit < home.unit)
-    })
-
+    rank = @homes.partition_point(other => @rate.ranks_above(other, home))
     if rank == @count { break }
     @homes.insert(rank, home)
     @homes.truncate(@count)

@@ -5,7 +5,7 @@ part proofs/outline
 import ./convexity { stands_for, turn }
 import ./scoring { Home }
 
-// A straight stretch of the outline, as positions in the list that was traced. It goes from `below`
+// A straight part of the outline, as positions in the list that was traced. It goes from `below`
 // to `above`, and `at` has the lowest unit number of all the homes on it.
 pub data Edge { below: Size, at: Size, above: Size }
 

@@ -57,7 +57,7 @@ inline fn Descent.keep_tie(edit self, score: i128, room: Size, edit tied: Heap<H
 
 inline fn keep_lowest_units(layers: Layers, run: Span, room: Size, edit tied: Heap<Home>) {
   spec before = (old tied).items()
-  spec is_valid = is_shortlist(before, room) and room > 0 and is_new_run(layers, run, before)
+  spec is_valid = is_tie_heap(before, room) and room > 0 and is_new_run(layers, run, before)
   claim if layers.offers_all(before) { layers.offers_all(tied.items()) }
   claim if is_valid { has_taken(layers, run, room, before, tied.items()) }
 
@@ -84,12 +84,12 @@ inline fn keep_lowest_units(layers: Layers, run: Span, room: Size, edit tied: He
 // kept.
 inline fn keep_if_low(home: Home, room: Size, edit tied: Heap<Home>) -> Bool {
   spec before = (old tied).items()
-  spec is_valid = is_shortlist(before, room)
+  spec is_valid = is_tie_heap(before, room)
     and room > 0
     and every kept in before { kept.unit != home.unit }
   claim every kept in tied.items() { kept == home or before.has(kept) }
   claim if is_valid {
-    is_shortlist(tied.items(), room) and settles(tied.items(), room, home)
+    is_tie_heap(tied.items(), room) and settles(tied.items(), room, home)
   }
 
   claim every other: Home {
@@ -112,7 +112,7 @@ inline fn keep_if_low(home: Home, room: Size, edit tied: Heap<Home>) -> Bool {
 inline fn move_in_order(edit tied: Heap<Home>, edit ranked: List<Home>) {
   spec before = old ranked
   spec kept = (old tied).items()
-  spec is_valid = is_shortlist(kept, kept.size)
+  spec is_valid = is_tie_heap(kept, kept.size)
   claim tied.is_empty() and ranked.size == before.size + kept.size
   claim is_joined(ranked, before, kept)
   claim if is_valid { rises_from(ranked, before.size) }
@@ -120,7 +120,7 @@ inline fn move_in_order(edit tied: Heap<Home>, edit ranked: List<Home>) {
   first_tied = ranked.size
   while tied.pop(has_higher_unit) is some(home) {
     invariant is_permutation(ranked[first_tied..] + tied.items(), kept)
-    invariant if is_valid { is_shortlist(tied.items(), kept.size) }
+    invariant if is_valid { is_tie_heap(tied.items(), kept.size) }
     invariant every j in first_tied..ranked.size {
       if is_valid {
         (every i in first_tied..j { ranked[i].unit > ranked[j].unit })

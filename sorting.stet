@@ -94,7 +94,7 @@ const chunk_size = 1 << 16
 const max_bucket_bits = 11
 
 // Sorts by as many of the key's top bits as fit beside a position. `settle` then has to finish each
-// stretch of positions in which those are level.
+// range of positions in which those are level.
 inline fn sorted_positions<E>(
   homes: [Home],
   key: pure fn(Home) -> u64,
@@ -174,7 +174,7 @@ inline fn Dealt.list(self, homes: [Home], bucket: Size, edit positions: List<u64
   }
 }
 
-// Writes out the positions of sorted items, and settles each stretch whose keys are level.
+// Writes out the positions of sorted items, and settles each range whose keys are level.
 inline fn unpack<E>(
   packed: [u64],
   position_bits: Shift,

@@ -131,13 +131,13 @@ fn add_changes(layers: Layers, rivals: [u32], from: Change, to: Change, edit fou
   proved require every at in rivals { layers.is_unsold(at) }
   proved require every change in found { change.is_of(unsold_in(layers)) }
 
-  spec is_valid = is_stretch(layers, rivals, from, to) and has_listed(layers, old found, from)
+  spec is_valid = is_interval(layers, rivals, from, to) and has_listed(layers, old found, from)
   claim every change in found { change.is_of(unsold_in(layers)) }
   claim if is_valid { has_listed(layers, found, to) }
 
   (small, large) = (from.above, to.below)
   if small.area == large.area {
-    proof if is_valid { closes_stretch(layers, rivals, found, from, to) }
+    proof if is_valid { closes_interval(layers, rivals, found, from, to) }
     if to.below.area < to.above.area { found.push(to) }
     return
   }
@@ -146,7 +146,7 @@ fn add_changes(layers: Layers, rivals: [u32], from: Change, to: Change, edit fou
   to_match = rate.score(small)
   matching = rivals.filter(at => rate.score(layers.homes[at]) >= to_match)
   middle = leaders_among(layers, matching, small, rate)
-  proof if is_valid { splits_stretch(layers, rivals, matching, from, middle, to) }
+  proof if is_valid { splits_interval(layers, rivals, matching, from, middle, to) }
   add_changes(layers, matching, from, middle, edit found)
   add_changes(layers, matching, middle, to, edit found)
 }

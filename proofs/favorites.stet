@@ -263,9 +263,9 @@ spec fn has_matches(layers: Layers, positions: [u32], home: Home, rate: Rate) ->
   }
 }
 
-// `from` and `to` are the leaders at two rates, and `rivals` has every unsold home that's on or
-// under the line between them.
-spec fn is_stretch(layers: Layers, rivals: [u32], from: Change, to: Change) -> Bool {
+// `from` and `to` are the leaders at the ends of an interval of rates, and `rivals` has every
+// unsold home that's on or under the line between them.
+spec fn is_interval(layers: Layers, rivals: [u32], from: Change, to: Change) -> Bool {
   has_distinct_units(layers.homes)
     and are_leaders(unsold_in(layers), from)
     and are_leaders(unsold_in(layers), to)
@@ -297,9 +297,9 @@ proof fn ends_at_limit(layers: Layers, found: [Change], last: Change) {
   holds_between_bounds(unsold_in(layers), last.above, last.rate, found.last(), none)
 }
 
-// If one home leads at both ends of a stretch, there's no change inside it.
-proof fn closes_stretch(layers: Layers, rivals: [u32], found: [Change], from: Change, to: Change) {
-  require is_stretch(layers, rivals, from, to), has_listed(layers, found, from)
+// If one home leads at both ends of an interval, there's no change inside it.
+proof fn closes_interval(layers: Layers, rivals: [u32], found: [Change], from: Change, to: Change) {
+  require is_interval(layers, rivals, from, to), has_listed(layers, found, from)
   require from.above.area == to.below.area
   claim has_listed(layers, if to.below.area < to.above.area { found + [to] } else { found }, to)
 
@@ -314,7 +314,7 @@ proof fn closes_stretch(layers: Layers, rivals: [u32], found: [Change], from: Ch
   }
 }
 
-// The rate at which a stretch's two ends break even is strictly inside it.
+// The rate at which an interval's two ends break even is strictly inside it.
 proof fn breaks_even_inside(layers: Layers, from: Change, to: Change, rate: Rate) {
   require are_leaders(unsold_in(layers), from),
     are_leaders(unsold_in(layers), to),
@@ -354,7 +354,7 @@ proof fn matches_spread(
   }
 }
 
-proof fn splits_stretch(
+proof fn splits_interval(
   layers: Layers,
   rivals: [u32],
   matching: [u32],
@@ -362,12 +362,12 @@ proof fn splits_stretch(
   middle: Change,
   to: Change,
 ) {
-  require is_stretch(layers, rivals, from, to), from.above.area != to.below.area
+  require is_interval(layers, rivals, from, to), from.above.area != to.below.area
   require middle.rate.worth(from.above) == middle.rate.worth(to.below)
   require has_matches(layers, matching, from.above, middle.rate)
   require middle.is_of(unsold_in(layers)), covers(middle, from.above)
   require every at in matching { at < layers.homes.size and covers(middle, layers.homes[at]) }
-  claim is_stretch(layers, matching, from, middle) and is_stretch(layers, matching, middle, to)
+  claim is_interval(layers, matching, from, middle) and is_interval(layers, matching, middle, to)
 
   prove every at in 0..layers.homes.size {
     if layers.is_unsold(at) { covers(middle, layers.homes[at]) }

@@ -110,7 +110,7 @@ proof fn run_is_visited(before: Descent, after: Descent, run: Span, rest: Arc?, 
 }
 
 // A heap of at most `room` homes, none of which is there twice.
-spec fn is_shortlist(kept: [Home], room: Int) -> Bool {
+spec fn is_tie_heap(kept: [Home], room: Int) -> Bool {
   kept.size <= room and is_heap(kept, has_higher_unit) and kept.all_distinct(home => home.unit)
 }
 
@@ -135,7 +135,7 @@ spec fn is_new_run(layers: Layers, run: Span, kept: [Home]) -> Bool {
 // `after` is what's kept once the unsold homes of `span` have been offered too.
 spec fn has_taken(layers: Layers, span: Span, room: Int, before: [Home], after: [Home]) -> Bool {
   span.end <= layers.homes.size
-    and is_shortlist(after, room)
+    and is_tie_heap(after, room)
     and (every home: Home {
       if settles(before, room, home) { settles(after, room, home) }
     })
@@ -151,7 +151,7 @@ spec fn has_taken(layers: Layers, span: Span, room: Int, before: [Home], after: 
 // The homes visited since `before` all have this score, and `kept` has the first of them.
 spec fn Descent.has_kept(self, before: Descent, score: Int, room: Int, kept: [Home]) -> Bool {
   homes = @layers.homes
-  is_shortlist(kept, room)
+  is_tie_heap(kept, room)
     and (every at in 0..homes.size {
       if @is_pending(at) {
         before.is_pending(at) and every home in kept { home.unit != homes[at].unit }
