@@ -7,8 +7,8 @@ pub module
 
 import ./directory { has_distinct_units, is_directory }
 import ./favorites
-import ./front { Front }
-import ./front_ranking
+import ./front/front { Front }
+import ./front/walk
 import ./layers { Layers }
 import ./limits as buyer
 import ./paging
@@ -84,7 +84,7 @@ pub spec fn Index.is_cataloged(self) -> Bool {
 pub spec fn Index.has_front(self) -> Bool { @front is not none }
 
 pub spec fn Index.may_list_from_front(self, count: Size) -> Bool {
-  @has_front() and count <= front_ranking.max_count
+  @has_front() and count <= walk.max_count
 }
 
 // Whether a list of any length is proved to be right, with these limits or with none.
@@ -166,9 +166,7 @@ pub inline fn Index.best(self, rate: Rate, count: Size) -> List<Home> {
 }
 
 inline fn Index.search(self, rate: Rate, count: Size) -> List<Home> {
-  if @front is some(front) and front_ranking.best(front, @layers, rate, count) is some(best) {
-    return best
-  }
+  if @front is some(front) and walk.best(front, @layers, rate, count) is some(best) { return best }
 
   ranking.best(@layers, rate, count)
 }

@@ -3,11 +3,11 @@
 import random { Rng }
 import ./bench/cities { any_city, any_flat_priced }
 import ./bench/seasons { buildings }
-import ./rows { Spot, depth_count }
-import ./stock { Bounds, dot_of }
+import ./front/rows { Spot, depth_count }
+import ./front/stock { Bounds, dot_of }
 import ./tests/plain
 import ./tests/samples { Shape, any_rate, beside, bowls, four_homes, generate, numbered, units }
-import ./windows
+import ./front/windows
 
 // The searches' proofs take this for granted, so it's tried here in their own words.
 fn peeled(homes: [Home]) -> Index {
@@ -141,7 +141,7 @@ test "the front answers a season's buyers, nearly always from its windows" {
     rate = Rate(rng.between(3000, 7000), 10)
     front = index.front else panic("the front has been given up")
     from_windows += Int(windows.best(front, index.layers, rate, 10) is not none)
-    best = front_ranking.best(front, index.layers, rate, 10) else panic("the front has no list")
+    best = walk.best(front, index.layers, rate, 10) else panic("the front has no list")
     unit = best[rng.below(10)].unit
     from_hints += Int(front.hints.find(index.layers.homes, unit) is not none)
     index.sell(unit)

@@ -1,9 +1,9 @@
 // The unsold homes that are behind the front, in columns from which it's refilled.
 
 import ./catalog { Catalog }
-import ./columns { Dot, Heads, Link, can_be_dots, exact_limit }
-import ./layers { Layers, Span }
-import ./scoring { Home }
+import ../columns { Dot, Heads, Link, can_be_dots, exact_limit }
+import ../layers { Layers, Span }
+import ../scoring { Home }
 
 // With more columns than this, they'd take much room, and a sale could take long to scan them.
 const max_columns = 1 << 15

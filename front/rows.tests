@@ -1,5 +1,5 @@
 import random
-import ./tests/samples { any_lattice }
+import ../tests/samples { any_lattice }
 
 test "rounding never puts two slopes out of order" (seed: u64) {
   var rng = random.new(seed)

@@ -6,12 +6,12 @@
 
 part proofs/catalog
 
-import ./convexity { are_twins, cheaper_is_better, stands_for }
-import ./directory { has_distinct_units }
-import ./layers { Layers }
-import ./scoring { Home, Rate }
-import ./selection { Selection }
-import ./shortlist { Shortlist }
+import ../convexity { are_twins, cheaper_is_better, stands_for }
+import ../directory { has_distinct_units }
+import ../layers { Layers }
+import ../scoring { Home, Rate }
+import ../selection { Selection }
+import ../shortlist { Shortlist }
 
 pub type Catalog {
   // Where each run starts in the layers, in order of area and then of price.

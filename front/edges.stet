@@ -1,10 +1,10 @@
 // Reads the favorites off the front's outer layer, where each edge is a change of favorite.
 
-import ./favorites { Change, Favorite }
-import ./layers { Layers }
+import ../favorites { Change, Favorite }
+import ../layers { Layers }
 import ./rows { Place, Rows, margin }
-import ./scoring { Home, Rate, break_even }
-import ./selection { unsold_in }
+import ../scoring { Home, Rate, break_even }
+import ../selection { unsold_in }
 
 // The edge from each point of the outer layer to the next. Points in a straight line are one edge,
 // so they all have the same.

@@ -1,9 +1,9 @@
 // Lists the best homes from the front, moving inward only as needed.
 
 import ./front { Front }
-import ./layers { Layers }
+import ../layers { Layers }
 import ./rows { Place, Rows, depth_count }
-import ./scoring { Home, Rate }
+import ../scoring { Home, Rate }
 import ./windows
 
 // The front seldom has more of the best homes than this.

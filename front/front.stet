@@ -6,10 +6,10 @@
 // sells out, its gap is filled from the next layer, that one's from the next, and the last one's
 // from the stock.
 
-import ./columns { Link }
-import ./front_favorites { Edges }
+import ../columns { Link }
+import ./edges { Edges }
 import ./hints { Hints }
-import ./layers { Layers }
+import ../layers { Layers }
 import ./rows { Depth, Place, Rows, Spot, depth_count }
 import ./stock { Stock, dot_of }
 

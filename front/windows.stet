@@ -3,11 +3,11 @@
 
 import masks
 import ./bitonic { Keys, key_count, least_of, sort, sort_halves }
-import ./columns { exact_limit }
+import ../columns { exact_limit }
 import ./front { Front }
-import ./layers { Layers }
+import ../layers { Layers }
 import ./rows { Depth, Place, Rows, depth_count, slope_of }
-import ./scoring { Home, Rate }
+import ../scoring { Home, Rate }
 import ./stock { Bounds }
 
 // A key is how far a point's score falls short of the best, rounded, with a *tag* in its low bits

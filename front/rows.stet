@@ -4,9 +4,9 @@
 // spare places on either side. Each figure has a list of its own, for vector instructions to read.
 
 import masks
-import ./columns { Dot, exact_limit, whole }
-import ./layers { Layers }
-import ./scoring { Rate }
+import ../columns { Dot, exact_limit, whole }
+import ../layers { Layers }
+import ../scoring { Rate }
 
 // Each layer has a home that beats all those behind it, so the front has at least this many of the
 // best homes at any rate.

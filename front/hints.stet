@@ -1,7 +1,7 @@
 // Remembers where the front's homes are, since those are the ones that sell. That saves a sale from
 // a binary search by unit number, each of whose steps may miss the cache twice.
 
-import ./scoring { Home }
+import ../scoring { Home }
 
 // That's several times as many slots as the front of a million homes has homes.
 const max_bits = 14
