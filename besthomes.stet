@@ -77,7 +77,7 @@ pub spec fn Index.is_peeled(self) -> Bool { @layers.is_peeled() }
 
 // Whether the catalog, if there is one, is in order. For a new index that's only tested.
 pub spec fn Index.is_cataloged(self) -> Bool {
-  if @front is some(front) { front.stock.catalog.is_of(@layers) }
+  if @front is some(front) { front.catalog.is_of(@layers) }
 }
 
 // The front's answers are only proved to be homes that are on offer, and not to be the best.
@@ -212,9 +212,7 @@ pub fn Index.best_within(self, limits: Limits, rate: Rate, count: Size) -> List<
     }
   }
 
-  if @front is some(front) {
-    return front.stock.catalog.best(@within(limits), rate, count)
-  }
+  if @front is some(front) { return front.catalog.best(@within(limits), rate, count) }
 
   @within(limits).best(rate, count)
 }
@@ -274,7 +272,7 @@ fn Index.rivals(self, limits: Limits) -> List<u32> {
   claim every at in result { @within(limits).has(at) }
   claim if @is_cataloged() { @within(limits).is_led_by(result) }
 
-  if @front is some(front) { return front.stock.catalog.rivals(@within(limits)) }
+  if @front is some(front) { return front.catalog.rivals(@within(limits)) }
   @within(limits).positions()
 }
 

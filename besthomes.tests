@@ -211,7 +211,7 @@ fn expect_freshly_peeled(index: Index) {
 
 // A catalog that kept its sold-out runs would give the same answers, ever more slowly.
 fn expect_trimmed(index: Index) {
-  catalog = index.front?.stock.catalog else panic("these homes suit a front")
+  catalog = index.front?.catalog else panic("these homes suit a front")
   for column in catalog.columns {
     expect column.start == column.end
       or index.layers.unsold_twin(catalog.runs[column.start]) is not none

@@ -6,28 +6,37 @@
 // sells out, its gap is filled from the next layer, that one's from the next, and the last one's
 // from the stock.
 
+import ./catalog { Catalog }
 import ../columns { Link }
 import ./edges { Edges }
 import ./hints { Hints }
 import ../layers { Layers }
 import ./rows { Depth, Place, Rows, Spot, depth_count }
+import ../scoring { Home }
 import ./stock { Stock, dot_of }
+
+// With more columns than this, they'd take much room, and a sale could take long to scan them.
+const max_columns = 1 << 15
 
 pub type Front {
   pub readonly rows: Rows,
   pub readonly edges: Edges,
   pub readonly stock: Stock,
+  pub readonly catalog: Catalog,
   pub readonly hints: Hints,
   // How many bytes the rows may take.
   room: Size,
 }
 
-// The front of an index that's just been built. It's none if the homes don't suit a stock, or a
-// layer is too long, or its rows would take more than `room` bytes.
+// The front of an index that's just been built. It's none if the homes come in too many sizes, a
+// figure is too large, a layer is too long, or its rows would take more than `room` bytes.
 pub fn Front.of(layers: Layers, take runs: List<u32>, column_ends: [u32], room: Size) -> Front? {
+  if column_ends.size > max_columns { return none }
+
   rows = try Rows.within(room)
-  stock = try Stock.of(layers, runs, column_ends)
-  var front = Front { rows, edges: Edges(), stock, hints: Hints(layers.homes.size), room }
+  catalog = Catalog(runs, column_ends)
+  stock = try Stock.of(layers, catalog)
+  var front = Front { rows, edges: Edges(), stock, catalog, hints: Hints(layers.homes.size), room }
   for depth in 0..depth_count {
     start = front.rows.start(depth)
     if not front.refill(layers, Gap { depth, start, end: start }) { return none }
@@ -42,14 +51,14 @@ type Gap { depth: Depth, start: Place, end: Place }
 // Call this once the home at a position has been marked as sold. It returns false if a layer has
 // grown too long, and then the front mustn't be used again.
 pub simd fn Front.note_sale(edit self, layers: Layers, position: Size) -> Bool {
-  claim if (old self).stock.catalog.is_of(layers) { @stock.catalog.is_of(layers) }
+  claim if (old self).catalog.is_of(layers) { @catalog.is_of(layers) }
 
   home = layers.homes[position]
   for depth in 0..depth_count {
     at = @rows.find(depth, dot_of(home)) else continue
     spot = @rows.spots[at]
     if spot.count == 1 {
-      @stock.note_sold_out(layers, spot.column)
+      @catalog.trim(layers, spot.column)
       return @close(layers, Gap { depth, start: at, end: at + 1 })
     }
 
@@ -60,8 +69,15 @@ pub simd fn Front.note_sale(edit self, layers: Layers, position: Size) -> Bool {
     return true
   }
 
-  @stock.note_sale(layers, home)
+  @note_sale_in_stock(layers, home)
   true
+}
+
+fn Front.note_sale_in_stock(edit self, layers: Layers, home: Home) {
+  column = @stock.column_of(home)
+  is_all_in_stock = @stock.has_all_of(@catalog, column)
+  @stock.find_head(layers, @catalog, column)
+  if is_all_in_stock { @catalog.trim(layers, column) }
 }
 
 // Fills a gap from the layer behind it, and so on inward until no gap is left.
@@ -134,7 +150,7 @@ simd fn Front.refill(edit self, layers: Layers, first: Gap) -> Bool {
 
   @rows.shift(gap.depth, gap.end, gap.start + count)
   for offset in 0..count {
-    (link, position) = @stock.take_traced(layers, traced.start + offset)
+    (link, position) = @stock.take_traced(layers, @catalog, traced.start + offset)
     spot = Spot(layers, position, link.column)
     @rows.put(gap.start + offset, link.dot, spot)
     @hints.add(layers.homes, spot.first)

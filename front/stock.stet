@@ -1,19 +1,16 @@
 // The unsold homes that are behind the front, in columns from which it's refilled.
+//
+// The catalog lists each column's runs. The stock only keeps how far down each the front has taken.
 
 import ./catalog { Catalog }
 import ../columns { Dot, Heads, Link, can_be_dots, exact_limit }
 import ../layers { Layers, Span }
 import ../scoring { Home }
 
-// With more columns than this, they'd take much room, and a sale could take long to scan them.
-const max_columns = 1 << 15
-
 // A trace may need a link for each column that it crosses. Room for this many is worth keeping.
 const max_spare_links = 64
 
 pub type Stock {
-  // Every run, including those that have moved to the front.
-  pub readonly catalog: Catalog,
   // The first of each column's runs that's left. Unless it's the column's end, it has an unsold
   // home.
   starts: List<u32>,
@@ -27,23 +24,20 @@ pub type Bound = Int where 1 <= it <= exact_limit
 
 pub spec fn Bounds.has(self, home: Home) -> Bool { home.area < @area and home.price < @price }
 
-// The stock of all the homes, none of which may be sold yet. It's none if they don't suit columns.
-pub fn Stock.of(layers: Layers, take runs: List<u32>, column_ends: [u32]) -> Stock? {
-  if column_ends.size > max_columns { return none }
-
+// The stock of all the homes, none of which may be sold yet. It's none if a figure is too large.
+pub fn Stock.of(layers: Layers, catalog: Catalog) -> Stock? {
   var max_area = 0, max_price = 0
-  for end in column_ends {
-    dearest = layers.homes[runs[end - 1]]
+  for column in catalog.columns {
+    dearest = layers.homes[catalog.runs[column.end - 1]]
     max_area = dearest.area
     max_price = max(max_price, dearest.price)
   }
 
   if not can_be_dots(max_area, max_price) { return none }
 
-  catalog = Catalog(runs, column_ends)
   starts = catalog.columns.map(column => column.start)
   heads = Heads(starts.size, column => dot_of(layers.homes[catalog.runs[starts[column]]]))
-  Stock { catalog, starts, heads, bounds: Bounds { area: max_area + 1, price: max_price + 1 } }
+  Stock { starts, heads, bounds: Bounds { area: max_area + 1, price: max_price + 1 } }
 }
 
 pub inline fn dot_of(home: Home) -> Dot { Dot { area: F64(home.area), price: F64(home.price) } }
@@ -66,29 +60,31 @@ pub inline fn Stock.trace(edit self, left: Link?, right: Link?) -> Span {
 }
 
 // Takes out a head that `trace` found, and returns it with the position of its run.
-pub inline fn Stock.take_traced(edit self, layers: Layers, number: Size) -> (Link, Size) {
+pub inline fn Stock.take_traced(
+  edit self,
+  layers: Layers,
+  catalog: Catalog,
+  number: Size,
+) -> (Link, Size) {
   link = @heads.chain[number]
-  position = @catalog.runs[@starts[link.column]]
+  position = catalog.runs[@starts[link.column]]
   @starts[link.column] += 1
-  @find_head(layers, link.column)
+  @find_head(layers, catalog, link.column)
   (link, position)
 }
 
-// Call this once a home in the stock has been marked as sold.
-pub fn Stock.note_sale(edit self, layers: Layers, home: Home) {
-  column = @heads.areas[..@heads.size].partition_point(area => area < F64(home.area))
-  is_all_in_stock = @starts[column] == @catalog.columns[column].start
-  @find_head(layers, column)
-  if is_all_in_stock { @catalog.trim(layers, column) }
+pub inline fn Stock.column_of(self, home: Home) -> Size {
+  @heads.areas[..@heads.size].partition_point(area => area < F64(home.area))
 }
 
-// Call this once a point that has moved to the front has sold out.
-pub inline fn Stock.note_sold_out(edit self, layers: Layers, column: Size) {
-  @catalog.trim(layers, column)
+// Whether the stock has all that the catalog still lists of a column.
+pub inline fn Stock.has_all_of(self, catalog: Catalog, column: Size) -> Bool {
+  @starts[column] == catalog.columns[column].start
 }
 
-inline fn Stock.find_head(edit self, layers: Layers, column: Size) {
-  (runs, end) = (@catalog.runs[..], @catalog.columns[column].end)
+// Moves a column's head past any runs that have sold out.
+pub inline fn Stock.find_head(edit self, layers: Layers, catalog: Catalog, column: Size) {
+  (runs, end) = (catalog.runs[..], catalog.columns[column].end)
   edit start = @starts[column]
   while start < end and layers.unsold_twin(runs[start]) is none { start += 1 }
   if start < end {
