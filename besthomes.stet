@@ -8,7 +8,6 @@ pub module
 import ./directory { has_distinct_units, is_directory }
 import ./favorites
 import ./front/front { Front }
-import ./front/walk
 import ./layers { Layers }
 import ./limits as buyer
 import ./paging
@@ -77,14 +76,14 @@ pub spec fn Index.is_peeled(self) -> Bool { @layers.is_peeled() }
 
 // Whether the catalog, if there is one, is in order. For a new index that's only tested.
 pub spec fn Index.is_cataloged(self) -> Bool {
-  if @front is some(front) { front.catalog.is_of(@layers) }
+  if @front is some(front) { front.is_cataloged(@layers) }
 }
 
 // The front's answers are only proved to be homes that are on offer, and not to be the best.
 pub spec fn Index.has_front(self) -> Bool { @front is not none }
 
 pub spec fn Index.may_list_from_front(self, count: Size) -> Bool {
-  @has_front() and count <= walk.max_count
+  @front is some(front) and front.may_list(count)
 }
 
 // Whether a list of any length is proved to be right, with these limits or with none.
@@ -166,7 +165,7 @@ pub inline fn Index.best(self, rate: Rate, count: Size) -> List<Home> {
 }
 
 inline fn Index.search(self, rate: Rate, count: Size) -> List<Home> {
-  if @front is some(front) and walk.best(front, @layers, rate, count) is some(best) { return best }
+  if @front is some(front) and front.best(@layers, rate, count) is some(best) { return best }
 
   ranking.best(@layers, rate, count)
 }
@@ -183,7 +182,7 @@ pub inline fn Index.favorite(self, rate: Rate) -> Favorite? {
   if @unsold_count == 0 { return none }
 
   found = if @front is some(front) {
-    front.edges.favorite(front.rows, @layers, rate)
+    front.favorite(@layers, rate)
   } else {
     favorites.favorite(@layers, rate, @unsold_count)
   }
@@ -199,7 +198,7 @@ pub fn Index.changes(self) -> List<Change> {
     favorites.are_all_changes(unsold_in(@layers), result)
   }
 
-  if @front is some(front) { return front.edges.changes(@layers) }
+  if @front is some(front) { return front.changes(@layers) }
   favorites.changes(@layers, @layers.homes.size - @unsold_count)
 }
 
@@ -212,7 +211,7 @@ pub fn Index.best_within(self, limits: Limits, rate: Rate, count: Size) -> List<
     }
   }
 
-  if @front is some(front) { return front.catalog.best(@within(limits), rate, count) }
+  if @front is some(front) { return front.best_within(@within(limits), rate, count) }
 
   @within(limits).best(rate, count)
 }
@@ -272,7 +271,7 @@ fn Index.rivals(self, limits: Limits) -> List<u32> {
   claim every at in result { @within(limits).has(at) }
   claim if @is_cataloged() { @within(limits).is_led_by(result) }
 
-  if @front is some(front) { return front.catalog.rivals(@within(limits)) }
+  if @front is some(front) { return front.rivals(@within(limits)) }
   @within(limits).positions()
 }
 
@@ -429,7 +428,7 @@ fn Index.position_of(self, unit: Int) -> Size? { directory.find(@by_unit, @layer
 
 // The same, but it tries the front's hints first.
 fn Index.quick_position_of(self, unit: Int) -> Size? {
-  if @front is some(front) and front.hints.find(@layers.homes, unit) is some(at) { return at }
+  if @front is some(front) and front.position_of(@layers, unit) is some(at) { return at }
   @position_of(unit)
 }
 

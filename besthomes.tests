@@ -3,11 +3,12 @@
 import random { Rng }
 import ./bench/cities { any_city, any_flat_priced }
 import ./bench/seasons { buildings }
+import ./front/front { bounds_of, catalog_of, rows_of }
 import ./front/rows { Spot, depth_count }
 import ./front/stock { Bounds, dot_of }
+import ./front/windows
 import ./tests/plain
 import ./tests/samples { Shape, any_rate, beside, bowls, four_homes, generate, numbered, units }
-import ./front/windows
 
 // The searches' proofs take this for granted, so it's tried here in their own words.
 fn peeled(homes: [Home]) -> Index {
@@ -65,7 +66,7 @@ test "a front's bounds are just above every home's figures" (seed: u64, shape: S
   area = homes.map(home => home.area).max() else panic("there are homes")
   price = homes.map(home => home.price).max() else panic("there are homes")
   if max(area, price) < 1 << 52 {
-    expect with_front(homes).front?.stock.bounds == Bounds { area: area + 1, price: price + 1 }
+    expect with_front(homes).front.map(bounds_of) == Bounds { area: area + 1, price: price + 1 }
   } else {
     expect with_front(homes).front is none
   }
@@ -140,10 +141,12 @@ test "the front answers a season's buyers, nearly always from its windows" {
   for _ in 0..buyers {
     rate = Rate(rng.between(3000, 7000), 10)
     front = index.front else panic("the front has been given up")
-    from_windows += Int(windows.best(front, index.layers, rate, 10) is not none)
-    best = walk.best(front, index.layers, rate, 10) else panic("the front has no list")
+    from_windows += Int(
+      windows.best(rows_of(front), bounds_of(front), index.layers, rate, 10) is not none
+    )
+    best = front.best(index.layers, rate, 10) else panic("the front has no list")
     unit = best[rng.below(10)].unit
-    from_hints += Int(front.hints.find(index.layers.homes, unit) is not none)
+    from_hints += Int(front.position_of(index.layers, unit) is not none)
     index.sell(unit)
   }
 
@@ -187,7 +190,7 @@ fn take_cheap_side(homes: [Home], edit points: List<List<Size>>) -> List<List<Si
 
 // A flaw deep in the front may not reach a buyer for hundreds of sales, so this looks at all of it.
 fn expect_freshly_peeled(index: Index) {
-  rows = index.front?.rows else panic("these homes suit a front")
+  rows = rows_of(index.front else panic("these homes suit a front"))
   homes = index.layers.homes
   unsold = index.by_unit.map(at => Size(at)).filter(at => not index.layers.is_sold(at))
   var points = unsold
@@ -211,7 +214,7 @@ fn expect_freshly_peeled(index: Index) {
 
 // A catalog that kept its sold-out runs would give the same answers, ever more slowly.
 fn expect_trimmed(index: Index) {
-  catalog = index.front?.catalog else panic("these homes suit a front")
+  catalog = catalog_of(index.front else panic("these homes suit a front"))
   for column in catalog.columns {
     expect column.start == column.end
       or index.layers.unsold_twin(catalog.runs[column.start]) is not none

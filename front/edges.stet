@@ -2,9 +2,9 @@
 
 import ../favorites { Change, Favorite }
 import ../layers { Layers }
-import ./rows { Place, Rows, margin }
 import ../scoring { Home, Rate, break_even }
 import ../selection { unsold_in }
+import ./rows { Place, Rows, margin }
 
 // The edge from each point of the outer layer to the next. Points in a straight line are one edge,
 // so they all have the same.

@@ -1,32 +1,51 @@
-// The outer convex layers of the homes that are still for sale.
+// Shortcuts to the best of the homes that are still for sale, with limits or without. The index
+// gives the same answers without them, and uses nothing in this folder but `Front`.
 //
 // Buyers take the best homes first, so sales eat through hundreds of the index's own layers, and a
-// search would have to look into each. The front is what peeling the unsold homes again would give,
-// but only to a small depth, and only along the cheap side, where the best homes are. When a point
-// sells out, its gap is filled from the next layer, that one's from the next, and the last one's
-// from the stock.
+// search would have to look into each. The front's layers are what peeling the unsold homes again
+// would give, but only to a small depth, and only along the cheap side, where the best homes are.
+// When a point sells out, its gap is filled from the next layer, that one's from the next, and the
+// last one's from the stock.
+//
+// Those layers are no help to a buyer who has limits, whose searches use the catalog instead.
 
-import ./catalog { Catalog }
 import ../columns { Link }
+import ../favorites { Change, Favorite }
+import ../layers { Layers }
+import ../scoring { Home, Rate }
+import ../selection { Selection }
+import ./catalog { Catalog }
 import ./edges { Edges }
 import ./hints { Hints }
-import ../layers { Layers }
 import ./rows { Depth, Place, Rows, Spot, depth_count }
-import ../scoring { Home }
 import ./stock { Stock, dot_of }
+import ./walk
+import ./windows
 
 // With more columns than this, they'd take much room, and a sale could take long to scan them.
 const max_columns = 1 << 15
 
+// Each part is in the file of the same name.
 pub type Front {
-  pub readonly rows: Rows,
-  pub readonly edges: Edges,
-  pub readonly stock: Stock,
-  pub readonly catalog: Catalog,
-  pub readonly hints: Hints,
+  // The layers' points, which windows.stet and walk.stet make lists from.
+  rows: Rows,
+  // The outer layer's edges, which are the changes of favorite.
+  edges: Edges,
+  // The unsold homes behind the last layer.
+  stock: Stock,
+  // All the homes by size and then by price, for searches within limits and for the stock.
+  catalog: Catalog,
+  // Where some of the homes are, by unit number.
+  hints: Hints,
   // How many bytes the rows may take.
   room: Size,
 }
+
+// Whether the catalog is in order, which the proofs about searches within limits need.
+pub spec fn Front.is_cataloged(self, layers: Layers) -> Bool { @catalog.is_of(layers) }
+
+// Whether `best` might give a list of this length.
+pub spec fn Front.may_list(self, count: Size) -> Bool { count <= walk.max_count }
 
 // The front of an index that's just been built. It's none if the homes come in too many sizes, a
 // figure is too large, a layer is too long, or its rows would take more than `room` bytes.
@@ -45,13 +64,39 @@ pub fn Front.of(layers: Layers, take runs: List<u32>, column_ends: [u32], room: 
   front
 }
 
+// The best homes, or none if the front can't be sure of so many. The windows are far quicker than
+// the walk, but only take short lists with no close calls.
+pub inline fn Front.best(self, layers: Layers, rate: Rate, count: Size) -> List<Home>? {
+  claim if result is some(homes) { layers.offers_all(homes) and @may_list(count) }
+
+  windows.best(@rows, @stock.bounds, layers, rate, count) else walk.best(@rows, layers, rate, count)
+}
+
+pub inline fn Front.favorite(self, layers: Layers, rate: Rate) -> Favorite? {
+  @edges.favorite(@rows, layers, rate)
+}
+
+pub inline fn Front.changes(self, layers: Layers) -> List<Change> { @edges.changes(layers) }
+
+pub inline fn Front.best_within(self, selection: Selection, rate: Rate, count: Size) -> List<Home> {
+  @catalog.best(selection, rate, count)
+}
+
+// The positions of homes that fit, including all that could be the favorite at any rate.
+pub inline fn Front.rivals(self, selection: Selection) -> List<u32> { @catalog.rivals(selection) }
+
+// The position of the home with this unit number, if the front happens to remember it.
+pub inline fn Front.position_of(self, layers: Layers, unit: Int) -> Size? {
+  @hints.find(layers.homes, unit)
+}
+
 // Places in a layer whose points have gone.
 type Gap { depth: Depth, start: Place, end: Place }
 
 // Call this once the home at a position has been marked as sold. It returns false if a layer has
 // grown too long, and then the front mustn't be used again.
 pub simd fn Front.note_sale(edit self, layers: Layers, position: Size) -> Bool {
-  claim if (old self).catalog.is_of(layers) { @catalog.is_of(layers) }
+  claim if (old self).is_cataloged(layers) { @is_cataloged(layers) }
 
   home = layers.homes[position]
   for depth in 0..depth_count {

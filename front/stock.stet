@@ -2,10 +2,10 @@
 //
 // The catalog lists each column's runs. The stock only keeps how far down each the front has taken.
 
-import ./catalog { Catalog }
 import ../columns { Dot, Heads, Link, can_be_dots, exact_limit }
 import ../layers { Layers, Span }
 import ../scoring { Home }
+import ./catalog { Catalog }
 
 // A trace may need a link for each column that it crosses. Room for this many is worth keeping.
 const max_spare_links = 64

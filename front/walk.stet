@@ -1,23 +1,15 @@
 // Lists the best homes from the front, moving inward only as needed.
 
-import ./front { Front }
 import ../layers { Layers }
-import ./rows { Place, Rows, depth_count }
 import ../scoring { Home, Rate }
-import ./windows
+import ./rows { Place, Rows, depth_count }
 
 // The front seldom has more of the best homes than this.
 pub const max_count = 64
 
-// The best homes, or none if the front can't be sure of so many.
-pub inline fn best(front: Front, layers: Layers, rate: Rate, count: Size) -> List<Home>? {
-  claim if result is some(homes) { layers.offers_all(homes) and count <= max_count }
-
-  windows.best(front, layers, rate, count) else walk(front.rows, layers, rate, count)
-}
-
-// Walks out from each layer's peak in turn, while its homes are good enough for the list.
-fn walk(rows: Rows, layers: Layers, rate: Rate, count: Size) -> List<Home>? {
+// Walks out from each layer's peak in turn, while its homes are good enough for the list. It's none
+// if the front can't be sure of so many.
+pub fn best(rows: Rows, layers: Layers, rate: Rate, count: Size) -> List<Home>? {
   claim if result is some(homes) { layers.offers_all(homes) }
 
   if count == 0 { return [] }

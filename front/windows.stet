@@ -2,12 +2,11 @@
 // front. Scores fall on both sides of a peak, so each window is bitonic, and quick to sort.
 
 import masks
-import ./bitonic { Keys, key_count, least_of, sort, sort_halves }
 import ../columns { exact_limit }
-import ./front { Front }
 import ../layers { Layers }
-import ./rows { Depth, Place, Rows, depth_count, slope_of }
 import ../scoring { Home, Rate }
+import ./bitonic { Keys, key_count, least_of, sort, sort_halves }
+import ./rows { Depth, Place, Rows, depth_count, slope_of }
 import ./stock { Bounds }
 
 // A key is how far a point's score falls short of the best, rounded, with a *tag* in its low bits
@@ -27,13 +26,19 @@ type Scale { rise: F64, run: F64, least: F64 }
 
 // The best homes. It's none if two of them are level, if the windows can't be sure of so many, or
 // if the rate is too large for the scores to be exact as floats.
-pub simd fn best(front: Front, layers: Layers, rate: Rate, count: Size) -> List<Home>? {
+pub simd fn best(
+  rows: Rows,
+  bounds: Bounds,
+  layers: Layers,
+  rate: Rate,
+  count: Size,
+) -> List<Home>? {
   claim if result is some(homes) { layers.offers_all(homes) }
 
-  if count >= key_count or not has_small_scores(rate, front.stock.bounds) { return none }
+  if count >= key_count or not has_small_scores(rate, bounds) { return none }
 
   // Six layers, with 8 places from each, are nearly always enough.
-  (rows, rise, run) = (front.rows, F64(rate.price), F64(rate.area))
+  (rise, run) = (F64(rate.price), F64(rate.area))
   slope = slope_of(rise, run)
   var peaks = [u32(0); key_count]
   a = try peak_of(rows, 0, slope, edit peaks)
