@@ -124,14 +124,25 @@ pub inline fn slope_of(rise: F64, run: F64) -> F32 { F32(rise / run) }
 // The first point that's followed by this slope or a steeper one. That's the `exact_peak`, unless
 // `is_level` says that rounding may have hidden a difference.
 pub inline fn Rows.climb(self, depth: Depth, slope: F32) -> Place {
+  @pass_low(depth, @slopes, each => each < slope)
+}
+
+// The first of a layer's places whose figure isn't low, given that all the low ones come first. A
+// binary search narrows it to one block of places, which are then tested all at once.
+inline fn Rows.pass_low<T: Plain>(
+  self,
+  depth: Depth,
+  figures: [T],
+  is_low: fn(T) -> Bool,
+) -> Place {
   var start = @start(depth), width: Int = @width
   while width > min_width {
     width /= 2
-    start = if @slopes[start + width - 1] < slope { start + width } else { start }
+    start = if is_low(figures[start + width - 1]) { start + width } else { start }
   }
 
-  slopes = @slopes[start..start + min_width]
-  start + masks.bitmask_x32(at => slopes[at] < slope).count_ones()
+  block = figures[start..start + min_width]
+  start + masks.bitmask_x32(at => is_low(block[at])).count_ones()
 }
 
 pub inline fn Rows.is_level(self, at: Place, slope: F32) -> Bool { @slopes[at] == slope }
@@ -154,14 +165,7 @@ pub inline fn Rows.peak_at(self, depth: Depth, rate: Rate) -> Place {
 
 // The place in a layer that has this dot, if any does.
 pub inline fn Rows.find(self, depth: Depth, dot: Dot) -> Place? {
-  var start = @start(depth), width: Int = @width
-  while width > min_width {
-    width /= 2
-    start = if @areas[start + width - 1] < dot.area { start + width } else { start }
-  }
-
-  areas = @areas[start..start + min_width]
-  at = start + masks.bitmask_x32(at => areas[at] < dot.area).count_ones()
+  at = @pass_low(depth, @areas, area => area < dot.area)
   if (@areas[at] == dot.area) & (@prices[at] == dot.price) { at } else { none }
 }
 
