@@ -2,8 +2,12 @@
 //
 // The homes are plotted by area and price, and peeled into nested convex layers. The index is
 // little more than the records themselves, in the order of those layers.
+//
+// This file has every call, with what's proved of it. Their private helpers are in workings.stet.
 
 pub module
+
+part workings, proofs/besthomes
 
 import ./directory { has_distinct_units, is_directory }
 import ./favorites
@@ -61,52 +65,6 @@ pub type Index { layers: Layers, by_unit: List<u32>, unsold_count: Size, front: 
   claim is_directory(@by_unit, @layers.homes)
   claim @unsold_count == @offer_count()
 
-// Whether this very home is in the index, and hasn't been sold. The claims below are in its terms.
-pub spec fn Index.offers(self, home: Home) -> Bool { @layers.offers(home) }
-
-// Whether a home in the index has this unit number, sold or not.
-pub spec fn Index.knows(self, unit: Int) -> Bool {
-  any home in @layers.homes { home.unit == unit }
-}
-
-pub spec fn Index.offer_count(self) -> Int { @by_unit.count(at => @layers.is_unsold(at)) }
-
-// Whether the layers are convex and nested. That a new index's are is only tested.
-pub spec fn Index.is_peeled(self) -> Bool { @layers.is_peeled() }
-
-// Whether the catalog, if there is one, is in order. For a new index that's only tested.
-pub spec fn Index.is_cataloged(self) -> Bool {
-  if @front is some(front) { front.is_cataloged(@layers) }
-}
-
-// The front's answers are only proved to be homes that are on offer, and not to be the best.
-pub spec fn Index.has_front(self) -> Bool { @front is not none }
-
-pub spec fn Index.may_list_from_front(self, count: Size) -> Bool {
-  @front is some(front) and front.may_list(count)
-}
-
-// Whether a list of any length is proved to be right, with these limits or with none.
-pub spec fn Index.lists_exactly(self, limits: Limits?) -> Bool {
-  if limits is none { @is_peeled() and not @has_front() } else { @is_cataloged() }
-}
-
-// Whether a page has the best unsold homes after `last`, in order, and rightly says if more follow.
-pub spec fn Index.is_page_after(self, last: Home?, page: Page) -> Bool {
-  page.rate.has_in_order(page.homes)
-    and (every home in page.homes { page.has_after(last, home) })
-    and (every home: Home {
-      if @offers(home) and page.has_after(last, home) {
-        page.rate.accounts_for(page.homes, page.full_size, home)
-      }
-    })
-    and page.has_more == any home: Home {
-      @offers(home) and page.has_after(last, home) and not page.homes.has(home)
-    }
-}
-
-const home_bytes = 24
-
 // Takes O(n log n) time, however many layers there are.
 pub fn Index.new(homes: [Home]) -> Index fails BuildError {
   // No home is lost, changed or made up, and no unit number is taken twice.
@@ -141,8 +99,7 @@ pub fn Index.new(homes: [Home]) -> Index fails BuildError {
   proof directory.none_is_lost(arranged.homes, homes)
   layers = Layers(take arranged.homes, take arranged.layer_ends)
 
-  // The index has to stay in proportion to its records, so a front's rows may not outgrow them.
-  front = Front.of(layers, take arranged.runs, arranged.column_ends, room: home_bytes * homes.size)
+  front = Front.of(layers, take arranged.runs, arranged.column_ends, room_for_front(homes.size))
   Index { layers, by_unit, unsold_count: homes.size, front }
 }
 
@@ -162,12 +119,6 @@ pub inline fn Index.best(self, rate: Rate, count: Size) -> List<Home> {
   best = @search(rate, count)
   if best.size != min(count, @unsold_count) { panic("the search has lost a home") }
   best
-}
-
-inline fn Index.search(self, rate: Rate, count: Size) -> List<Home> {
-  if @front is some(front) and front.best(@layers, rate, count) is some(best) { return best }
-
-  ranking.best(@layers, rate, count)
 }
 
 // The best unsold home at this rate, with the nearest lower and higher rates at which another would
@@ -258,23 +209,6 @@ pub fn Index.stretch(self, limits: Limits, rate: Rate) -> Stretch? {
   stretching.stretch(@within(limits), @rivals(limits.with_budget(Int.max_value())), rate)
 }
 
-fn Index.within(self, limits: Limits) -> Selection {
-  claim every home: Home {
-    result.offers(home) == (@offers(home) and limits.admit(home))
-  }
-
-  Selection { layers: @layers, limits }
-}
-
-// The positions of homes that fit, including all that could be the favorite at any rate.
-fn Index.rivals(self, limits: Limits) -> List<u32> {
-  claim every at in result { @within(limits).has(at) }
-  claim if @is_cataloged() { @within(limits).is_led_by(result) }
-
-  if @front is some(front) { return front.rivals(@within(limits)) }
-  @within(limits).positions()
-}
-
 // The first `size` homes that `best` would list. `next_page` gives those that follow.
 pub fn Index.first_page(self, rate: Rate, size: PageSize) -> Page {
   claim result.is_for(none, rate, size) and result.homes.size <= size
@@ -313,63 +247,7 @@ pub fn Index.next_page(self, page: Page) -> Page {
   }
 
   if not page.has_more { return page.emptied() }
-
-  // In another index, more homes may come before the page than did, so it may take a longer list.
-  var reach = page.reach()
-  loop {
-    count = min(reach, @unsold_count)
-    (top, is_whole) = @top_of_list(page, count)
-    if page.next_from(top, is_whole) is some(next) { return next }
-    reach = 4 * count
-  }
-}
-
-// The first `count` homes in the list of a page's buyer, and whether that's all of it.
-fn Index.top_of_list(self, page: Page, count: Size) -> (List<Home>, Bool) {
-  proved require count <= @unsold_count
-
-  claim every home in result.0 { @offers(home) and page.admits(home) }
-  claim if @lists_exactly(page.limits) {
-    page.rate.has_in_order(result.0)
-      and (every home: Home {
-        if @offers(home) and page.admits(home) { page.rate.accounts_for(result.0, count, home) }
-      })
-      and result.1 == every home: Home {
-        if @offers(home) and page.admits(home) { result.0.has(home) }
-      }
-  }
-
-  // Counting the homes that fit takes a scan, so this asks for one more to see if any follow.
-  if page.limits is some(limits) {
-    var top = @best_within(limits, page.rate, count + 1)
-    is_whole = top.size <= count
-    top.truncate(count)
-    return (top, is_whole)
-  }
-
-  // Here the count is known, and one more home could be deeper than the front, which is far slower.
-  top = @best(page.rate, count)
-  proof whole_by_count(self, page.rate, top)
-  (top, count == @unsold_count)
-}
-
-// A list of different unsold homes has them all just when it's as long as their count.
-proof fn whole_by_count(index: Index, rate: Rate, list: [Home]) {
-  require every home in list { index.offers(home) }
-  claim if rate.has_in_order(list) {
-    list.size <= index.unsold_count
-      and (list.size == index.unsold_count) == every home: Home {
-        if index.offers(home) { list.has(home) }
-      }
-  }
-
-  spec all =
-    index.by_unit.filter(at => index.layers.is_unsold(at)).map(at => index.layers.homes[at])
-  prove all.size == index.unsold_count
-  prove every home: Home { all.has(home) == index.offers(home) }
-  prove all.all_distinct(home => home)
-  if rate.has_in_order(list) { pigeonhole(list, home => home, all) }
-  if all.all(home => list.has(home)) { pigeonhole(all, home => home, list) }
+  @page_after(page)
 }
 
 // Leaves a home out of every later answer.
@@ -424,14 +302,6 @@ pub fn Index.for_sale(self) -> List<Home> {
   @by_unit.filter(at => not @layers.is_sold(at)).map(at => @layers.homes[at])
 }
 
-fn Index.position_of(self, unit: Int) -> Size? { directory.find(@by_unit, @layers.homes, unit) }
-
-// The same, but it tries the front's hints first.
-fn Index.quick_position_of(self, unit: Int) -> Size? {
-  if @front is some(front) and front.position_of(@layers, unit) is some(at) { return at }
-  @position_of(unit)
-}
-
 pub fn Index.layer_count(self) -> Size { @layers.count() }
 
 // The homes of a layer, sold or not, counterclockwise on a plot with area across and price upward.
@@ -441,4 +311,50 @@ pub fn Index.layer(self, depth: Size) -> [Home] {
 
   span = @layers.span(depth)
   @layers.homes[span.start..span.end]
+}
+
+// The rest of this file defines the terms that the claims above use. None of it is compiled.
+
+// Whether this very home is in the index, and hasn't been sold.
+pub spec fn Index.offers(self, home: Home) -> Bool { @layers.offers(home) }
+
+// Whether a home in the index has this unit number, sold or not.
+pub spec fn Index.knows(self, unit: Int) -> Bool {
+  any home in @layers.homes { home.unit == unit }
+}
+
+pub spec fn Index.offer_count(self) -> Int { @by_unit.count(at => @layers.is_unsold(at)) }
+
+// Whether the layers are convex and nested. That a new index's are is only tested.
+pub spec fn Index.is_peeled(self) -> Bool { @layers.is_peeled() }
+
+// Whether the catalog, if there is one, is in order. For a new index that's only tested.
+pub spec fn Index.is_cataloged(self) -> Bool {
+  if @front is some(front) { front.is_cataloged(@layers) }
+}
+
+// The front's answers are only proved to be homes that are on offer, and not to be the best.
+pub spec fn Index.has_front(self) -> Bool { @front is not none }
+
+pub spec fn Index.may_list_from_front(self, count: Size) -> Bool {
+  @front is some(front) and front.may_list(count)
+}
+
+// Whether a list of any length is proved to be right, with these limits or with none.
+pub spec fn Index.lists_exactly(self, limits: Limits?) -> Bool {
+  if limits is none { @is_peeled() and not @has_front() } else { @is_cataloged() }
+}
+
+// Whether a page has the best unsold homes after `last`, in order, and rightly says if more follow.
+pub spec fn Index.is_page_after(self, last: Home?, page: Page) -> Bool {
+  page.rate.has_in_order(page.homes)
+    and (every home in page.homes { page.has_after(last, home) })
+    and (every home: Home {
+      if @offers(home) and page.has_after(last, home) {
+        page.rate.accounts_for(page.homes, page.full_size, home)
+      }
+    })
+    and page.has_more == any home: Home {
+      @offers(home) and page.has_after(last, home) and not page.homes.has(home)
+    }
 }
