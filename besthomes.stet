@@ -98,7 +98,6 @@ pub fn Index.new(homes: [Home]) -> Index fails BuildError {
 
   proof directory.none_is_lost(arranged.homes, homes)
   layers = Layers(take arranged.homes, take arranged.layer_ends)
-
   front = Front.of(layers, take arranged.runs, arranged.column_ends, room_for_front(homes.size))
   Index { layers, by_unit, unsold_count: homes.size, front }
 }

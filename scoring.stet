@@ -101,7 +101,11 @@ pub fn Rate.score(self, home: Home) -> i128 {
 internal inline fn Rate.ranks_above(self, a: Home, b: Home) -> Bool {
   claim result == @prefers(a, b)
 
-  (a_score, b_score) = (@score(a), @score(b))
+  outranks(a, @score(a), b, @score(b))
+}
+
+// The same, for a caller that already has the scores.
+internal inline fn outranks(a: Home, a_score: i128, b: Home, b_score: i128) -> Bool {
   a_score > b_score or (a_score == b_score and a.unit < b.unit)
 }
 

@@ -1,7 +1,7 @@
 // Lists the best homes from the front, moving inward only as needed.
 
 import ../layers { Layers }
-import ../scoring { Home, Rate }
+import ../scoring { Home, Rate, outranks }
 import ./rows { Place, Rows, depth_count }
 
 // The front seldom has more of the best homes than this.
@@ -50,7 +50,7 @@ inline fn Standings.offer(edit self, rows: Rows, layers: Layers, at: Place) -> B
   var rest = layers.run_from(first)
   while layers.first_unsold(rest) is some(position) {
     home = layers.homes[position]
-    rank = @homes.partition_point(other => @rate.ranks_above(other, home))
+    rank = @homes.partition_point(other => outranks(other, @rate.score(other), home, score))
     if rank == @count { break }
     @homes.insert(rank, home)
     @homes.truncate(@count)
