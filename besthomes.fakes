@@ -3,8 +3,7 @@
 // An index whose front has all the room that it could use.
 pub fn with_front(homes: [Home]) -> Index fails BuildError {
   var index = Index(homes)
-  plot = Plot(homes, Ranges.of(homes))
-  arranged = plot.arrange(peeling.peel(plot))
+  arranged = peeling.arrange(homes, Ranges.of(homes))
   index.front = Front.of(index.layers, arranged.runs, arranged.column_ends, room: Size.max_items())
   index
 }

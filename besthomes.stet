@@ -16,7 +16,6 @@ import ./layers { Layers }
 import ./limits as buyer
 import ./paging
 import ./peeling
-import ./plot { Plot }
 import ./ranking
 import ./scoring
 import ./selection { Selection, unsold_in }
@@ -87,9 +86,7 @@ pub fn Index.new(homes: [Home]) -> Index fails BuildError {
   if homes.size > u32.max_value() { fail :too_many_homes }
 
   ranges = Ranges.of(homes)
-  plot = Plot(homes, ranges)
-  peeled = peeling.peel(plot)
-  arranged = plot.arrange(peeled)
+  arranged = peeling.arrange(homes, ranges)
   by_unit = directory.of(arranged.homes, ranges) catch e {
     // Sorting and peeling aren't proved, and a slip of theirs mustn't be blamed on the caller.
     if not directory.repeats(homes, e.unit) { panic("the layers have a home twice") }

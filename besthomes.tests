@@ -10,14 +10,14 @@ import ./front/windows
 import ./tests/plain
 import ./tests/samples { Shape, any_rate, beside, bowls, four_homes, generate, numbered, units }
 
-// The searches' proofs take this for granted, so it's tried here in their own words.
-fn peeled(homes: [Home]) -> Index {
+// The searches' proofs take these two for granted, so they're tried here in their own words.
+fn checked_for_layers(homes: [Home]) -> Index {
   tested claim if succeeds { result.is_peeled() }
 
   Index(homes)
 }
 
-fn cataloged(homes: [Home]) -> Index {
+fn checked_for_catalog(homes: [Home]) -> Index {
   tested claim if succeeds { result.is_cataloged() }
 
   with_front(homes)
@@ -26,13 +26,13 @@ fn cataloged(homes: [Home]) -> Index {
 test "a new index's catalog is in order, as the proofs need" (seed: u64, shape: Shape) {
   var rng = random.new(seed)
   count = rng.below(50)
-  expect cataloged(generate(edit rng, shape, count)).for_sale().size == count
+  expect checked_for_catalog(generate(edit rng, shape, count)).for_sale().size == count
 }
 
 test "a new index's layers are convex and nested, as the proofs need" (seed: u64, shape: Shape) {
   var rng = random.new(seed)
   count = rng.below(50)
-  expect peeled(generate(edit rng, shape, count)).for_sale().size == count
+  expect checked_for_layers(generate(edit rng, shape, count)).for_sale().size == count
 }
 
 test "there's a front up to the limit on figures, and none beyond it" {

@@ -1,23 +1,18 @@
 import random { Rng }
-import ./peeling
-import ./plot { Plot }
-import ./sorting { Ranges }
+import ./peeling { layers_of }
 import ./tests/plain
 import ./tests/samples { Shape, any_rate, generate }
 
-fn layers_of(edit rng: Rng, shape: Shape) -> Layers {
+fn any_layers(edit rng: Rng, shape: Shape) -> Layers {
   count = rng.below(40)
-  homes = generate(edit rng, shape, count)
-  plot = Plot(homes, Ranges.of(homes))
-  arranged = plot.arrange(peeling.peel(plot))
-  Layers(arranged.homes, arranged.layer_ends)
+  layers_of(generate(edit rng, shape, count))
 }
 
 // Few small indexes have enough changes and sales for scanning to take over, so this calls it
 // itself.
 test "scanning finds the changes that trying every pair does" (seed: u64, shape: Shape) {
   var rng = random.new(seed)
-  var layers = layers_of(edit rng, shape)
+  var layers = any_layers(edit rng, shape)
   var unsold = List.filled_by(layers.homes.size, at => at)
   rng.shuffle(edit unsold)
   loop {
@@ -32,7 +27,7 @@ test "searching and scanning each find the favorite that trying every pair does"
   shape: Shape,
 ) {
   var rng = random.new(seed)
-  var layers = layers_of(edit rng, shape)
+  var layers = any_layers(edit rng, shape)
   var unsold = List.filled_by(layers.homes.size, at => at)
   rng.shuffle(edit unsold)
   loop {

@@ -1,10 +1,19 @@
 // Peels a plot into convex layers.
 
 import ./hull { HalfHull, Point }
-import ./plot { Peeled, Plot }
+import ./plot { Arranged, Peeled, Plot }
+import ./scoring { Home }
+import ./sorting { Ranges }
 import ./sweeping
 
-pub fn peel(plot: Plot) -> Peeled {
+// Plots the homes, peels the plot, and puts the homes in the order of its layers.
+pub fn arrange(homes: [Home], ranges: Ranges) -> Arranged {
+  plot = Plot(homes, ranges)
+  peeled = peel(plot)
+  plot.arrange(peeled)
+}
+
+fn peel(plot: Plot) -> Peeled {
   if sweeping.suits(plot) { sweeping.peel(plot) } else { peel_by_bridges(plot) }
 }
 

@@ -1,6 +1,4 @@
 import random
-import ./scoring { Home }
-import ./sorting { Ranges }
 
 test "sweeping gives the same layers as the bridges do" (seed: u64) {
   var rng = random.new(seed)

@@ -3,17 +3,9 @@
 
 import random
 import ./favorites
-import ./peeling
-import ./plot { Plot }
+import ./peeling { layers_of }
 import ./scoring { Amount }
-import ./sorting { Ranges }
 import ./tests/samples { Shape, any_rate, generate, numbered }
-
-fn peeled(homes: [Home]) -> Layers {
-  plot = Plot(homes, Ranges.of(homes))
-  arranged = plot.arrange(peeling.peel(plot))
-  Layers(arranged.homes, arranged.layer_ends)
-}
 
 // The same homes and sales, with the trap in place of every layer after the first `count`.
 fn with_trap(layers: Layers, count: Size) -> Layers {
@@ -47,7 +39,7 @@ test "a list opens the layers that beat its last home, and just one more" (
   shape: Shape,
 ) {
   var rng = random.new(seed)
-  var layers = peeled(generate(edit rng, shape, 150))
+  var layers = layers_of(generate(edit rng, shape, 150))
   for _ in 0..12 {
     (rate, count) = (any_rate(edit rng, layers.homes), rng.between(1, 8))
     list = best(layers, rate, count)
@@ -62,7 +54,7 @@ test "a list opens the layers that beat its last home, and just one more" (
 
 test "until there's a sale, the favorites come from the outer layer" (seed: u64, shape: Shape) {
   var rng = random.new(seed)
-  layers = peeled(generate(edit rng, shape, 150))
+  layers = layers_of(generate(edit rng, shape, 150))
   rate = any_rate(edit rng, layers.homes)
   changes = favorites.changes(layers, sold_count: 0)
   expect favorites.changes(with_trap(layers, 1), sold_count: 0) == changes
@@ -77,7 +69,7 @@ test "a descent opens the next layer only once it has passed the last one's peak
     figures.extend([(2 * inset, 100 - inset), (100, inset), (200 - 2 * inset, 100 - inset)])
   }
 
-  layers = peeled(numbered(figures))
+  layers = layers_of(numbered(figures))
   var descent = Descent(layers, Rate(0))
   for opened in 1..=3 {
     score = descent.top_score(_ => {}) else panic("there are homes")
