@@ -101,7 +101,7 @@ test "there's a front just when its rows take no more room than the records" {
 }
 
 // Units 801 to 820 are cheap, and hide a curve that's too long for the narrowest rows.
-fn hidden_curve() -> List<Home> {
+fn curve_behind_bargains() -> List<Home> {
   var figures: List<(Amount, Amount)> =
     List.filled_by(800, at => (at % 40 + 1, 100 + (at % 40).pow(2)))
   for price in 0..depth_count { figures.extend([(0, price), (41, price)]) }
@@ -111,7 +111,7 @@ fn hidden_curve() -> List<Home> {
 test "an index goes on without its front when a sale would make that outgrow the records" {
   set_time_limit(120s)
 
-  homes = hidden_curve()
+  homes = curve_behind_bargains()
   var index = Index(homes)
   expect index.front is not none
   for home in homes[800..] { index.sell(home.unit) }
@@ -121,7 +121,7 @@ test "an index goes on without its front when a sale would make that outgrow the
 }
 
 test "a buyer pages on after the index has given up its front" {
-  var index = Index(hidden_curve())
+  var index = Index(curve_behind_bargains())
   (first, cheap) = (index.first_page(Rate(0), 22), List.filled_by(20, at => 801 + at))
   expect units(first.homes) == cheap + [1, 41] and index.front is not none
   for unit in cheap { index.sell(unit) }

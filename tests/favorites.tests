@@ -2,6 +2,7 @@ import besthomes { Change, Favorite, Rate, either_index }
 import random
 import ./plain
 import ./samples { Shape, any_rate, four_homes, generate, numbered }
+import ./suite { Suite }
 
 test "a favorite comes with the rates that would replace it" {
   (small, middle, large) = (four_homes[0], four_homes[1], four_homes[3])
@@ -44,20 +45,19 @@ test "homes of one size have a favorite that never changes, until none is left" 
 test "the changes match trying every pair of unsold homes" (seed: u64, shape: Shape) {
   var rng = random.new(seed)
   count = rng.below(40)
-  var for_sale = generate(edit rng, shape, count), index = either_index(for_sale)
-  while rng.choice(for_sale) is some(anyone) {
-    changes = index.changes()
-    expect changes == plain.changes(for_sale)
-    expect changes == plain.changes_in_turn(for_sale)
+  homes = generate(edit rng, shape, count)
+  var suite = Suite(either_index(homes), homes)
+  while not suite.is_sold_out() {
+    changes = suite.index.changes()
+    expect changes == plain.changes(suite.for_sale)
+    expect changes == plain.changes_in_turn(suite.for_sale)
 
     at_a_change = rng.choice(changes)?.rate else Rate(0)
-    for rate in [any_rate(edit rng, for_sale), at_a_change] {
-      expect index.favorite(rate) == plain.favorite(for_sale, rate)
+    for rate in [any_rate(edit rng, suite.for_sale), at_a_change] {
+      expect suite.index.favorite(rate) == plain.favorite(suite.for_sale, rate)
     }
 
-    sold = if rng.chance(0.7) { plain.best(for_sale, at_a_change, 1)[0] } else { anyone }
-    index.sell(sold.unit)
-    for_sale.retain(home => home != sold)
+    suite.sell_one(edit rng, plain.best(suite.for_sale, at_a_change, 1))
   }
 }
 

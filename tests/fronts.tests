@@ -4,24 +4,23 @@ import besthomes { Amount, Home, Index, Rate, with_front }
 import random { Rng }
 import ./plain
 import ./samples { any_rate, bowls, numbered, units }
+import ./suite { Suite }
 
 // Sells `count` homes, mostly from among the best, and checks every answer on the way.
 fn sell_and_compare(edit rng: Rng, homes: [Home], count: Size) {
-  var index = with_front(homes), for_sale = copy homes
+  var suite = Suite(with_front(homes), homes)
   for _ in 0..count {
-    rate = any_rate(edit rng, for_sale)
-    best = plain.best(for_sale, rate, 1 + rng.below(14))
-    expect index.best(rate, best.size) == best
+    rate = any_rate(edit rng, suite.for_sale)
+    best = plain.best(suite.for_sale, rate, 1 + rng.below(14))
+    expect suite.index.best(rate, best.size) == best
 
-    changes = plain.changes_in_turn(for_sale)
-    expect index.changes() == changes
+    changes = plain.changes_in_turn(suite.for_sale)
+    expect suite.index.changes() == changes
     for asked in [rate, rng.choice(changes)?.rate else rate] {
-      expect index.favorite(asked) == plain.favorite_among(for_sale, changes, asked)
+      expect suite.index.favorite(asked) == plain.favorite_among(suite.for_sale, changes, asked)
     }
 
-    sold = rng.choice(if rng.chance(0.8) { best[..] } else { for_sale[..] }) else return
-    index.sell(sold.unit)
-    for_sale.retain(home => home != sold)
+    suite.sell_one(edit rng, best, chance: 0.8)
   }
 }
 

@@ -3,8 +3,9 @@ import besthomes {
 }
 import parallel
 import random
-import ./plain { Wishes }
-import ./samples { Shape, any_rate, any_wishes, generate, numbered, tower, units }
+import ./plain
+import ./samples { Shape, any_rate, any_wishes, generate, limits_of, numbered, tower, units }
+import ./suite { Suite }
 
 const most = Int.max_value()
 
@@ -161,10 +162,6 @@ test "an index with no homes has nothing within any limits" {
   expect stretch(index, limits, 5) is none
 }
 
-fn limits_of(wishes: Wishes) -> Limits {
-  Limits(wishes.budget, wishes.least_area, wishes.most_area)
-}
-
 test "answers within limits match scoring every home that fits, down to the last" (
   seed: u64,
   shape: Shape,
@@ -172,26 +169,25 @@ test "answers within limits match scoring every home that fits, down to the last
   var rng = random.new(seed)
   count = rng.below(80)
   homes = generate(edit rng, shape, count)
-  var index = either_index(homes), for_sale = copy homes
+  var suite = Suite(either_index(homes), homes)
   loop {
     (wishes, rate) = (any_wishes(edit rng, homes), any_rate(edit rng, homes))
-    (limits, fitting) = (limits_of(wishes), plain.fitting(for_sale, wishes))
-    expect index.count_within(limits) == fitting.size
+    (limits, fitting) = (limits_of(wishes), plain.fitting(suite.for_sale, wishes))
+    expect suite.index.count_within(limits) == fitting.size
 
     wanted = [1, rng.below(12), count][rng.below(3)]
-    expect index.best_within(limits, rate, wanted) == plain.best(fitting, rate, wanted)
+    expect suite.index.best_within(limits, rate, wanted) == plain.best(fitting, rate, wanted)
 
     changes = plain.changes_in_turn(fitting)
-    expect index.changes_within(limits) == changes
+    expect suite.index.changes_within(limits) == changes
     for tried in [rate, rng.choice(changes)?.rate else Rate(0)] {
-      expect index.favorite_within(limits, tried) == plain.favorite_among(fitting, changes, tried)
-      expect index.stretch(limits, tried) == plain.stretch(for_sale, wishes, tried)
+      expect suite.index.favorite_within(limits, tried)
+        == plain.favorite_among(fitting, changes, tried)
+      expect suite.index.stretch(limits, tried) == plain.stretch(suite.for_sale, wishes, tried)
     }
 
-    anyone = rng.choice(for_sale) else break
-    sold = if rng.chance(0.7) { plain.best(fitting, rate, 1).first() else anyone } else { anyone }
-    index.sell(sold.unit)
-    for_sale.retain(home => home != sold)
+    if suite.is_sold_out() { break }
+    suite.sell_one(edit rng, plain.best(fitting, rate, 1))
   }
 }
 

@@ -2,7 +2,10 @@ import besthomes { Amount, Home, Index, Limits, Page, PageSize, Rate, either_ind
 import parallel
 import random { Rng }
 import ./plain { Wishes }
-import ./samples { Shape, any_rate, any_wishes, four_homes, generate, thousand_homes, tower, units }
+import ./samples {
+  Shape, any_rate, any_wishes, four_homes, generate, limits_of, thousand_homes, tower, units,
+}
+import ./suite { Suite }
 
 // The unit numbers on each page, down to the first that says that no more follow.
 fn pages_from(index: Index, first: Page) -> List<List<Int>> {
@@ -149,8 +152,7 @@ fn any_buyer(edit rng: Rng, homes: [Home]) -> Buyer {
 
 fn first_page(index: Index, buyer: Buyer) -> Page {
   wishes = buyer.wishes else return index.first_page(buyer.rate, buyer.size)
-  limits = Limits(wishes.budget, wishes.least_area, wishes.most_area)
-  index.first_page_within(limits, buyer.rate, buyer.size)
+  index.first_page_within(limits_of(wishes), buyer.rate, buyer.size)
 }
 
 fn whole_list(for_sale: [Home], buyer: Buyer) -> List<Home> {
@@ -179,22 +181,22 @@ test "whatever sells between pages, each has the best homes not yet seen" (
   count = rng.below(120)
   homes = generate(edit rng, shape, count)
   buyer = any_buyer(edit rng, homes)
-  var index = either_index(homes), for_sale = copy homes, seen = List<Home>()
-  var page = first_page(index, buyer)
+  var suite = Suite(either_index(homes), homes), seen = List<Home>()
+  var page = first_page(suite.index, buyer)
   loop {
-    unseen = whole_list(for_sale, buyer).filter(home => not seen.has(home))
+    unseen = whole_list(suite.for_sale, buyer).filter(home => not seen.has(home))
     expect page.homes == unseen.first_items(buyer.size)
     expect page.has_more == (unseen.size > buyer.size)
     if unseen.is_empty() { break }
 
     seen.extend(page.homes)
     for _ in 0..rng.below(5) {
-      sold = rng.choice([page.homes[..], seen[..], for_sale[..]][rng.below(3)]) else continue
-      if index.is_for_sale(sold.unit) { index.sell(sold.unit) }
-      for_sale.retain(home => home != sold)
+      sold = rng.choice([page.homes[..], seen[..], suite.for_sale[..]][rng.below(3)]) else continue
+      expect suite.index.is_for_sale(sold.unit) == suite.for_sale.has(sold)
+      if suite.for_sale.has(sold) { suite.sell(sold) }
     }
 
-    page = index.next_page(page)
+    page = suite.index.next_page(page)
   }
 }
 

@@ -2,6 +2,7 @@ import besthomes { BuildError, Index, Limits, Rate, SaleError, either_index }
 import random
 import ./plain
 import ./samples { Shape, any_rate, generate, numbered, thousand_homes, units }
+import ./suite { Suite }
 
 test "a sold corner doesn't hide the home behind it" {
   var index = either_index(numbered([(5, 1), (1, 9), (9, 9), (5, 2)]))
@@ -51,17 +52,15 @@ test "the ranking matches scoring every unsold home, down to the last" (seed: u6
   var rng = random.new(seed)
   count = rng.below(150)
   homes = generate(edit rng, shape, count)
-  var index = either_index(homes), for_sale = homes.sorted_by(home => home.unit)
-  while rng.choice(for_sale) is some(anyone) {
+  var suite = Suite(either_index(homes), homes)
+  while not suite.is_sold_out() {
     rate = any_rate(edit rng, homes)
     wanted = [1, 1 + rng.below(12), count][rng.below(3)]
-    best = index.best(rate, wanted)
-    expect best == plain.best(for_sale, rate, wanted)
+    best = suite.index.best(rate, wanted)
+    expect best == plain.best(suite.for_sale, rate, wanted)
 
-    sold = if rng.chance(0.7) { best[0] } else { anyone }
-    index.sell(sold.unit)
-    for_sale.retain(home => home != sold)
-    expect index.for_sale() == for_sale
+    suite.sell_one(edit rng, best[..1])
+    expect suite.index.for_sale() == suite.for_sale
   }
 }
 

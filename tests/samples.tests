@@ -1,6 +1,6 @@
 // Sets of homes for tests, most of them with shapes that convex layers find awkward.
 
-import besthomes { Amount, Home, Rate }
+import besthomes { Amount, Home, Limits, Rate }
 import random { Rng }
 import ./plain { Wishes }
 
@@ -157,6 +157,10 @@ pub fn any_wishes(edit rng: Rng, homes: [Home]) -> Wishes {
   }
 
   Wishes { budget, least_area: one, most_area: other }
+}
+
+pub fn limits_of(wishes: Wishes) -> Limits {
+  Limits(wishes.budget, wishes.least_area, wishes.most_area)
 }
 
 fn any_limit(edit rng: Rng, figures: [Amount]) -> Amount? {
