@@ -1,8 +1,7 @@
 // Tests that look inside an index, for what its answers alone wouldn't show.
 
 import random { Rng }
-import ./bench/cities { any_city, any_flat_priced }
-import ./bench/seasons { buildings }
+import ./bench/support/cities { any_city, any_flat_priced, buildings }
 import ./front/front { bounds_of, catalog_of, rows_of }
 import ./front/rows { Spot, depth_count }
 import ./front/stock { Bounds, dot_of }

@@ -2,8 +2,9 @@
 
 import besthomes { Amount, Home, Index, Limits, Rate, Stretch }
 import random
-import ./markets { Market, check_changes, check_favorite, scan }
-import ./seasons { buildings }
+import ./main { check_changes, check_favorite, scan }
+import ./support/cities { city_homes }
+import ./support/markets { Market, homes_of }
 
 const list_size = 10
 const rounds = 5
@@ -21,7 +22,7 @@ fn Buyer.new(budget: Amount, least_area: Amount, rate: Rate) -> Buyer {
 // slowest mean time of the best ten, the favorite and the stretch, over that of scoring every home.
 pub fn measure_city() -> F64 {
   var rng = random.new(1)
-  var index = Index(buildings(edit rng, 5000))
+  var index = Index(city_homes(edit rng))
   buyers = List.filled_by(2000, _ => {
     Buyer(rng.between(250_000, 700_000), rng.between(400, 700), Rate(rng.between(3000, 7000), 10))
   })
@@ -56,11 +57,7 @@ fn time_city(label: Str, index: Index, buyers: [Buyer]) -> F64 {
 pub fn measure_markets(count: Size) {
   for market in Market.all {
     var rng = random.new(1)
-    homes = List.filled_by(count, unit => {
-      (area, price) = markets.figures(edit rng, market, count)
-      Home { unit, area, price }
-    })
-
+    homes = homes_of(edit rng, market, count)
     measure_market(market.name, homes)
   }
 }

@@ -1,26 +1,7 @@
 // Times the favorite beside finding it by a scan of every home, and panics if the two disagree.
 
 import besthomes { Favorite, Home, Index, Limits, Rate }
-import random
 import ./budgets { micros }
-import ./markets { Market }
-
-// Triangles, one inside another, whose tips are the cheapest homes. Each corner has `twins` homes.
-pub fn triangles(count: Size, twins: Size = 1) -> List<Home> {
-  List.filled_by(count, unit => {
-    step = unit / (3 * twins)
-    corners = [(count - step, count + step), (count, count - step), (count + step, count + step)]
-    Home { unit, area: corners[unit % 3].0, price: corners[unit % 3].1 }
-  })
-}
-
-pub fn homes_of(market: Market, count: Size) -> List<Home> {
-  var rng = random.new(1)
-  List.filled_by(count, unit => {
-    (area, price) = markets.figures(edit rng, market, count)
-    Home { unit, area, price }
-  })
-}
 
 // The most scans that the favorite takes as the best homes sell, with a front and without one.
 pub fn worst_of_season(homes: [Home]) -> F64 {

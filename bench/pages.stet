@@ -3,14 +3,14 @@
 import besthomes { Home, Index, Limits, Page, PageSize, Rate }
 import random
 import ./budgets { micros, order }
-import ./markets { Market }
-import ./seasons { buildings }
+import ./support/cities { city_homes }
+import ./support/markets { Market, homes_of }
 
 // Times the city, before and after its best tenth has sold. It returns the most that a page took,
 // as a multiple of its list's time.
 pub fn measure_city() -> F64 {
   var rng = random.new(1)
-  var index = Index(buildings(edit rng, 5000))
+  var index = Index(city_homes(edit rng))
   rates = List.filled_by(200, _ => Rate(rng.between(3000, 7000), 10))
   unsold = time_city("none sold", index, rates)
   for rate in rates {
@@ -36,11 +36,7 @@ pub fn measure_markets(count: Size) {
   (rate, third) = (Rate(50), count / 3 + 1)
   for market in Market.all {
     var rng = random.new(1)
-    homes = List.filled_by(count, unit => {
-      (area, price) = markets.figures(edit rng, market, count)
-      Home { unit, area, price }
-    })
-
+    homes = homes_of(edit rng, market, count)
     (index, ranked) = (Index(homes), homes.sorted_by(home => order(rate, home)))
     for limits in [none, Limits()] {
       var page = first_page(index, limits, rate, third), seen = copy page.homes

@@ -2,30 +2,9 @@
 
 import besthomes { Change, Home, Index, Rate }
 import random { Rng }
+import ./support/cities { buildings, buildings_in_city }
 
-const floors = 25
-const doors = 8
 const list_size = 10
-
-// Buildings of 200 homes, in no order. Areas are in tenths of a square meter.
-pub fn buildings(edit rng: Rng, count: Size) -> List<Home> {
-  var homes = List<Home>()
-  homes.reserve_exact(count * floors * doors)
-  for building in 1..=count {
-    meter_price = rng.between(3500, 6500)
-    plans = List.filled_by(doors, _ => rng.between(250, 1850))
-    for floor in 1..=floors {
-      for door, area in plans {
-        thousandths = area * meter_price * (100 + (floor - 1) / 2)
-        price = (thousandths + 250_000) / 500_000 * 500
-        homes.push(Home { unit: building * 10_000 + floor * 100 + door + 1, price, area })
-      }
-    }
-  }
-
-  rng.shuffle(edit homes)
-  homes
-}
 
 // Serves the buyers in turn, and returns a checksum of all that they were told.
 pub fn serve(edit rng: Rng, edit index: Index, buyers: Size) -> Int {
@@ -62,7 +41,7 @@ fn change_sum(change: Change) -> Int {
 // Times a city of a million homes, and then 50 developments that sell out. It returns the checksum.
 pub fn run() -> Int {
   var rng = random.new(1)
-  city = season(edit rng, "the city", indexes: 1, size: 5000, buyers: 100_000)
+  city = season(edit rng, "the city", indexes: 1, size: buildings_in_city, buyers: 100_000)
   mix(city, season(edit rng, "the developments", indexes: 50, size: 10, buyers: 10_000))
 }
 

@@ -1,14 +1,18 @@
 // Checks that the city takes at most five times as long in other units, or with more homes.
 
-import besthomes { Index, Rate }
+import besthomes { Index, Limits, Rate }
 import random
-import ../bench/cities { City, Times, flat_priced }
-import ../bench/seasons { buildings }
+import ../bench/budgets { micros }
+import ../bench/support/cities { City, city_homes, flat_priced }
+
+const buyers = 100_000
+const list_size = 10
+const rounds = 5
 
 const plain_city = City { name: "the plain city" }
 
 fn main() {
-  plain = cities.measure(plain_city)
+  plain = measure(plain_city)
   for city in cities.dear_cities() {
     if checked(city, plain).checksum != plain.checksum { panic("the answers have changed") }
   }
@@ -30,9 +34,9 @@ fn main() {
 fn checked(city: City, plain: Times) -> Times {
   var beside = plain
   for _ in 0..3 {
-    times = cities.measure(city)
+    times = measure(city)
     if times.over(beside) <= 5.0 { return times }
-    beside = cities.measure(plain_city)
+    beside = measure(plain_city)
   }
 
   panic("this city is much slower than the plain one")
@@ -40,7 +44,7 @@ fn checked(city: City, plain: Times) -> Times {
 
 fn check_flat_priced(count: Size) {
   var rng = random.new(1)
-  index = Index(buildings(edit rng, 5000) + flat_priced(count))
+  index = Index(city_homes(edit rng) + flat_priced(count))
   lower = index.favorite(Rate(345))?.lower else panic("a smaller home catches up")
   if index.best(Rate(340), 3).map(home => home.unit) != [1, 2, 3]
       or index.best(Rate(345), 3).map(home => home.unit) != [count, count - 1, count - 2]
@@ -48,4 +52,53 @@ fn check_flat_priced(count: Size) {
         != (Rate(340), 1, 1, count) {
     panic("the development's homes are ranked wrongly")
   }
+}
+
+// `checksum` is of the unit numbers that the buyers were offered.
+data Times { serving_ms: F64, within_us: F64, checksum: Int }
+
+// How many times as long as in the plain city the slower of the two took.
+fn Times.over(self, plain: Times) -> F64 {
+  max(@serving_ms / plain.serving_ms, @within_us / plain.within_us)
+}
+
+fn measure(city: City) -> Times {
+  var rng = random.new(1)
+  built = Index(city.scaled(city_homes(edit rng)) + city.added)
+  rates = List.filled_by(buyers, _ => {
+    Rate(rng.between(3000, 7000) * city.price_scale, 10 * city.area_scale)
+  })
+
+  var serving_ms = F64.infinity(), checksum = 0
+  for _ in 0..rounds {
+    var index = copy built
+    start = Clock.monotonic()
+    checksum = serve(edit index, rates)
+    serving_ms = min(serving_ms, (Clock.monotonic() - start).float_seconds() * 1e3)
+  }
+
+  limited = rates[..500].map(rate => {
+    (budget, least_area) = (rng.between(250_000, 700_000), rng.between(400, 700))
+    (Limits(budget * city.price_scale, least_area * city.area_scale), rate)
+  })
+
+  within_us = micros(limited, ((limits, rate)) => built.best_within(limits, rate, list_size))
+  Console.print(
+    "{city.name}: buyers {serving_ms.round()}ms, best within limits {within_us.round()}us"
+  )
+
+  Times { serving_ms, within_us, checksum }
+}
+
+// Each buyer asks for the best ten and the favorite, and every fifth buys one of the ten.
+fn serve(edit index: Index, rates: [Rate]) -> Int {
+  var rng = random.new(2), checksum = 0
+  for buyer, rate in rates {
+    best = index.best(rate, list_size)
+    for home in best { checksum = checksum *% 31 +% home.unit }
+    if index.favorite(rate) is some(found) { checksum = checksum *% 31 +% found.home.unit }
+    if buyer % 5 == 4 and rng.choice(best) is some(home) { index.sell(home.unit) }
+  }
+
+  checksum
 }

@@ -1,8 +1,9 @@
 // Checks that the favorite never takes much longer than finding it by a scan of every home.
 
 import besthomes { Index, Rate }
-import ../bench/favorites { homes_of, times_a_scan, triangles, worst_of_season }
-import ../bench/markets { Market }
+import random
+import ../bench/favorites { times_a_scan, worst_of_season }
+import ../bench/support/markets { Market, homes_of, triangles }
 
 fn main() {
   var index = Index(triangles(1_000_000))
@@ -15,7 +16,8 @@ fn main() {
   check("triangles", times_a_scan(index, Rate(0)))
   for count in [30, 300, 3000, 100_000] {
     for market in Market.all {
-      check("{count} homes, {market.name}", worst_of_season(homes_of(market, count)))
+      var rng = random.new(1)
+      check("{count} homes, {market.name}", worst_of_season(homes_of(edit rng, market, count)))
     }
 
     for twins in [4, 30, 100] {

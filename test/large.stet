@@ -1,5 +1,5 @@
 // Checks the index against scoring every home, on far more homes than the other tests have.
 
-import ../bench/markets
+import ../bench/main { measure_all }
 
-fn main() { markets.measure_all(100_000) }
+fn main() { measure_all(100_000) }

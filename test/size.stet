@@ -4,8 +4,8 @@ import besthomes { Home, Index, Rate }
 import random { Rng }
 import runtime
 import tasks
-import ../bench/markets { Market }
-import ../bench/seasons { buildings }
+import ../bench/support/cities { buildings }
+import ../bench/support/markets { Market, homes_of }
 
 const record_size = 24
 
@@ -45,11 +45,7 @@ fn main() {
 // Whatever the homes are like, and whether or not sales have changed its front, an index is never
 // much more than four times its records.
 fn check_proportion(edit rng: Rng, market: Market, count: Size) {
-  homes = List.filled_by(count, unit => {
-    (area, price) = markets.figures(edit rng, market, count)
-    Home { unit, area, price }
-  })
-
+  homes = homes_of(edit rng, market, count)
   for sales in [0, count / 2] {
     taken = bytes_taken(homes, sales)
     if taken > 4 * record_size * count + 2_000 {

@@ -3,7 +3,8 @@
 import besthomes { Home, Index, Limits, Rate }
 import random
 import tasks
-import ../bench/markets { Market }
+import ../bench/main { check_changes }
+import ../bench/support/markets { Market, homes_of }
 
 // Each call here needs a small part of this. One whose work is quadratic needs several times more.
 const cpu_limit = 3s
@@ -20,13 +21,11 @@ fn main() {
 
 // Tries each call on one market that's behind another, which is cheaper and sells out.
 fn check_markets(sold: Market, left: Market) {
-  var rng = random.new(1), homes = List<Home>()
-  for (market, premium) in [(left, market_size * market_size), (sold, 0)] {
-    for _ in 0..market_size {
-      (area, price) = markets.figures(edit rng, market, market_size)
-      homes.push(Home { unit: homes.size, area, price: price + premium })
-    }
-  }
+  var rng = random.new(1)
+  behind = homes_of(edit rng, left, market_size)
+  ahead = homes_of(edit rng, sold, market_size)
+  homes = behind.map(home => Home { ..home, price: home.price + market_size * market_size })
+    + ahead.map(home => Home { ..home, unit: home.unit + market_size })
 
   Log.line("{left.name} behind {sold.name}")
   built = in_time(() => Index(homes))
@@ -51,7 +50,7 @@ fn check_markets(sold: Market, left: Market) {
 
   _ = in_time(() => (index.changes_within(limits), index.count_within(limits)))
 
-  markets.check_changes(homes[..market_size], in_time(() => index.changes()))
+  check_changes(homes[..market_size], in_time(() => index.changes()))
 }
 
 // The limit is on CPU time, which other work on the machine doesn't use up.

@@ -1,13 +1,34 @@
-// Times the city's buyers in other units and with more homes, beside the plain city.
+// The city of a million homes that the package is tuned for, and variations on it.
 
-import besthomes { Amount, Home, Index, Limits, PositiveAmount, Rate }
+import besthomes { Amount, Home, PositiveAmount }
 import random { Rng }
-import ./budgets { micros }
-import ./seasons { buildings }
 
-const buyers = 100_000
-const list_size = 10
-const rounds = 5
+pub const buildings_in_city = 5000
+
+const floors = 25
+const doors = 8
+
+pub fn city_homes(edit rng: Rng) -> List<Home> { buildings(edit rng, buildings_in_city) }
+
+// Buildings of 200 homes, in no order. Areas are in tenths of a square meter.
+pub fn buildings(edit rng: Rng, count: Size) -> List<Home> {
+  var homes = List<Home>()
+  homes.reserve_exact(count * floors * doors)
+  for building in 1..=count {
+    meter_price = rng.between(3500, 6500)
+    plans = List.filled_by(doors, _ => rng.between(250, 1850))
+    for floor in 1..=floors {
+      for door, area in plans {
+        thousandths = area * meter_price * (100 + (floor - 1) / 2)
+        price = (thousandths + 250_000) / 500_000 * 500
+        homes.push(Home { unit: building * 10_000 + floor * 100 + door + 1, price, area })
+      }
+    }
+  }
+
+  rng.shuffle(edit homes)
+  homes
+}
 
 // The plain city's prices and areas are multiplied by these, and then the homes are added.
 pub data City {
@@ -65,53 +86,4 @@ pub fn flat_priced(count: Size, least_area: Amount = 400, rate: Amount = 340) ->
 pub fn any_flat_priced(edit rng: Rng) -> List<Home> {
   (count, least_area) = (rng.between(1, 5000), rng.between(100, 2000))
   flat_priced(count, least_area, rate: rng.between(280, 380))
-}
-
-// `checksum` is of the unit numbers that the buyers were offered.
-pub data Times { serving_ms: F64, within_us: F64, checksum: Int }
-
-// How many times as long as in the plain city the slower of the two took.
-pub fn Times.over(self, plain: Times) -> F64 {
-  max(@serving_ms / plain.serving_ms, @within_us / plain.within_us)
-}
-
-pub fn measure(city: City) -> Times {
-  var rng = random.new(1)
-  built = Index(city.scaled(buildings(edit rng, 5000)) + city.added)
-  rates = List.filled_by(buyers, _ => {
-    Rate(rng.between(3000, 7000) * city.price_scale, 10 * city.area_scale)
-  })
-
-  var serving_ms = F64.infinity(), checksum = 0
-  for _ in 0..rounds {
-    var index = copy built
-    start = Clock.monotonic()
-    checksum = serve(edit index, rates)
-    serving_ms = min(serving_ms, (Clock.monotonic() - start).float_seconds() * 1e3)
-  }
-
-  limited = rates[..500].map(rate => {
-    (budget, least_area) = (rng.between(250_000, 700_000), rng.between(400, 700))
-    (Limits(budget * city.price_scale, least_area * city.area_scale), rate)
-  })
-
-  within_us = micros(limited, ((limits, rate)) => built.best_within(limits, rate, list_size))
-  Console.print(
-    "{city.name}: buyers {serving_ms.round()}ms, best within limits {within_us.round()}us"
-  )
-
-  Times { serving_ms, within_us, checksum }
-}
-
-// Each buyer asks for the best ten and the favorite, and every fifth buys one of the ten.
-fn serve(edit index: Index, rates: [Rate]) -> Int {
-  var rng = random.new(2), checksum = 0
-  for buyer, rate in rates {
-    best = index.best(rate, list_size)
-    for home in best { checksum = checksum *% 31 +% home.unit }
-    if index.favorite(rate) is some(found) { checksum = checksum *% 31 +% found.home.unit }
-    if buyer % 5 == 4 and rng.choice(best) is some(home) { index.sell(home.unit) }
-  }
-
-  checksum
 }
