@@ -5,9 +5,9 @@ import random
 import ./main { check_changes, check_favorite, scan }
 import ./support/cities { city_homes }
 import ./support/markets { Market, homes_of }
+import ./support/timing { micros }
 
 const list_size = 10
-const rounds = 5
 
 // Checking a buyer's answers takes several scans of every home, so only this many are checked.
 const buyers_checked = 20
@@ -107,17 +107,4 @@ fn stretch_of(homes: [Home], favorite: Home?, buyer: Buyer) -> Stretch? {
 
   next = try better.min_by(home => (home.price, order(buyer.rate, home)))
   Stretch { rise: next.price - buyer.budget, home: next }
-}
-
-// The mean time that an answer takes, in microseconds. It's from the quickest of a few rounds, so
-// that other work on the machine counts for little.
-pub fn micros<Asker, Answer: Owned>(buyers: [Asker], ask: fn(Asker) -> Answer) -> F64 {
-  var least = F64.infinity()
-  for _ in 0..rounds {
-    start = Clock.monotonic()
-    answers = buyers.map(buyer => ask(buyer))
-    least = min(least, (Clock.monotonic() - start).float_seconds() * 1e6 / F64(answers.size))
-  }
-
-  least
 }

@@ -4,6 +4,7 @@
 import besthomes { Change, Favorite, Home, Index, PositiveAmount, Rate }
 import random
 import ./support/markets { Market, homes_of }
+import ./support/timing { timed }
 
 const queries = 200
 const list_size = 10
@@ -52,18 +53,17 @@ fn measure(market: Market, count: Size) {
 
 fn time_queries(label: Str, index: Index, rates: [Rate]) {
   for_sale = index.for_sale()
-  (lists, best_time) = timed(rates, rate => index.best(rate, list_size))
-  (favorites, favorite_time) = timed(rates, rate => index.favorite(rate))
-  (scanned, scan_time) = timed(rates, rate => scan(for_sale, rate))
+  (lists, best_time) = timed(() => rates.map(rate => index.best(rate, list_size)))
+  (favorites, favorite_time) = timed(() => rates.map(rate => index.favorite(rate)))
+  (scanned, scan_time) = timed(() => rates.map(rate => scan(for_sale, rate)))
   if lists != scanned or favorites.map(found => found?.home) != scanned.map(list => list.first()) {
     panic("the index disagrees with scoring every home")
   }
 
-  start = Clock.monotonic()
-  changes = index.changes()
+  (changes, changes_time) = timed(() => index.changes())
   Console.print(
-    "  {label}  best {best_time}, favorite {favorite_time}, scoring all {scan_time}, "
-      + "all {changes.size} changes {Clock.monotonic() - start}"
+    "  {label}  best {per_query(best_time)}, favorite {per_query(favorite_time)}, "
+      + "scoring all {per_query(scan_time)}, all {changes.size} changes {changes_time.round()}us"
   )
 
   for favorite in favorites.first_items(changes_checked) {
@@ -72,6 +72,8 @@ fn time_queries(label: Str, index: Index, rates: [Rate]) {
 
   check_changes(for_sale, changes)
 }
+
+fn per_query(micros: F64) -> Text { "{(micros / F64(queries)).to_fixed(1)}us" }
 
 pub fn check_favorite(for_sale: [Home], found: Favorite) {
   if found.lower != scan_for_change(for_sale, found.home, -1)
@@ -111,14 +113,6 @@ fn scan_for_change(homes: [Home], favorite: Home, sign: Int) -> Change? {
   below = try tied.min_by(home => (home.area, home.unit))
   above = try tied.min_by(home => (-home.area, home.unit))
   Change { rate, below, at: tied[0], above }
-}
-
-// The answers, and the mean time that each took.
-fn timed<Answer: Owned>(rates: [Rate], ask: fn(Rate) -> Answer) -> (List<Answer>, Text) {
-  start = Clock.monotonic()
-  answers = rates.map(rate => ask(rate))
-  micros = (Clock.monotonic() - start).float_seconds() * 1e6 / F64(rates.size)
-  (answers, "{micros.to_fixed(1)}us")
 }
 
 // One pass that keeps the best few so far. The homes are in order of unit number.

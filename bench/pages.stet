@@ -2,9 +2,10 @@
 
 import besthomes { Home, Index, Limits, Page, PageSize, Rate }
 import random
-import ./budgets { micros, order }
+import ./budgets { order }
 import ./support/cities { city_homes }
 import ./support/markets { Market, homes_of }
+import ./support/timing { micros }
 
 // Times the city, before and after its best tenth has sold. It returns the most that a page took,
 // as a multiple of its list's time.

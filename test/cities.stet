@@ -2,8 +2,8 @@
 
 import besthomes { Index, Limits, Rate }
 import random
-import ../bench/budgets { micros }
 import ../bench/support/cities { City, city_homes, flat_priced }
+import ../bench/support/timing { micros, timed }
 
 const buyers = 100_000
 const list_size = 10
@@ -72,9 +72,8 @@ fn measure(city: City) -> Times {
   var serving_ms = F64.infinity(), checksum = 0
   for _ in 0..rounds {
     var index = copy built
-    start = Clock.monotonic()
-    checksum = serve(edit index, rates)
-    serving_ms = min(serving_ms, (Clock.monotonic() - start).float_seconds() * 1e3)
+    (sum, taken) = timed(() => serve(edit index, rates))
+    (checksum, serving_ms) = (sum, min(serving_ms, taken / 1000.0))
   }
 
   limited = rates[..500].map(rate => {
