@@ -2,12 +2,11 @@
 
 import besthomes { Amount, Home, Index, Limits, Rate, Stretch }
 import random
-import ./main { check_changes, check_favorite, scan }
+import ./support/buyers { any_rate, list_size }
+import ./support/checks { check_changes, check_favorite, order, scan }
 import ./support/cities { city_homes }
 import ./support/markets { Market, homes_of }
 import ./support/timing { micros }
-
-const list_size = 10
 
 // Checking a buyer's answers takes several scans of every home, so only this many are checked.
 const buyers_checked = 20
@@ -24,7 +23,7 @@ pub fn measure_city() -> F64 {
   var rng = random.new(1)
   var index = Index(city_homes(edit rng))
   buyers = List.filled_by(2000, _ => {
-    Buyer(rng.between(250_000, 700_000), rng.between(400, 700), Rate(rng.between(3000, 7000), 10))
+    Buyer(rng.between(250_000, 700_000), rng.between(400, 700), any_rate(edit rng))
   })
 
   unsold = time_city("none sold", index, buyers)
@@ -81,8 +80,6 @@ fn measure_market(name: Str, homes: [Home]) {
   Console.print("{name}: {shown.join(", ")}")
   for buyer in buyers { check(index, homes, buyer) }
 }
-
-pub fn order(rate: Rate, home: Home) -> (i128, Int) { (-rate.score(home), home.unit) }
 
 // The homes are in order of unit number.
 fn check(index: Index, for_sale: [Home], buyer: Buyer) {

@@ -2,7 +2,8 @@
 
 import besthomes { Home, Index, Limits, Page, PageSize, Rate }
 import random
-import ./budgets { order }
+import ./support/buyers { any_rate }
+import ./support/checks { order }
 import ./support/cities { city_homes }
 import ./support/markets { Market, homes_of }
 import ./support/timing { micros }
@@ -12,7 +13,7 @@ import ./support/timing { micros }
 pub fn measure_city() -> F64 {
   var rng = random.new(1)
   var index = Index(city_homes(edit rng))
-  rates = List.filled_by(200, _ => Rate(rng.between(3000, 7000), 10))
+  rates = List.filled_by(200, _ => any_rate(edit rng))
   unsold = time_city("none sold", index, rates)
   for rate in rates {
     for home in index.best(rate, 500) { index.sell(home.unit) }

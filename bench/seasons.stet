@@ -1,26 +1,24 @@
 // A season of sales, as a sales suite would run it: the load that the package is tuned for.
 
-import besthomes { Change, Home, Index, Rate }
+import besthomes { Change, Home, Index }
 import random { Rng }
+import ./support/buyers { any_rate, serve }
 import ./support/cities { buildings, buildings_in_city }
 
-const list_size = 10
-
 // Serves the buyers in turn, and returns a checksum of all that they were told.
-pub fn serve(edit rng: Rng, edit index: Index, buyers: Size) -> Int {
+fn serve_all(edit rng: Rng, edit index: Index, buyers: Size) -> Int {
   var checksum = 0
   for buyer in 1..=buyers {
-    rate = Rate(rng.between(3000, 7000), 10)
-    best = index.best(rate, list_size)
+    rate = any_rate(edit rng)
+    (best, found) = serve(edit rng, edit index, buyer, rate)
     for home in best { checksum = mix(checksum, home_sum(home)) }
 
-    if index.favorite(rate) is some(favorite) {
+    if found is some(favorite) {
       checksum = mix(checksum, home_sum(favorite.home))
       if favorite.lower is some(change) { checksum = mix(checksum, change_sum(change)) }
       if favorite.upper is some(change) { checksum = mix(checksum, -change_sum(change)) }
     }
 
-    if buyer % 5 == 0 and rng.choice(best) is some(home) { index.sell(home.unit) }
     if buyer % 1000 == 0 {
       for change in index.changes() { checksum = mix(checksum, change_sum(change)) }
     }
@@ -52,7 +50,7 @@ fn season(edit rng: Rng, name: Str, indexes: Size, size: Size, buyers: Size) -> 
     start = Clock.monotonic()
     var index = Index(homes)
     built = Clock.monotonic()
-    checksum = mix(checksum, serve(edit rng, edit index, buyers))
+    checksum = mix(checksum, serve_all(edit rng, edit index, buyers))
     building += built - start
     serving += Clock.monotonic() - built
   }

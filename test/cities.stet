@@ -2,11 +2,11 @@
 
 import besthomes { Index, Limits, Rate }
 import random
+import ../bench/support/buyers { list_size, serve }
 import ../bench/support/cities { City, city_homes, flat_priced }
 import ../bench/support/timing { micros, timed }
 
-const buyers = 100_000
-const list_size = 10
+const buyer_count = 100_000
 const rounds = 5
 
 const plain_city = City { name: "the plain city" }
@@ -65,14 +65,14 @@ fn Times.over(self, plain: Times) -> F64 {
 fn measure(city: City) -> Times {
   var rng = random.new(1)
   built = Index(city.scaled(city_homes(edit rng)) + city.added)
-  rates = List.filled_by(buyers, _ => {
+  rates = List.filled_by(buyer_count, _ => {
     Rate(rng.between(3000, 7000) * city.price_scale, 10 * city.area_scale)
   })
 
   var serving_ms = F64.infinity(), checksum = 0
   for _ in 0..rounds {
     var index = copy built
-    (sum, taken) = timed(() => serve(edit index, rates))
+    (sum, taken) = timed(() => serve_all(edit index, rates))
     (checksum, serving_ms) = (sum, min(serving_ms, taken / 1000.0))
   }
 
@@ -89,14 +89,13 @@ fn measure(city: City) -> Times {
   Times { serving_ms, within_us, checksum }
 }
 
-// Each buyer asks for the best ten and the favorite, and every fifth buys one of the ten.
-fn serve(edit index: Index, rates: [Rate]) -> Int {
+// Returns a checksum of just the unit numbers, since prices and areas differ from city to city.
+fn serve_all(edit index: Index, rates: [Rate]) -> Int {
   var rng = random.new(2), checksum = 0
-  for buyer, rate in rates {
-    best = index.best(rate, list_size)
+  for at, rate in rates {
+    (best, favorite) = serve(edit rng, edit index, at + 1, rate)
     for home in best { checksum = checksum *% 31 +% home.unit }
-    if index.favorite(rate) is some(found) { checksum = checksum *% 31 +% found.home.unit }
-    if buyer % 5 == 4 and rng.choice(best) is some(home) { index.sell(home.unit) }
+    if favorite is some(found) { checksum = checksum *% 31 +% found.home.unit }
   }
 
   checksum

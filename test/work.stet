@@ -3,7 +3,7 @@
 import besthomes { Home, Index, Limits, Rate }
 import random
 import tasks
-import ../bench/main { check_changes }
+import ../bench/support/checks { check_changes }
 import ../bench/support/markets { Market, homes_of }
 
 // Each call here needs a small part of this. One whose work is quadratic needs several times more.
