@@ -10,8 +10,6 @@
 7. One buyer's limits or paging never affect another's answers.
 
 ## Other rules
-- A sale is final. To relist a home, add one or change a price, build a new index.
-- A rate may be negative, so the rates at which the favorite changes can be too.
 - Unit numbers are whole numbers, so a label such as "12B" is the caller's to number.
 - In the city of a million homes, the best ten, the favorite and the stretch within limits each average under a twentieth of the time of scoring every home, also once the best tenth has sold.
 - On any market, no call with limits takes much longer than sorting all the homes, though the first page after a switch of index may take three times as long.
