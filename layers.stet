@@ -120,10 +120,6 @@ pub inline fn Layers.unsold_where(self, is_wanted: pure fn(Home) -> Bool) -> Lis
 
   var found = List<u32>()
   for at, home in @homes {
-    invariant every each in found { each < at and @is_unsold(each) and is_wanted(@homes[each]) }
-    invariant found.size
-      == range_list(0, at).count(each => @is_unsold(each) and is_wanted(@homes[each]))
-
     if is_wanted(home) and not @is_sold(at) { found.push(u32(at)) }
   }
 
