@@ -26,6 +26,6 @@ pub fn micros<Asker: Copy + Owned, Answer: Owned>(
     }
 
     if least >= least_round_micros { return least / F64(askers.size) }
-    askers = askers + askers
+    askers.append(copy askers)
   }
 }
